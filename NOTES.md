@@ -1,0 +1,22 @@
+# Notes
+
+## Open questions
+- **Has a reader who jumps to the end finished?** Here they have, if they stay long enough to read
+  the last panel. The panels that they skipped stay unread.
+- **What is a flick, an idle screen, a read panel, or a reader who has left?** SPEC.md gives no
+  numbers. Those in README.md are guesses, and haven't been tried on real readers.
+- **May editors see the figures?** SPEC.md gives them to artists, so here they may not.
+- **Can reader apps be trusted?** An app's key lets it post for any reader of one series, so whoever
+  holds it can make readers up. It can't read any figures.
+- **Who may join, and how long is data kept?** Anyone who can reach the service may join, and no
+  account, series, edition or event is ever deleted. The quotas are too generous to stop a hostile
+  member from filling the disk.
+
+## Rules that must always hold
+1. Jumping to the end never marks the skipped panels as read.
+2. The time shared among visible panels adds up exactly to the active reading time.
+3. A reader who resumes and finishes is no longer counted as having left.
+4. A fast flick, or a phone left on the table, doesn't pass for attention.
+5. Events that arrive twice, late or out of order give the same figures, and none that was
+   acknowledged is lost.
+6. Nobody else sees my series' figures, and only the editors and apps that I let in can add to it.
