@@ -1,0 +1,3 @@
+# Comic Scroll Depth Map
+
+An HTTP service that turns scrolling events into panel-by-panel attention for vertical comics.
