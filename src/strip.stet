@@ -1,0 +1,57 @@
+// The geometry of an edition: one long strip, with panels down it.
+
+pub const max_panels = 500
+
+// A width or a height, of a strip or of a screen.
+pub type Pixels = Int where 1 <= it <= 100_000
+
+// A distance from the top of the strip, in the artwork's own pixels.
+pub type Depth = Int where 0 <= it <= 100_000_000
+
+// A panel includes its top row of pixels, and not its bottom one.
+pub data Panel { top: Depth, bottom: Depth }
+  where top < bottom, "must have its top above its bottom"
+
+pub type Panels = List<Panel> where 1 <= it.size <= max_panels
+
+// The gaps between panels are gutters.
+pub data Strip { width: Pixels, panels: Panels }
+  where are_in_order(panels), "must list its panels from top to bottom, without overlaps"
+
+fn are_in_order(panels: [Panel]) -> Bool {
+  every i in 1..panels.size { panels[i - 1].bottom <= panels[i].top }
+}
+
+// This is negative while the screen shows something above the strip, such as a header.
+pub type ScrollPosition = Int where -100_000_000 <= it <= 100_000_000
+
+// A screen, in the device's own pixels. The strip is scaled to fill its width.
+pub data Screen { top: ScrollPosition, width: Pixels, height: Pixels }
+
+type Edge = Int where -(1 << 44) <= it <= 1 << 44
+
+// What a screen shows, in the artwork's pixels. It may reach past either end of the strip.
+pub data View { top: Edge, bottom: Edge }
+
+pub fn Screen.view(self, strip_width: Pixels) -> View {
+  View {
+    top: (@top * strip_width).floor_div(@width),
+    bottom: ((@top + @height) * strip_width).floor_div(@width),
+  }
+}
+
+pub fn View.visible_height(self, panel: Panel) -> Depth {
+  max(min(@bottom, panel.bottom) - max(@top, panel.top), 0)
+}
+
+pub fn View.shows(self, panel: Panel) -> Bool {
+  claim result == (@top < @bottom and @top < panel.bottom and panel.top < @bottom)
+
+  @visible_height(panel) > 0
+}
+
+// A sliver at the edge of the screen can't be read. Half of the panel has to show, unless it's so
+// tall that it fills half of the screen first.
+pub fn View.shows_enough_of(self, panel: Panel) -> Bool {
+  @shows(panel) and 2 * @visible_height(panel) >= min(panel.bottom - panel.top, @bottom - @top)
+}
