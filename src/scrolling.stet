@@ -1,0 +1,86 @@
+// Turns one reader's scrolling events into the views that they really looked at.
+import ./strip { Pixels, Screen, View }
+
+// A screen that hasn't moved for this long is idle.
+pub const idle_after_ms = 30_000
+
+// After this long without an event, the reader has gone, though they may come back.
+pub const gone_after_ms = 30 * 60_000
+
+// A view is part of a flick if it's held for less than `rest_ms` and left faster than this speed.
+const flick_screens_per_second = 2
+const rest_ms = 1_000
+
+// Milliseconds since 1970, by the device's clock.
+pub type EventTime = Int where 0 <= it <= 1 << 48
+
+// A hidden event says that the reader closed the episode, or put the app in the background.
+pub data Event { at_ms: EventTime, screen: Screen, is_hidden: Bool = false }
+
+// Joins a reader's new events to their earlier ones, in order of time and without repeats. Ties are
+// sorted too, so that the order of arrival never matters.
+pub fn merge(earlier: [Event], posted: [Event]) -> List<Event> {
+  claim every event in earlier { result.has(event) }
+  claim every event in posted { result.has(event) }
+  claim every event in result { earlier.has(event) or posted.has(event) }
+
+  var events = copy earlier
+  events.extend(posted)
+  events.sort_by(it => (it.at_ms, it.is_hidden, it.screen.top, it.screen.width, it.screen.height))
+  events.dedup()
+  events
+}
+
+// A time for which the screen stood still, and how far it then moved.
+data Stay { view: View, held_ms: Size, moved_by: Size }
+
+// The screen is taken to stay where an event put it until the next one. Nothing is assumed about
+// the positions in between, which is why a jump shows none of the panels that it passes.
+fn stays(events: [Event], strip_width: Pixels) -> List<Stay> {
+  claim every stay in result { was_on_screen(stay.view, events, strip_width) }
+
+  var found = List<Stay>(), held_ms = 0
+  for i in 1..events.size {
+    (event, next) = (events[i - 1], events[i])
+    if event.is_hidden { continue }
+
+    silence_ms = next.at_ms - event.at_ms
+    has_gone = silence_ms >= gone_after_ms
+    if not has_gone { held_ms += silence_ms }
+
+    if has_gone or next.is_hidden or next.screen != event.screen or i == events.size - 1 {
+      view = event.screen.view(strip_width)
+      moved_by = if has_gone { 0 } else { (next.screen.view(strip_width).top - view.top).abs() }
+      found.push(Stay { view, held_ms, moved_by })
+      held_ms = 0
+    }
+  }
+
+  found
+}
+
+pub spec fn was_on_screen(view: View, events: [Event], strip_width: Pixels) -> Bool {
+  any event in events {
+    not event.is_hidden and event.screen.view(strip_width) == view
+  }
+}
+
+fn Stay.is_flick(self) -> Bool {
+  screen_height = @view.bottom - @view.top
+  @held_ms < rest_ms and @moved_by * 1_000 > flick_screens_per_second * screen_height * @held_ms
+}
+
+pub type LookTime = Int where 0 < it <= idle_after_ms
+
+// A view that the reader paid attention to, and for how long.
+pub data Look { view: View, ms: LookTime }
+
+// Leaves out flicks and idle time. The events have to be in order, as `merge` leaves them.
+pub fn looks(events: [Event], strip_width: Pixels) -> List<Look> {
+  claim every look in result { was_on_screen(look.view, events, strip_width) }
+
+  stays(events, strip_width).filter_map(stay => {
+    if stay.held_ms == 0 or stay.is_flick() { return none }
+    Look { view: stay.view, ms: min(stay.held_ms, idle_after_ms) }
+  })
+}

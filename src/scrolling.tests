@@ -1,0 +1,60 @@
+import random
+import ./samples { Move, events_of, hidden, seen }
+
+// The top of each view that was looked at, with its time.
+fn looked_at(events: [Event]) -> List<(Int, Int)> {
+  looks(events, 800).map(look => (Int(look.view.top), Int(look.ms)))
+}
+
+test "a view lasts until the next event, so the last one gets no time" {
+  expect looked_at([]) == []
+  expect looked_at([seen(0, 0)]) == []
+  expect looked_at([seen(0, 0), seen(2000, 500), seen(2250, 600)]) == [(0, 2000), (500, 250)]
+}
+
+test "a flick gets no time in either direction, but the rests around it do" {
+  down = [seen(0, 0), seen(1000, 3000), seen(1100, 6000), seen(1200, 9000), hidden(3200, 9000)]
+  expect looked_at(down) == [(0, 1000), (9000, 2000)]
+  expect looked_at([seen(0, 9000), seen(100, 6000), seen(200, 0), hidden(700, 0)]) == [(0, 500)]
+}
+
+test "a flick is faster than two screens a second, and rests for less than a second" {
+  expect looked_at([seen(0, 0), seen(250, 500)]) == [(0, 250)]
+  expect looked_at([seen(0, 0), seen(250, 501)]) == []
+  expect looked_at([seen(0, 0), seen(999, 90_000)]) == []
+  expect looked_at([seen(0, 0), seen(1000, 90_000)]) == [(0, 1000)]
+}
+
+test "a still screen gets 30 seconds at most, however often it's reported" {
+  expect looked_at([seen(0, 0), seen(600_000, 100)]) == [(0, 30_000)]
+  expect looked_at(List.filled_by(100, i => seen(i * 5000, 0))) == [(0, 30_000)]
+}
+
+test "a hidden app gets no time" {
+  events = [seen(0, 0), hidden(2000, 0), seen(9000, 0), hidden(10_000, 0)]
+  expect looked_at(events) == [(0, 2000), (0, 1000)]
+}
+
+test "a silence of 30 minutes gets no time" {
+  expect looked_at([seen(0, 0), seen(1_799_999, 0)]) == [(0, 30_000)]
+  expect looked_at([seen(0, 0), seen(1_800_000, 0)]) == []
+  expect looked_at([seen(0, 0), seen(500, 0), seen(9_000_000, 9000)]) == [(0, 500)]
+}
+
+test "nobody looks for longer than the time that passed" (moves: List<Move>) {
+  events = merge([], events_of(moves))
+  expect looks(events, 800).sum(look => look.ms) <= moves.sum(move => move.pause.ms)
+}
+
+test "any events can be looked through" (events: List<Event>, strip_width: Pixels) {
+  expect looks(merge([], events), strip_width).size <= events.size
+}
+
+test "events merge alike in any order, and with repeats" (moves: List<Move>, seed: u64) {
+  events = events_of(moves)
+  var arrivals = events + events, rng = random.new(seed), merged = List<Event>()
+  rng.shuffle(edit arrivals)
+  for batch in arrivals.chunks(3) { merged = merge(merged, batch) }
+  expect merged == merge([], events)
+  expect merged.map(event => event.at_ms).is_sorted()
+}
