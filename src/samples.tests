@@ -1,6 +1,12 @@
 // The strip and the events that several modules' tests share.
 import ./scrolling { Event }
-import ./strip { Screen }
+import ./strip { Panel, Screen, Strip }
+
+// Five panels, each a screen tall, at 0, 1,000, 2,000, 3,000 and, after a long gutter, 6,000.
+pub fn five_panels() -> Strip {
+  panels = [0, 1000, 2000, 3000, 6000].map(top => Panel { top, bottom: top + 1000 })
+  Strip { width: 800, panels }
+}
 
 // An event from a screen that's as wide as the artwork, and 1,000 pixels tall.
 pub fn seen(at_ms: Int, top: Int) -> Event {
@@ -8,6 +14,13 @@ pub fn seen(at_ms: Int, top: Int) -> Event {
 }
 
 pub fn hidden(at_ms: Int, top: Int) -> Event { Event { ..seen(at_ms, top), is_hidden: true } }
+
+// The events of a reader who spends two seconds at each position, and then closes the app.
+pub fn sitting(start_ms: Int, tops: [Int]) -> List<Event> {
+  var events = List.filled_by(tops.size, i => seen(start_ms + i * 2000, tops[i]))
+  events.push(hidden(start_ms + tops.size * 2000, tops[tops.size - 1]))
+  events
+}
 
 pub table Pause | ms: Int {
   tie   | 0

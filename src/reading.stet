@@ -1,0 +1,122 @@
+// One reader's attention to each panel of an edition, over all of their sittings.
+import ./scrolling { Event, EventTime, Look, LookTime }
+import ./strip { Depth, Panel, Strip }
+
+// A panel has been read once enough of it has shown for this long in one visit.
+const read_after_ms = 300
+
+// Each read after the first is a reread.
+pub data Attention { view_ms: Size, reads: Size }
+
+pub type Reading {
+  pub readonly panels: List<Attention>,
+  pub readonly active_ms: Size,
+  pub readonly last_event_ms: EventTime,
+}
+  claim @panels.sum(panel => panel.view_ms) == @active_ms
+
+// The events have to be in order, as `scrolling.merge` leaves them.
+pub fn Reading.new(events: [Event], strip: Strip) -> Reading {
+  require not events.is_empty()
+  claim result.panels.size == strip.panels.size
+
+  // A panel that no event had on screen gets no time and isn't read, wherever the reader went next.
+  claim every i in 0..strip.panels.size {
+    if was_skipped(strip.panels[i], events, strip) {
+      result.panels[i].reads == 0 and result.panels[i].view_ms == 0
+    }
+  }
+
+  looks = scrolling.looks(events, strip.width)
+  times = view_times(looks, strip.panels)
+  Reading {
+    panels: List.filled_by(times.size, i => {
+      Attention { view_ms: times[i], reads: count_reads(looks, strip.panels[i]) }
+    }),
+    active_ms: looks.sum(look => active_ms(look, strip.panels)),
+    last_event_ms: events[events.size - 1].at_ms,
+  }
+}
+
+spec fn was_skipped(panel: Panel, events: [Event], strip: Strip) -> Bool {
+  every event in events {
+    event.is_hidden or not event.screen.view(strip.width).shows(panel)
+  }
+}
+
+// A look at a gutter, or at the comments below the strip, isn't reading.
+fn active_ms(look: Look, panels: [Panel]) -> Size {
+  if panels.any(panel => look.view.shows(panel)) { look.ms } else { 0 }
+}
+
+// Shares each look among the panels that it shows, by how much of the screen each one takes.
+fn view_times(looks: [Look], panels: [Panel]) -> List<Size> {
+  claim result.size == panels.size
+  claim result.sum() == looks.sum(look => active_ms(look, panels))
+  claim every i in 0..panels.size {
+    if result[i] > 0 {
+      any look in looks { look.view.shows(panels[i]) }
+    }
+  }
+
+  var times = List.filled(panels.size, Size(0))
+  for look in looks {
+    heights = panels.map(panel => look.view.visible_height(panel))
+    if heights.sum() == 0 { continue }
+    for i, ms in share(look.ms, heights) { times[i] += ms }
+  }
+
+  times
+}
+
+// What's left over from rounding one share is carried to the next, so no millisecond is lost.
+fn share(ms: LookTime, heights: [Depth]) -> List<Size> {
+  require heights.sum() > 0
+  claim result.size == heights.size and result.sum() == ms
+
+  // Each share is less than a millisecond from its exact proportion.
+  claim every i in 0..heights.size {
+    (result[i] * heights.sum() - ms * heights[i]).abs() < heights.sum()
+  }
+
+  whole = heights.sum()
+  var shares = List<Size>(), carry = 0
+  for done, height in heights {
+    invariant 0 <= carry < whole and shares.sum() * whole + carry == ms * heights[..done].sum()
+
+    due = ms * height + carry
+    shares.push(due / whole)
+    carry = due % whole
+  }
+
+  shares
+}
+
+// A visit to a panel lasts until the reader looks at a view without it. So neither nudging the
+// screen nor resuming in the same place is a reread.
+fn count_reads(looks: [Look], panel: Panel) -> Size {
+  claim if result > 0 {
+    any look in looks { look.view.shows_enough_of(panel) }
+  }
+
+  claim if looks.any(look => is_enough_alone(look, panel)) { result > 0 }
+
+  var reads = 0, visit_ms = 0
+  for done, look in looks {
+    invariant reads > 0 or visit_ms < read_after_ms
+    invariant reads > 0 or every earlier in looks[..done] { not is_enough_alone(earlier, panel) }
+
+    if look.view.shows_enough_of(panel) {
+      if visit_ms < read_after_ms <= visit_ms + look.ms { reads += 1 }
+      visit_ms += look.ms
+    } else if not look.view.shows(panel) {
+      visit_ms = 0
+    }
+  }
+
+  reads
+}
+
+spec fn is_enough_alone(look: Look, panel: Panel) -> Bool {
+  look.view.shows_enough_of(panel) and look.ms >= read_after_ms
+}

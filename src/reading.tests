@@ -1,0 +1,54 @@
+import ./samples { Move, events_of, five_panels, hidden, seen, sitting }
+
+fn reads_in(events: [Event]) -> List<Int> {
+  Reading(events, five_panels()).panels.map(panel => Int(panel.reads))
+}
+
+fn times_in(events: [Event]) -> List<Int> {
+  Reading(events, five_panels()).panels.map(panel => Int(panel.view_ms))
+}
+
+test "jumping to the end doesn't read the panels in between" {
+  expect reads_in(sitting(0, [0, 6000])) == [1, 0, 0, 0, 1]
+  expect times_in(sitting(0, [0, 6000])) == [2000, 0, 0, 0, 2000]
+}
+
+test "nor does flicking to the end, though every panel crosses the screen" {
+  flick = List.filled_by(60, i => seen(2000 + i * 16, (i + 1) * 100))
+  events = [seen(0, 0)] + flick + [hidden(5000, 6000)]
+  expect reads_in(events) == [1, 0, 0, 0, 1]
+  expect times_in(events) == [2000, 0, 0, 0, 2056]
+}
+
+test "steady scrolling reads each panel once, however often the app reports" {
+  step_ms = each(16, 100, 250)
+  events = List.filled_by(12_000 / step_ms + 1, i => seen(i * step_ms, i * step_ms / 2))
+  expect reads_in(events) == [1, 1, 1, 1, 1]
+}
+
+test "time is shared by visible height, to the last millisecond" {
+  expect times_in(sitting(0, [250])) == [1500, 500, 0, 0, 0]
+  expect share(100, [0, 7, 7, 7, 0]) == [0, 33, 33, 34, 0]
+}
+
+test "a gutter takes no share, and isn't active time by itself" {
+  expect times_in(sitting(0, [3900])) == [0, 0, 0, 2000, 0]
+  expect Reading(sitting(0, [4500]), five_panels()).active_ms == 0
+}
+
+test "a sliver or a glimpse isn't a read" {
+  expect reads_in(sitting(0, [250])) == [1, 0, 0, 0, 0]
+  expect reads_in([seen(0, 0), hidden(299, 0)]) == [0, 0, 0, 0, 0]
+  expect reads_in([seen(0, 0), hidden(300, 0)]) == [1, 0, 0, 0, 0]
+}
+
+test "looking back is a reread, but nudging the screen or resuming isn't" {
+  expect reads_in(sitting(0, [0, 1000, 2000, 1000, 3000, 1000])) == [1, 3, 1, 1, 0]
+  expect reads_in(sitting(0, [400, 600, 400, 600])) == [1, 1, 0, 0, 0]
+  expect reads_in(sitting(0, [0, 1000]) + sitting(86_400_000, [1000, 2000])) == [1, 1, 1, 0, 0]
+}
+
+test "the panels' times add up to the active time" (first: Move, moves: List<Move>) {
+  events = scrolling.merge([], events_of([first] + moves))
+  expect times_in(events).sum() == Reading(events, five_panels()).active_ms
+}
