@@ -38,6 +38,17 @@ pub fn Reading.new(events: [Event], strip: Strip) -> Reading {
   }
 }
 
+// The number of the furthest panel that was read, counting from 1, or 0 if none was.
+pub fn Reading.furthest(self) -> Size {
+  claim result <= @panels.size
+  claim result == 0 or @panels[result - 1].reads > 0
+  claim every i in result..@panels.size { @panels[i].reads == 0 }
+
+  if @panels.find_last_where(panel => panel.reads > 0) is some(i) { i + 1 } else { 0 }
+}
+
+pub fn Reading.is_finished(self) -> Bool { @panels.last() is some(panel) and panel.reads > 0 }
+
 spec fn was_skipped(panel: Panel, events: [Event], strip: Strip) -> Bool {
   every event in events {
     event.is_hidden or not event.screen.view(strip.width).shows(panel)
