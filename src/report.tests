@@ -1,0 +1,35 @@
+import ./reading { Reading }
+import ./samples { five_panels, sitting }
+
+// A report on readers who each looked at one position.
+fn report_on(tops: [Int], recent: [Int] = [0, 0, 0, 0, 0]) -> Report {
+  var totals = Totals(5)
+  for top in tops {
+    totals.replace(none, Reading(sitting(0, [top]), five_panels()))
+  }
+
+  Report(five_panels().panels, totals, recent)
+}
+
+fn Report.losses(self) -> List<(Int, Int)> { @drop_offs.map(it => (it.panel, it.left_after)) }
+
+test "there are no drop-offs until someone leaves" {
+  expect report_on([]).losses() == [] and report_on([]).readers == 0
+  expect report_on([6000]).losses() == [] and report_on([6000]).finished == 1
+}
+
+test "the three sharpest drop-offs are picked out, and a tie goes to the earlier panel" {
+  report = report_on([0, 1000, 1000, 2000, 3000, 3000, 3000])
+  expect report.losses() == [(4, 3), (2, 2), (1, 1)]
+  expect report.left == 7
+}
+
+test "a reader who read nothing isn't blamed on a panel" {
+  report = report_on([4500])
+  expect report.left == 1 and report.left_before_reading == 1 and report.losses() == []
+}
+
+test "a recent reader hasn't left yet" {
+  report = report_on([1000, 1000, 2000], recent: [0, 0, 1, 1, 0])
+  expect report.still_reading == 2 and report.left == 1 and report.losses() == [(2, 1)]
+}
