@@ -1,8 +1,10 @@
 // These tests run the real server on a simulated network, disk and clock.
+import json
 import server/access_test { Customer }
 import server/request_search
 import server/scenarios { Reply, TestClient, anonymous, as_user, day, kill, start, wait }
 import server/two_worlds
+import ./samples { five_panels }
 
 fn with_server(scenario: fn()) { scenarios.run(main, scenario) }
 
@@ -15,6 +17,16 @@ fn log_in(name: Str) -> TestClient {
     .with_login(anonymous().post("/login", "name={name}&password={name}+password", :form))
 }
 
+// The paths of a series, and of its one edition.
+data Comic { series: Text, edition: Text }
+
+fn publish(artist: TestClient) -> Comic {
+  id = artist.post("/series", json.object().put("title", "By {artist.name}").finish()).text_at("id")
+  edition = "/series/{id}/episodes/1/editions/ko"
+  expect artist.put(edition, json.encode(five_panels())).status() == 201
+  Comic { series: "/series/{id}", edition }
+}
+
 test "a member starts a series, which needs a title" with scenarios {
   with_server(() => {
     ann = sign_up("ann")
@@ -25,10 +37,44 @@ test "a member starts a series, which needs a title" with scenarios {
   })
 }
 
+test "an edition keeps its boundaries, and another edition may have its own" with scenarios {
+  with_server(() => {
+    ann = sign_up("ann")
+    comic = publish(ann)
+    recut = `{"width":690,"panels":[{"top":0,"bottom":500}]}`
+    expect ann.put(comic.edition, json.encode(five_panels())).status() == 200
+    expect ann.put(comic.edition, recut).status() == 409
+    expect ann.get(comic.edition).body == json.encode(five_panels())
+    expect ann.put("{comic.series}/episodes/1/editions/en", recut).status() == 201
+
+    page = ann.get("{comic.series}/editions?limit=1")
+    expect page.json_at("editions") == `[{"episode":1,"edition":"en","panel_count":1}]`
+    rest = ann.get("{comic.series}/editions?from={page.text_at("next")}")
+    expect rest.json_at("editions") == `[{"episode":1,"edition":"ko","panel_count":5}]`
+  })
+}
+
+test "boundaries that are missing, empty, overlapping or unsorted are refused" with scenarios {
+  with_server(() => {
+    ann = sign_up("ann")
+    path = "{publish(ann).series}/episodes/2/editions/ko"
+    for panels in [
+      "",
+      `{"top":5,"bottom":5}`,
+      `{"top":-1,"bottom":5}`,
+      `{"top":0,"bottom":5},{"top":4,"bottom":9}`,
+      `{"top":5,"bottom":9},{"top":0,"bottom":5}`,
+    ] {
+      expect ann.put(path, `{"width":800,"panels":[` + panels + `]}`).status() == 400
+    }
+  })
+}
+
 // The next three tests find each route by themselves. If one can't make a request work, send that
 // route one here.
 fn set_up_customer(name: Str) -> Customer {
   (owner, spare) = (sign_up(name), log_in(name))
+  _ = publish(owner)
   Customer { people: [owner], leavers: [(spare, spare.new_request("POST", "/logout", ""))] }
 }
 
@@ -41,6 +87,7 @@ test "each route keeps customers apart" with scenarios {
 // This sends thousands of generated requests, and fails if one breaks a rule in state.stet, causes
 // a panic or gets a 500 (`stet doc ACCESS-TEST.searching`).
 test "no sequence of requests breaks a rule" (seed: request_search.Seed) with scenarios {
+  set_time_limit(5m)
   request_search.run(with_server, seed, set_up_customer)
 }
 

@@ -23,12 +23,12 @@ pub fn sitting(start_ms: Int, tops: [Int]) -> List<Event> {
 }
 
 pub table Pause | ms: Int {
-  tie   | 0
-  frame | 17
-  short | 251
-  rest  | 2_003
-  idle  | 45_000
-  away  | 7_200_000
+  tie           | 0
+  frame         | 17
+  short         | 251
+  rest          | 2_003
+  idle          | 45_000
+  away          | 7_200_000
 }
 
 pub type Place = Int where -3 <= it <= 25

@@ -1,8 +1,11 @@
 // The stored data, and the rules that every change to it follows.
+import server/private_rows { Private }
 import server/saved_state { Tx }
 import server/store
+import ./strip { Strip }
 
 const max_series_per_artist = 100
+const max_editions_per_series = 10_000
 
 pub type Title = Text where 1 <= it.char_count() <= 200
 pub data Series { artist: Text, title: Title }
@@ -13,7 +16,17 @@ SeriesIndexes is store.Indexes<Text, Series> {
   fn add_keys(edit self, _id: Text, series: Series) { @artist.add(series.artist) }
 }
 
-pub type State { series: store.Table<Text, Series, store.InMemory, SeriesIndexes> = store.Table() }
+pub type Role = | artist
+
+pub type Episode = Int where 0 <= it <= 1_000_000  // A prologue is often episode 0.
+pub type EditionName = Text where 1 <= it.char_count() <= 80
+pub type EditionKey = (Text, Int, Text)  // a series' id, an episode and an edition's name
+
+// The owner of each Private row is its series.
+pub type State {
+  series: store.Table<Text, Series, store.InMemory, SeriesIndexes> = store.Table(),
+  pub editions: store.Table<EditionKey, Private<Strip>, store.OnDisk> = store.Table(),
+}
 
 pub State is store.Tables
 
@@ -26,6 +39,11 @@ pub fn State.add_series(edit self, edit tx: Tx, title: Title) -> Text {
   id
 }
 
+pub fn State.role(self, member: Str, series: Str) -> Role? {
+  row = try @series.get(series)
+  if row.artist == member { :artist } else { none }
+}
+
 // The series that a member works on, each with its id.
 pub fn State.series_of(self, member: Str) -> List<(Text, Series)> {
   @series.all_with_key(it => it.artist, member).to_list()
@@ -36,7 +54,7 @@ pub State is saved_state.Stored {
 
   fn rules(before: State, after: State, edit tx: Tx) {
     // A new table won't compile until it's listed here.
-    State { series } = after
+    State { series, editions } = after
 
     own_series = series.all_old_rows(before.series, row => row.artist == tx.user_id)
       and series.all_new_values(before.series, row => row.artist, id => id == tx.user_id)
@@ -46,6 +64,25 @@ pub State is saved_state.Stored {
       "an artist's series are within the quota",
       series.count_by(it => it.artist, tx.user_id) <= max_series_per_artist,
       message: "You have too many series.",
+    )
+
+    by_its_people = editions.all_changes(before.editions, ((id, _, _), _, row) => {
+      after.role(tx.user_id, id) is not none and row?.owner == id
+    })
+
+    tx.guard_rule("only those who work on a series register its editions", by_its_people)
+
+    // Readings are counted against an edition's panels, so those can't move.
+    tx.guard_rule("an edition never changes", editions.all_old_rows(before.editions, _ => false))
+
+    few_editions = editions.all_changes(before.editions, ((id, _, _), _, _) => {
+      editions.count_under(id) <= max_editions_per_series
+    })
+
+    tx.guard_rule(
+      "a series' editions are within the quota",
+      few_editions,
+      message: "This series has too many editions.",
     )
   }
 }

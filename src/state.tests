@@ -1,10 +1,12 @@
 // These tests break each rule in `State.rules` on purpose. The routes never do, so nothing else
 // would notice if a rule were weakened or removed.
+import ./samples { five_panels }
 
-// Returns whether the rules let `user_id` make this edit, when Ann has the series "tower".
+// Returns whether the rules let `user_id` make this edit, when Ann's series "tower" has episode 0.
 fn is_allowed(user_id: Str, make_edit: fn(edit State)) -> Bool {
   var before = State {}
   put_series(edit before, "tower", "ann")
+  put_edition(edit before, 0)
   var after = copy before, tx = saved_state.fake_tx(user_id, Moment.epoch())
   make_edit(edit after)
   saved_state.run_rules(before, after, edit tx)
@@ -13,6 +15,10 @@ fn is_allowed(user_id: Str, make_edit: fn(edit State)) -> Bool {
 
 fn put_series(edit state: State, id: Str, artist: Str) {
   state.series.put(id, Series { artist, title: "Tower" })
+}
+
+fn put_edition(edit state: State, episode: Int, owner: Str = "tower") {
+  state.editions.put(("tower", episode, "ko"), Private(owner, five_panels()))
 }
 
 test "only its artist changes a series" {
@@ -24,4 +30,20 @@ test "only its artist changes a series" {
 test "an artist has at most 100 series" {
   expect is_allowed("ann", state => for i in 1..100 { put_series(edit state, "{i}", "ann") })
   expect not is_allowed("ann", state => for i in 1..101 { put_series(edit state, "{i}", "ann") })
+}
+
+test "only those who work on a series register its editions" {
+  expect is_allowed("ann", state => put_edition(edit state, 1))
+  expect not is_allowed("bo", state => put_edition(edit state, 1))
+  expect not is_allowed("ann", state => put_edition(edit state, 1, owner: "moon"))
+}
+
+test "an edition never changes" {
+  wider = Private("tower", Strip { ..five_panels(), width: 900 })
+  expect not is_allowed("ann", state => state.editions.put(("tower", 0, "ko"), wider))
+}
+
+test "a series has at most 10,000 editions" {
+  expect is_allowed("ann", state => for i in 1..10_000 { put_edition(edit state, i) })
+  expect not is_allowed("ann", state => for i in 1..10_001 { put_edition(edit state, i) })
 }

@@ -1,4 +1,5 @@
 // The geometry of an edition: one long strip, with panels down it.
+import json { Json }
 
 pub const max_panels = 500
 
@@ -17,6 +18,8 @@ pub type Panels = List<Panel> where 1 <= it.size <= max_panels
 // The gaps between panels are gutters.
 pub data Strip { width: Pixels, panels: Panels }
   where are_in_order(panels), "must list its panels from top to bottom, without overlaps"
+
+pub Strip is Json
 
 fn are_in_order(panels: [Panel]) -> Bool {
   every i in 1..panels.size { panels[i - 1].bottom <= panels[i].top }

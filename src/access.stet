@@ -1,0 +1,31 @@
+// Who may do what in a series. Handlers look inside rows only through a Viewer, and don't test the
+// caller themselves.
+import error
+import server/private_rows { Private, Reader }
+import ./state { EditionKey, Role, State }
+import ./strip { Strip }
+
+pub type Action = manage_editions
+
+table may(role: Role, action: Action) -> Bool { :artist | :manage_editions => true }
+
+// Leave to read the rows of one series.
+pub check Viewer { reader: Reader }
+
+// Someone else's series gets 404, as if it didn't exist.
+pub fn admit_member(state: State, member: Str, series: Str, action: Action) -> Viewer {
+  claim succeeds == (state.role(member, series) is some(role) and may(role, action))
+  claim if succeeds { result.reader.owner == series }
+
+  role = error.found(state.role(member, series))
+  if not may(role, action) { fail error.forbidden(code: "not_allowed") }
+  Viewer { reader: private_rows.read_as(series) }
+}
+
+pub fn Viewer.open<T: Copy + Owned>(self, stored: Private<T>) -> T {
+  stored.read(@reader) else panic("a row that's kept under a series belongs to it")
+}
+
+pub fn edition(state: State, viewer: Viewer, key: EditionKey) -> Strip {
+  viewer.open(error.found(state.editions.get(key)))
+}

@@ -1,0 +1,68 @@
+// The routes that register and show the panel boundaries of each edition of an episode.
+import error
+import json { Json }
+import server/http { Request, Response, SignedIn }
+import server/private_rows { Private }
+import server/verbs { Verbs }
+import ./access
+import ./state { database, EditionName, Episode }
+import ./strip { Strip }
+
+pub fn add_routes(edit router: http.Router<Text>) {
+  // allow(mass-assignment): an editor sets every field of a Strip.
+  router.write("PUT /series/:series/episodes/:episode/editions/:edition", register)
+  router.read("GET /series/:series/episodes/:episode/editions/:edition", show)
+  router.read("GET /series/:series/editions", list)
+}
+
+fn register(
+  caller: SignedIn<Text>,
+  request: Request,
+  series: Str,
+  episode: Episode,
+  edition: EditionName,
+  strip: Strip,
+) -> Response {
+  database.write(request, caller, (state, tx) => {
+    viewer = access.admit_member(state, tx.user_id, series, :manage_editions)
+    if state.editions.get((series, episode, edition)) is some(stored) {
+      if viewer.open(stored) == strip { return http.json_of(200, strip) }
+      fail error.conflict("This edition already has other boundaries.", code: "edition_exists")
+    }
+
+    state.editions.insert((series, episode, edition), Private(series, strip))
+    http.json_of(201, strip)
+  })
+}
+
+fn show(
+  caller: SignedIn<Text>,
+  request: Request,
+  series: Str,
+  episode: Episode,
+  edition: EditionName,
+) -> Strip {
+  database.read(request, state => {
+    viewer = access.admit_member(state, caller.id, series, :manage_editions)
+    access.edition(state, viewer, (series, episode, edition))
+  })
+}
+
+type PageSize = Int where 1 <= it <= 200
+data Wanted is http.Query { from: Text = "", limit: PageSize = 50 }
+
+data ListedEdition { episode: Int, edition: Text, panel_count: Int }
+data EditionList { editions: List<ListedEdition>, next: Text? }
+EditionList is Json { writes_null = true }
+
+fn list(caller: SignedIn<Text>, request: Request, series: Str, wanted: Wanted) -> EditionList {
+  database.read(request, state => {
+    viewer = access.admit_member(state, caller.id, series, :manage_editions)
+    rows = state.editions.all().under(series)
+    page = rows.page(wanted.from, wanted.limit, ((_, episode, edition), stored) => {
+      ListedEdition { episode, edition, panel_count: viewer.open(stored).panels.size }
+    })
+
+    EditionList { editions: page.items, next: page.next }
+  })
+}
