@@ -5,11 +5,15 @@ import server/private_rows { Private, Reader }
 import ./state { EditionKey, Role, State }
 import ./strip { Strip }
 
-pub type Action = manage_editions
+pub type Action = manage_editions | grant_access
 
-table may(role: Role, action: Action) -> Bool { :artist | :manage_editions => true }
+table may(role: Role, action: Action) -> Bool {
+  :artist | _                => true
+  :editor | :manage_editions => true
+  :editor | _                => false
+}
 
-// Leave to read the rows of one series.
+// Permission to read the rows of one series.
 pub check Viewer { reader: Reader }
 
 // Someone else's series gets 404, as if it didn't exist.

@@ -14,6 +14,7 @@ import server/saved_state_disk
 import ./access
 import ./accounts
 import ./editions
+import ./editors
 import ./series
 import ./state { database }
 
@@ -23,6 +24,7 @@ claim never uses private_rows.read_as except [access.admit_member]
 fn add_routes(edit router: http.Router<Text>) {
   accounts.add_routes(edit router)
   series.add_routes(edit router)
+  editors.add_routes(edit router)
   editions.add_routes(edit router)
   router.health("/healthz", () => true)
 }

@@ -27,6 +27,12 @@ fn publish(artist: TestClient) -> Comic {
   Comic { series: "/series/{id}", edition }
 }
 
+// Returns the editor's id.
+fn add_editor(artist: TestClient, comic: Comic, editor: TestClient) -> Text {
+  artist.post("{comic.series}/editors", json.object().put("name", editor.name).finish())
+    .text_at("id")
+}
+
 test "a member starts a series, which needs a title" with scenarios {
   with_server(() => {
     ann = sign_up("ann")
@@ -70,18 +76,54 @@ test "boundaries that are missing, empty, overlapping or unsorted are refused" w
   })
 }
 
+test "an editor registers editions of one series, until the artist removes them" with scenarios {
+  with_server(() => {
+    (ann, ed) = (sign_up("ann"), sign_up("eddie"))
+    (comic, other) = (publish(ann), publish(ann))
+    strip = json.encode(five_panels())
+    expect ed.put("{comic.series}/episodes/2/editions/ko", strip).status() == 404
+    expect ann.post("{comic.series}/editors", `{"name":"nobody"}`).status() == 404
+    expect ann.post("{comic.series}/editors", `{"name":"ann"}`).status() == 409
+
+    id = ann.post("{comic.series}/editors", `{"name":"eddie"}`).text_at("id")
+    expect ann.get("{comic.series}/editors").text_at("editors.0.name") == "eddie"
+    expect ed.get("/series").int_at("series.size") == 1
+    expect ed.put("{comic.series}/episodes/2/editions/ko", strip).status() == 201
+    expect ed.get(other.edition).status() == 404
+    expect ed.post("{comic.series}/editors", `{"name":"ann"}`).status() == 403
+
+    expect ann.delete("{comic.series}/editors/{id}").status() == 204
+    expect ed.put("{comic.series}/episodes/3/editions/ko", strip).status() == 404
+    expect ed.get("/series").int_at("series.size") == 0
+  })
+}
+
 // The next three tests find each route by themselves. If one can't make a request work, send that
 // route one here.
 fn set_up_customer(name: Str) -> Customer {
-  (owner, spare) = (sign_up(name), log_in(name))
-  _ = publish(owner)
-  Customer { people: [owner], leavers: [(spare, spare.new_request("POST", "/logout", ""))] }
+  (artist, spare) = (sign_up(name), log_in(name))
+  (editor, dismissed) = (sign_up("{name}-editor"), sign_up("{name}-dismissed"))
+  comic = publish(artist)
+  _ = add_editor(artist, comic, editor)
+  dismissal = "{comic.series}/editors/{add_editor(artist, comic, dismissed)}"
+  Customer {
+    people: [artist, editor],
+    leavers: [
+      (spare, spare.new_request("POST", "/logout", "")),
+      (dismissed, artist.new_request("DELETE", dismissal, "")),
+    ],
+    refused: [(editor, "/series/:series/editors/*")],
+  }
 }
 
 // This fails if one customer can see or change another's data (`stet doc ACCESS-TEST`).
 test "each route keeps customers apart" with scenarios {
   set_time_limit(5m)
-  access_test.run(with_server, set_up_customer)
+
+  // An artist may name any member as an editor, including another artist.
+  access_test.run(with_server, set_up_customer, [
+    :shared_input("POST /series/:series/editors", "name"),
+  ])
 }
 
 // This sends thousands of generated requests, and fails if one breaks a rule in state.stet, causes
@@ -95,7 +137,8 @@ test "no sequence of requests breaks a rule" (seed: request_search.Seed) with sc
 // route, and the test fails if they're sent anything different (`stet doc HIDDEN-DATA.testing`).
 test "nobody else can tell that Ann has a series" with scenarios {
   two_worlds.run(with_server, worlds => {
-    (ann, bo) = (set_up_customer("ann").people[0], set_up_customer("bo").people[0])
+    (ann, bo) = (sign_up("ann"), sign_up("bo"))
+    _ = (publish(ann), publish(bo))
     _ = worlds.secretly(
       owner: ann,
       outsiders: [bo, anonymous()],

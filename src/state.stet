@@ -1,22 +1,27 @@
 // The stored data, and the rules that every change to it follows.
+import error
 import server/private_rows { Private }
 import server/saved_state { Tx }
 import server/store
 import ./strip { Strip }
 
 const max_series_per_artist = 100
+const max_editors_per_series = 100
 const max_editions_per_series = 10_000
 
 pub type Title = Text where 1 <= it.char_count() <= 200
-pub data Series { artist: Text, title: Title }
+pub data Series { artist: Text, title: Title, editors: List<Text> = [] }
 
-data SeriesIndexes { artist: store.Index<Text> }
+data SeriesIndexes { artist: store.Index<Text>, editor: store.Index<Text> }
 
 SeriesIndexes is store.Indexes<Text, Series> {
-  fn add_keys(edit self, _id: Text, series: Series) { @artist.add(series.artist) }
+  fn add_keys(edit self, _id: Text, series: Series) {
+    @artist.add(series.artist)
+    for editor in series.editors { @editor.add(editor) }
+  }
 }
 
-pub type Role = | artist
+pub type Role = artist | editor
 
 pub type Episode = Int where 0 <= it <= 1_000_000  // A prologue is often episode 0.
 pub type EditionName = Text where 1 <= it.char_count() <= 80
@@ -41,12 +46,29 @@ pub fn State.add_series(edit self, edit tx: Tx, title: Title) -> Text {
 
 pub fn State.role(self, member: Str, series: Str) -> Role? {
   row = try @series.get(series)
-  if row.artist == member { :artist } else { none }
+  if row.artist == member { :artist } else if row.editors.has(member) { :editor } else { none }
 }
 
 // The series that a member works on, each with its id.
 pub fn State.series_of(self, member: Str) -> List<(Text, Series)> {
   @series.all_with_key(it => it.artist, member).to_list()
+    + @series.all_with_key(it => it.editor, member).to_list()
+}
+
+pub fn State.editors_of(self, series: Str) -> List<Text> {
+  error.found(@series.get(series)).editors
+}
+
+pub fn State.add_editor(edit self, series: Str, member: Str) {
+  if not @series.update(series, row => { _ = row.editors.push_unique(member) }) {
+    fail error.not_found()
+  }
+}
+
+pub fn State.remove_editor(edit self, series: Str, member: Str) {
+  if not @series.update(series, row => row.editors.retain(id => id != member)) {
+    fail error.not_found()
+  }
 }
 
 pub State is saved_state.Stored {
@@ -64,6 +86,16 @@ pub State is saved_state.Stored {
       "an artist's series are within the quota",
       series.count_by(it => it.artist, tx.user_id) <= max_series_per_artist,
       message: "You have too many series.",
+    )
+
+    tx.guard_rule(
+      "a series' editors are within the quota",
+      series.all_new_values(
+        before.series,
+        row => row.editors.size,
+        n => n <= max_editors_per_series,
+      ),
+      message: "This series has too many editors.",
     )
 
     by_its_people = editions.all_changes(before.editions, ((id, _, _), _, row) => {

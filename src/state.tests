@@ -47,3 +47,8 @@ test "a series has at most 10,000 editions" {
   expect is_allowed("ann", state => for i in 1..10_000 { put_edition(edit state, i) })
   expect not is_allowed("ann", state => for i in 1..10_001 { put_edition(edit state, i) })
 }
+
+test "a series has at most 100 editors" {
+  expect is_allowed("ann", state => for i in 0..100 { state.add_editor("tower", "{i}") })
+  expect not is_allowed("ann", state => for i in 0..101 { state.add_editor("tower", "{i}") })
+}
