@@ -13,6 +13,7 @@ import server/saved_state
 import server/saved_state_disk
 import ./access
 import ./accounts
+import ./app_keys
 import ./editions
 import ./editors
 import ./series
@@ -25,6 +26,7 @@ fn add_routes(edit router: http.Router<Text>) {
   accounts.add_routes(edit router)
   series.add_routes(edit router)
   editors.add_routes(edit router)
+  app_keys.add_routes(edit router)
   editions.add_routes(edit router)
   router.health("/healthz", () => true)
 }

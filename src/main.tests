@@ -33,6 +33,13 @@ fn add_editor(artist: TestClient, comic: Comic, editor: TestClient) -> Text {
     .text_at("id")
 }
 
+// Returns a reader app with a new key, and the key's id.
+fn add_app(artist: TestClient, comic: Comic) -> (TestClient, Text) {
+  name = "{artist.name}-app"
+  made = artist.post("{comic.series}/keys", json.object().put("label", name).finish())
+  (as_user(name).with_header("authorization", "Bearer {made.text_at("key")}"), made.text_at("id"))
+}
+
 test "a member starts a series, which needs a title" with scenarios {
   with_server(() => {
     ann = sign_up("ann")
@@ -98,6 +105,23 @@ test "an editor registers editions of one series, until the artist removes them"
   })
 }
 
+test "an artist makes and revokes keys, and an old session needs the password" with scenarios {
+  with_server(() => {
+    ann = sign_up("ann")
+    comic = publish(ann)
+    keys = "{comic.series}/keys"
+    (_, id) = add_app(ann, comic)
+    expect ann.get(keys).text_at("keys.0.id") == id
+    expect sign_up("bo").post(keys, `{"label":"mine"}`).status() == 404
+    expect ann.delete("{keys}/{id}").status() == 204
+    expect ann.get(keys).int_at("keys.size") == 0
+
+    wait(1h)
+    expect ann.post(keys, `{"label":"web"}`).status() == 403
+    expect ann.post(keys, `{"label":"web","password":"ann password"}`).status() == 201
+  })
+}
+
 // The next three tests find each route by themselves. If one can't make a request work, send that
 // route one here.
 fn set_up_customer(name: Str) -> Customer {
@@ -105,6 +129,7 @@ fn set_up_customer(name: Str) -> Customer {
   (editor, dismissed) = (sign_up("{name}-editor"), sign_up("{name}-dismissed"))
   comic = publish(artist)
   _ = add_editor(artist, comic, editor)
+  _ = add_app(artist, comic)
   dismissal = "{comic.series}/editors/{add_editor(artist, comic, dismissed)}"
   Customer {
     people: [artist, editor],
@@ -112,7 +137,7 @@ fn set_up_customer(name: Str) -> Customer {
       (spare, spare.new_request("POST", "/logout", "")),
       (dismissed, artist.new_request("DELETE", dismissal, "")),
     ],
-    refused: [(editor, "/series/:series/editors/*")],
+    refused: [(editor, "/series/:series/editors/*"), (editor, "/series/:series/keys/*")],
   }
 }
 
