@@ -1,9 +1,13 @@
 // Who may do what in a series. Handlers look inside rows only through a Viewer, and don't test the
 // caller themselves.
 import error
+import server/api_keys
+import server/http
 import server/private_rows { Private, Reader }
+import server/saved_state { Tx }
 import ./state { EditionKey, Role, State }
 import ./strip { Strip }
+import ./totals { Totals }
 
 pub type Action = manage_editions | grant_access
 
@@ -26,10 +30,23 @@ pub fn admit_member(state: State, member: Str, series: Str, action: Action) -> V
   Viewer { reader: private_rows.read_as(series) }
 }
 
+// A reader app's key works for one series. Use this only to record events, and send nothing back.
+pub fn admit_app(tx: Tx, caller: http.SignedIn<Text>, series: Str) -> Viewer {
+  claim if succeeds { result.reader.owner == series }
+
+  own_series = error.found(api_keys.team_of(tx.members, caller))
+  if own_series != series { fail error.not_found() }
+  Viewer { reader: private_rows.read_as(own_series) }
+}
+
 pub fn Viewer.open<T: Copy + Owned>(self, stored: Private<T>) -> T {
   stored.read(@reader) else panic("a row that's kept under a series belongs to it")
 }
 
 pub fn edition(state: State, viewer: Viewer, key: EditionKey) -> Strip {
   viewer.open(error.found(state.editions.get(key)))
+}
+
+pub fn edition_totals(state: State, viewer: Viewer, key: EditionKey) -> Totals {
+  viewer.open(state.totals.get(key) else panic("an edition has totals from its start"))
 }

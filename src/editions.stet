@@ -5,8 +5,9 @@ import server/http { Request, Response, SignedIn }
 import server/private_rows { Private }
 import server/verbs { Verbs }
 import ./access
-import ./state { database, EditionName, Episode }
+import ./state { database, EditionKey, EditionName, Episode }
 import ./strip { Strip }
+import ./totals { Totals }
 
 pub fn add_routes(edit router: http.Router<Text>) {
   // allow(mass-assignment): an editor sets every field of a Strip.
@@ -25,12 +26,14 @@ fn register(
 ) -> Response {
   database.write(request, caller, (state, tx) => {
     viewer = access.admit_member(state, tx.user_id, series, :manage_editions)
-    if state.editions.get((series, episode, edition)) is some(stored) {
+    key: EditionKey = (series, episode, edition)
+    if state.editions.get(key) is some(stored) {
       if viewer.open(stored) == strip { return http.json_of(200, strip) }
       fail error.conflict("This edition already has other boundaries.", code: "edition_exists")
     }
 
-    state.editions.insert((series, episode, edition), Private(series, strip))
+    state.editions.insert(key, Private(series, strip))
+    state.totals.insert(key, Private(series, Totals(strip.panels.size)))
     http.json_of(201, strip)
   })
 }

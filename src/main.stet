@@ -16,11 +16,17 @@ import ./accounts
 import ./app_keys
 import ./editions
 import ./editors
+import ./events
 import ./series
 import ./state { database }
 
-// A series' rows can only be read for a caller whom src/access.stet has admitted to it.
-claim never uses private_rows.read_as except [access.admit_member]
+// A series' rows can only be read for a caller whom src/access.stet has admitted to it, and by
+// the rules that check each change.
+claim never uses private_rows.read_as except [
+  access.admit_member,
+  access.admit_app,
+  state.State.rules,
+]
 
 fn add_routes(edit router: http.Router<Text>) {
   accounts.add_routes(edit router)
@@ -28,6 +34,7 @@ fn add_routes(edit router: http.Router<Text>) {
   editors.add_routes(edit router)
   app_keys.add_routes(edit router)
   editions.add_routes(edit router)
+  events.add_routes(edit router)
   router.health("/healthz", () => true)
 }
 

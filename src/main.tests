@@ -4,7 +4,8 @@ import server/access_test { Customer }
 import server/request_search
 import server/scenarios { Reply, TestClient, anonymous, as_user, day, kill, start, wait }
 import server/two_worlds
-import ./samples { five_panels }
+import ./samples { five_panels, seen, sitting }
+import ./scrolling { Event }
 
 fn with_server(scenario: fn()) { scenarios.run(main, scenario) }
 
@@ -38,6 +39,18 @@ fn add_app(artist: TestClient, comic: Comic) -> (TestClient, Text) {
   name = "{artist.name}-app"
   made = artist.post("{comic.series}/keys", json.object().put("label", name).finish())
   (as_user(name).with_header("authorization", "Bearer {made.text_at("key")}"), made.text_at("id"))
+}
+
+fn post_events(app: TestClient, comic: Comic, reader: Str, posted: [Event]) -> Reply {
+  sent = posted.map(event => events.SentEvent {
+    at_ms: event.at_ms,
+    scroll_y: event.screen.top,
+    screen_width: event.screen.width,
+    screen_height: event.screen.height,
+    hidden: event.is_hidden,
+  })
+
+  app.post("{comic.edition}/events", json.encode(events.Batch { reader, events: sent }))
 }
 
 test "a member starts a series, which needs a title" with scenarios {
@@ -122,6 +135,35 @@ test "an artist makes and revokes keys, and an old session needs the password" w
   })
 }
 
+test "a key only posts events, for its own series, until it's revoked" with scenarios {
+  with_server(() => {
+    ann = sign_up("ann")
+    (comic, other) = (publish(ann), publish(ann))
+    (app, key_id) = add_app(ann, comic)
+    expect post_events(app, comic, "r", [seen(0, 0)]).status() == 204
+    expect post_events(app, other, "r", [seen(0, 0)]).status() == 404
+    expect post_events(anonymous(), comic, "r", [seen(0, 0)]).status() == 401
+    expect post_events(ann, comic, "r", [seen(0, 0)]).status() == 401
+    expect app.get(comic.edition).status() == 401
+
+    unregistered = Comic { ..comic, edition: "{comic.series}/episodes/9/editions/ko" }
+    expect post_events(app, unregistered, "r", [seen(0, 0)]).status() == 404
+
+    expect ann.delete("{comic.series}/keys/{key_id}").status() == 204
+    expect post_events(app, comic, "r", [seen(1, 0)]).status() == 401
+  })
+}
+
+test "an event more than five minutes in the future is refused" with scenarios {
+  with_server(() => {
+    ann = sign_up("ann")
+    comic = publish(ann)
+    (app, _) = add_app(ann, comic)
+    expect post_events(app, comic, "r", [seen((Clock.now() + 5m).ms(), 0)]).status() == 204
+    expect post_events(app, comic, "r", [seen((Clock.now() + 6m).ms(), 0)]).status() == 400
+  })
+}
+
 // The next three tests find each route by themselves. If one can't make a request work, send that
 // route one here.
 fn set_up_customer(name: Str) -> Customer {
@@ -129,10 +171,11 @@ fn set_up_customer(name: Str) -> Customer {
   (editor, dismissed) = (sign_up("{name}-editor"), sign_up("{name}-dismissed"))
   comic = publish(artist)
   _ = add_editor(artist, comic, editor)
-  _ = add_app(artist, comic)
+  (app, _) = add_app(artist, comic)
+  expect post_events(app, comic, "{name}-reader", sitting(0, [0, 1000])).status() == 204
   dismissal = "{comic.series}/editors/{add_editor(artist, comic, dismissed)}"
   Customer {
-    people: [artist, editor],
+    people: [artist, editor, app],
     leavers: [
       (spare, spare.new_request("POST", "/logout", "")),
       (dismissed, artist.new_request("DELETE", dismissal, "")),

@@ -1,4 +1,5 @@
 // One reader's attention to each panel of an edition, over all of their sittings.
+import server/store
 import ./scrolling { Event, EventTime, Look, LookTime }
 import ./strip { Depth, Panel, Strip }
 
@@ -14,6 +15,8 @@ pub type Reading {
   pub readonly last_event_ms: EventTime,
 }
   claim @panels.sum(panel => panel.view_ms) == @active_ms
+
+pub Reading is store.Row
 
 // The events have to be in order, as `scrolling.merge` leaves them.
 pub fn Reading.new(events: [Event], strip: Strip) -> Reading {

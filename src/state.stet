@@ -1,9 +1,13 @@
 // The stored data, and the rules that every change to it follows.
 import error
+import server/api_keys
 import server/private_rows { Private }
 import server/saved_state { Tx }
 import server/store
+import ./reading { Reading }
+import ./scrolling { Event }
 import ./strip { Strip }
+import ./totals { Totals }
 
 const max_series_per_artist = 100
 const max_editors_per_series = 100
@@ -27,10 +31,16 @@ pub type Episode = Int where 0 <= it <= 1_000_000  // A prologue is often episod
 pub type EditionName = Text where 1 <= it.char_count() <= 80
 pub type EditionKey = (Text, Int, Text)  // a series' id, an episode and an edition's name
 
+pub type ReaderId = Text where 1 <= it.size <= 128
+pub type ReaderKey = (Text, Int, Text, Text)  // an EditionKey's parts, and a reader's id
+
 // The owner of each Private row is its series.
 pub type State {
   series: store.Table<Text, Series, store.InMemory, SeriesIndexes> = store.Table(),
   pub editions: store.Table<EditionKey, Private<Strip>, store.OnDisk> = store.Table(),
+  pub events: store.Table<ReaderKey, Private<List<Event>>, store.OnDisk> = store.Table(),
+  pub readings: store.Table<ReaderKey, Private<Reading>, store.OnDisk> = store.Table(),
+  pub totals: store.Table<EditionKey, Private<Totals>, store.OnDisk> = store.Table(),
 }
 
 pub State is store.Tables
@@ -76,7 +86,7 @@ pub State is saved_state.Stored {
 
   fn rules(before: State, after: State, edit tx: Tx) {
     // A new table won't compile until it's listed here.
-    State { series, editions } = after
+    State { series, editions, events, readings, totals } = after
 
     own_series = series.all_old_rows(before.series, row => row.artist == tx.user_id)
       and series.all_new_values(before.series, row => row.artist, id => id == tx.user_id)
@@ -116,5 +126,25 @@ pub State is saved_state.Stored {
       few_editions,
       message: "This series has too many editions.",
     )
+
+    by_its_apps = events.all_changes(before.events, ((id, _, _, _), _, row) => {
+      is_for_app_of(tx, id) and row?.owner == id
+    })
+
+    tx.guard_rule("only a series' own apps add to its events", by_its_apps)
+
+    time_read = readings.total_change(before.readings, row => {
+      row.read(private_rows.read_as(row.owner))?.active_ms else panic("an owner can read its row")
+    })
+
+    time_counted = totals.total_change(before.totals, row => {
+      row.read(private_rows.read_as(row.owner))?.active_ms else panic("an owner can read its row")
+    })
+
+    tx.guard_rule("the totals' time moves by as much as the readings'", time_read == time_counted)
   }
+}
+
+fn is_for_app_of(tx: Tx, series: Str) -> Bool {
+  api_keys.list(tx.members, :team(series)).any(key => tx.user_id == "key:{key.id}")
 }

@@ -1,6 +1,6 @@
 // These tests break each rule in `State.rules` on purpose. The routes never do, so nothing else
 // would notice if a rule were weakened or removed.
-import ./samples { five_panels }
+import ./samples { five_panels, sitting }
 
 // Returns whether the rules let `user_id` make this edit, when Ann's series "tower" has episode 0.
 fn is_allowed(user_id: Str, make_edit: fn(edit State)) -> Bool {
@@ -51,4 +51,22 @@ test "a series has at most 10,000 editions" {
 test "a series has at most 100 editors" {
   expect is_allowed("ann", state => for i in 0..100 { state.add_editor("tower", "{i}") })
   expect not is_allowed("ann", state => for i in 0..101 { state.add_editor("tower", "{i}") })
+}
+
+test "not even its artist adds to a series' events" {
+  events = Private("tower", sitting(0, [0]))
+  expect not is_allowed("ann", state => state.events.put(("tower", 0, "ko", "r"), events))
+}
+
+test "a reading isn't saved without its totals" {
+  reading = Reading(sitting(0, [0]), five_panels())
+  var totals = Totals(5)
+  totals.replace(none, reading)
+  with_totals = each(true, false)
+  expect with_totals == is_allowed("ann", state => {
+    state.readings.put(("tower", 0, "ko", "r"), Private("tower", reading))
+    if with_totals {
+      state.totals.put(("tower", 0, "ko"), Private("tower", totals))
+    }
+  })
 }

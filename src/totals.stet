@@ -1,4 +1,5 @@
 // The running totals of an edition's readings, so that a report needn't visit every reader.
+import server/store
 import ./reading { Reading }
 
 pub data PanelTotals { reach: Int = 0, view_ms: Int = 0, rereaders: Int = 0, rereads: Int = 0 }
@@ -12,6 +13,8 @@ pub type Totals {
 }
   claim @by_furthest.size == @panels.size + 1
   claim @panels.sum(panel => panel.view_ms) == @active_ms
+
+pub Totals is store.Row
 
 pub fn Totals.new(panel_count: Size) -> Totals {
   Totals {

@@ -1,0 +1,87 @@
+// The route to which reader apps post scrolling events.
+import error
+import json { Json }
+import server/http { Request, Response, SignedIn }
+import server/private_rows { Private }
+import server/verbs { Verbs }
+import ./access { Viewer }
+import ./reading { Reading }
+import ./scrolling { Event, EventTime }
+import ./state { database, EditionKey, EditionName, Episode, ReaderId, ReaderKey, State }
+import ./strip { Pixels, Screen, ScrollPosition }
+
+const max_readers_per_edition = 10_000_000
+
+// Each post works through all of its reader's events, so this also bounds how long one takes.
+const max_events_per_reader = 20_000
+
+// How far a device's clock may run ahead. A reader with an event in the future would never leave.
+const max_clock_lead = 5m
+
+pub fn add_routes(edit router: http.Router<Text>) {
+  router.with(http.Options { caller_kinds: ["team_key"], max_body: 262_144 }, group => {
+    group.write("POST /series/:series/episodes/:episode/editions/:edition/events", post)
+  })
+}
+
+pub data SentEvent {
+  at_ms: EventTime,
+  scroll_y: ScrollPosition,
+  screen_width: Pixels,
+  screen_height: Pixels,
+  hidden: Bool = false,
+}
+
+fn SentEvent.to_event(self) -> Event {
+  screen = Screen { top: @scroll_y, width: @screen_width, height: @screen_height }
+  Event { at_ms: @at_ms, screen, is_hidden: @hidden }
+}
+
+pub type SentEvents = List<SentEvent> where 1 <= it.size <= 1_000
+pub data Batch is Json { reader: ReaderId, events: SentEvents }
+
+fn post(
+  caller: SignedIn<Text>,
+  request: Request,
+  series: Str,
+  episode: Episode,
+  edition: EditionName,
+  batch: Batch,
+) -> Response {
+  posted = batch.events.map(sent => sent.to_event())
+  database.write(request, caller, (state, tx) => {
+    viewer = access.admit_app(tx, caller, series)
+    if posted.any(event => event.at_ms > (tx.now + max_clock_lead).ms()) {
+      fail error.bad_request("An event is dated in the future.", code: "future_event")
+    }
+
+    record(edit state, viewer, (series, episode, edition), batch.reader, posted)
+    http.empty(204)
+  })
+}
+
+// A late event can change what its neighbors meant, so the reading is worked out afresh from all of
+// the reader's events, and then takes the place of the earlier one in the totals.
+fn record(edit state: State, viewer: Viewer, edition: EditionKey, reader: Str, posted: [Event]) {
+  strip = access.edition(state, viewer, edition)
+  (series, episode, name) = edition
+  key: ReaderKey = (series, episode, name, reader)
+
+  known = state.events.get(key).map(stored => viewer.open(stored)) else []
+  events = scrolling.merge(known, posted)
+  if events == known { return }
+  if events.size > max_events_per_reader {
+    fail error.conflict("This reader has too many events.", code: "too_many_events")
+  }
+
+  reading = Reading(events, strip)
+  var totals = access.edition_totals(state, viewer, edition)
+  totals.replace(state.readings.get(key).map(stored => viewer.open(stored)), reading)
+  if totals.readers() > max_readers_per_edition {
+    fail error.conflict("This edition has too many readers.", code: "too_many_readers")
+  }
+
+  state.events.put(key, Private(series, events))
+  state.readings.put(key, Private(series, reading))
+  state.totals.put(edition, Private(series, totals))
+}
