@@ -9,7 +9,7 @@ import ./state { EditionKey, Role, State }
 import ./strip { Strip }
 import ./totals { Totals }
 
-pub type Action = manage_editions | grant_access
+pub type Action = manage_editions | grant_access | see_reports
 
 table may(role: Role, action: Action) -> Bool {
   :artist | _                => true

@@ -14,6 +14,7 @@ import server/saved_state_disk
 import ./access
 import ./accounts
 import ./app_keys
+import ./depth_map
 import ./editions
 import ./editors
 import ./events
@@ -35,6 +36,7 @@ fn add_routes(edit router: http.Router<Text>) {
   app_keys.add_routes(edit router)
   editions.add_routes(edit router)
   events.add_routes(edit router)
+  depth_map.add_routes(edit router)
   router.health("/healthz", () => true)
 }
 

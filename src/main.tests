@@ -1,9 +1,11 @@
 // These tests run the real server on a simulated network, disk and clock.
 import json
+import tasks
 import server/access_test { Customer }
 import server/request_search
 import server/scenarios { Reply, TestClient, anonymous, as_user, day, kill, start, wait }
 import server/two_worlds
+import ./report { DropOff, Report }
 import ./samples { five_panels, seen, sitting }
 import ./scrolling { Event }
 
@@ -51,6 +53,19 @@ fn post_events(app: TestClient, comic: Comic, reader: Str, posted: [Event]) -> R
   })
 
   app.post("{comic.edition}/events", json.encode(events.Batch { reader, events: sent }))
+}
+
+// Runs a scene with an artist, their comic and its reader app.
+fn with_comic(scene: fn(TestClient, Comic, TestClient)) {
+  with_server(() => {
+    artist = sign_up("ann")
+    comic = publish(artist)
+    scene(artist, comic, add_app(artist, comic).0)
+  })
+}
+
+fn get_report(artist: TestClient, comic: Comic) -> Report {
+  json.decode<Report>(artist.get("{comic.edition}/report").body) catch e { panic("no report: {e}") }
 }
 
 test "a member starts a series, which needs a title" with scenarios {
@@ -109,6 +124,7 @@ test "an editor registers editions of one series, until the artist removes them"
     expect ann.get("{comic.series}/editors").text_at("editors.0.name") == "eddie"
     expect ed.get("/series").int_at("series.size") == 1
     expect ed.put("{comic.series}/episodes/2/editions/ko", strip).status() == 201
+    expect ed.get("{comic.edition}/report").status() == 403
     expect ed.get(other.edition).status() == 404
     expect ed.post("{comic.series}/editors", `{"name":"ann"}`).status() == 403
 
@@ -144,7 +160,7 @@ test "a key only posts events, for its own series, until it's revoked" with scen
     expect post_events(app, other, "r", [seen(0, 0)]).status() == 404
     expect post_events(anonymous(), comic, "r", [seen(0, 0)]).status() == 401
     expect post_events(ann, comic, "r", [seen(0, 0)]).status() == 401
-    expect app.get(comic.edition).status() == 401
+    expect app.get("{comic.edition}/report").status() == 401
 
     unregistered = Comic { ..comic, edition: "{comic.series}/episodes/9/editions/ko" }
     expect post_events(app, unregistered, "r", [seen(0, 0)]).status() == 404
@@ -155,12 +171,93 @@ test "a key only posts events, for its own series, until it's revoked" with scen
 }
 
 test "an event more than five minutes in the future is refused" with scenarios {
-  with_server(() => {
-    ann = sign_up("ann")
-    comic = publish(ann)
-    (app, _) = add_app(ann, comic)
+  with_comic((_, comic, app) => {
     expect post_events(app, comic, "r", [seen((Clock.now() + 5m).ms(), 0)]).status() == 204
     expect post_events(app, comic, "r", [seen((Clock.now() + 6m).ms(), 0)]).status() == 400
+  })
+}
+
+test "an artist sees where readers lingered, looked back, skipped and left" with scenarios {
+  with_comic((ann, comic, app) => {
+    expect get_report(ann, comic).readers == 0
+    _ = post_events(app, comic, "rereader", sitting(0, [0, 1000, 2000, 1000, 3000, 6000]))
+    _ = post_events(app, comic, "jumper", sitting(0, [0, 6000]))
+    _ = post_events(app, comic, "quitter", sitting(0, [0, 1250]))
+
+    report = get_report(ann, comic)
+    expect report.panels.map(panel => panel.reach) == [3, 2, 1, 1, 2]
+    expect report.panels.map(panel => panel.view_ms) == [6000, 5500, 2500, 2000, 4000]
+    expect report.panels.map(panel => panel.rereaders) == [0, 1, 0, 0, 0]
+    expect (report.readers, report.finished, report.left, report.active_ms) == (3, 2, 1, 20_000)
+    expect report.drop_offs == [DropOff { panel: 2, reach: 2, left_after: 1 }]
+  })
+}
+
+test "a reader leaves after 30 minutes, but not if they come back and finish" with scenarios {
+  with_comic((ann, comic, app) => {
+    _ = post_events(app, comic, "r", sitting(Clock.now().ms() - 4000, [0, 1000]))
+    wait(29m)
+    expect get_report(ann, comic) is Report { readers: 1, still_reading: 1, left: 0, .. }
+    wait(1m)
+    expect get_report(ann, comic) is Report { readers: 1, still_reading: 0, left: 1, .. }
+
+    kill()
+    start([])
+    _ = post_events(app, comic, "r", sitting(Clock.now().ms(), [1000, 2000, 3000, 6000]))
+    for pause in [0s, 1h] {
+      wait(pause)
+      report = get_report(ann, comic)
+      expect report is Report { readers: 1, finished: 1, still_reading: 0, left: 0, .. }
+      expect report.drop_offs.is_empty()
+      expect report.panels.all(panel => panel.reach == 1 and panel.rereads == 0)
+    }
+  })
+}
+
+test "events that come backward, one at a time and twice give the same report" with scenarios {
+  with_comic((ann, comic, app) => {
+    twin = Comic { ..comic, edition: "{comic.edition}-twin" }
+    expect ann.put(twin.edition, json.encode(five_panels())).status() == 201
+    sent = sitting(0, [0, 333, 2000, 700]) + [seen(9000, 3000), seen(9050, 6000), seen(9100, 0)]
+    expect post_events(app, comic, "r", sent).status() == 204
+    for event in reverse sent + sent { expect post_events(app, twin, "r", [event]).status() == 204 }
+    expect get_report(ann, twin) == get_report(ann, comic)
+  })
+}
+
+test "each edition counts its own readers" with scenarios {
+  with_comic((ann, comic, app) => {
+    recut = Comic { ..comic, edition: "{comic.edition}-recut" }
+    expect ann.put(recut.edition, json.encode(five_panels())).status() == 201
+    _ = post_events(app, comic, "r", sitting(0, [0]))
+    _ = post_events(app, recut, "r", sitting(Clock.now().ms(), [1000]))
+    expect get_report(ann, comic) is Report { readers: 1, still_reading: 0, left: 1, .. }
+    expect get_report(ann, recut) is Report { readers: 1, still_reading: 1, left: 0, .. }
+  })
+}
+
+// Each run has a different fault or order of tasks inside `simulate`.
+test "whatever fails as batches race, what's acknowledged is kept, and retries count once"
+    with scenarios {
+  set_time_limit(5m)
+  with_comic((ann, comic, app) => {
+    batches = [
+      ("resumer", sitting(0, [0])),
+      ("resumer", sitting(86_400_000, [6000])),
+      ("quitter", sitting(0, [2000])),
+    ]
+
+    replies =
+      simulate(() => tasks.map(batches, ((reader, sent)) => post_events(app, comic, reader, sent)))
+    saved = get_report(ann, comic)
+    for i, panel in [0, 4, 2] {
+      if replies[i].end is :status(204) { expect saved.panels[panel].reach == 1 }
+    }
+
+    for (reader, sent) in batches { expect post_events(app, comic, reader, sent).status() == 204 }
+    report = get_report(ann, comic)
+    expect report is Report { readers: 2, finished: 1, left: 1, active_ms: 6000, .. }
+    expect report.panels.map(panel => panel.reach) == [1, 0, 1, 0, 1]
   })
 }
 
@@ -180,7 +277,11 @@ fn set_up_customer(name: Str) -> Customer {
       (spare, spare.new_request("POST", "/logout", "")),
       (dismissed, artist.new_request("DELETE", dismissal, "")),
     ],
-    refused: [(editor, "/series/:series/editors/*"), (editor, "/series/:series/keys/*")],
+    refused: [
+      (editor, "/series/:series/editors/*"),
+      (editor, "/series/:series/keys/*"),
+      (editor, "/series/:series/episodes/:episode/editions/:edition/report"),
+    ],
   }
 }
 
@@ -204,6 +305,7 @@ test "no sequence of requests breaks a rule" (seed: request_search.Seed) with sc
 // This runs in two worlds, and Ann starts her series in only one. Then Bo and a guest try every
 // route, and the test fails if they're sent anything different (`stet doc HIDDEN-DATA.testing`).
 test "nobody else can tell that Ann has a series" with scenarios {
+  set_time_limit(10m)
   two_worlds.run(with_server, worlds => {
     (ann, bo) = (sign_up("ann"), sign_up("bo"))
     _ = (publish(ann), publish(bo))

@@ -34,12 +34,26 @@ pub type EditionKey = (Text, Int, Text)  // a series' id, an episode and an edit
 pub type ReaderId = Text where 1 <= it.size <= 128
 pub type ReaderKey = (Text, Int, Text, Text)  // an EditionKey's parts, and a reader's id
 
+// Each edition's unfinished readings, by the time of their last event.
+pub data ReadingIndexes { unfinished: store.Index<(Text, Int, Text, Int)> }
+
+pub ReadingIndexes is store.Indexes<ReaderKey, Private<Reading>> {
+  fn add_keys(edit self, key: ReaderKey, stored: Private<Reading>) {
+    (series, episode, name, _) = key
+    reading = stored.read_for_index(@unfinished)
+    if not reading.is_finished() {
+      @unfinished.add((series, episode, name, reading.last_event_ms))
+    }
+  }
+}
+
 // The owner of each Private row is its series.
 pub type State {
   series: store.Table<Text, Series, store.InMemory, SeriesIndexes> = store.Table(),
   pub editions: store.Table<EditionKey, Private<Strip>, store.OnDisk> = store.Table(),
   pub events: store.Table<ReaderKey, Private<List<Event>>, store.OnDisk> = store.Table(),
-  pub readings: store.Table<ReaderKey, Private<Reading>, store.OnDisk> = store.Table(),
+  pub readings: store.Table<ReaderKey, Private<Reading>, store.OnDisk, ReadingIndexes> =
+    store.Table(),
   pub totals: store.Table<EditionKey, Private<Totals>, store.OnDisk> = store.Table(),
 }
 
