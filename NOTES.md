@@ -20,3 +20,14 @@
 5. Events that arrive twice, late or out of order give the same figures, and none that was
    acknowledged is lost.
 6. Nobody else sees my series' figures, and only the editors and apps that I let in can add to it.
+
+## Other rules
+- A reader's events from several devices make one timeline, so no moment is counted twice.
+- Of a reader's events in the same millisecond, a hidden one holds, or else the one furthest down.
+- A reader who has finished stays finished, even if they start again and stop partway.
+- Readings aren't joined across editions, since their panels differ.
+- Drop-offs go by the number of readers lost, and a tie goes to the earlier panel.
+- Registering the same boundaries again gets 200, and different ones get 409.
+- A write that would pass a quota gets 409, and saves nothing.
+- An artist adds an editor without asking them. A removed editor's editions stay, and so do the
+  events from a revoked key.

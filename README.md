@@ -1,3 +1,113 @@
 # Comic Scroll Depth Map
 
 An HTTP service that turns scrolling events into panel-by-panel attention for vertical comics.
+Editors register an edition's panel boundaries, reader apps post timed scroll positions, and the
+artist sees where readers linger, look back or leave.
+
+## Run it
+
+    stet build
+    tmp/main
+
+It listens on `HOST` (127.0.0.1) and `PORT` (8080), and keeps its data in the folder `DATA` (data).
+In another shell:
+
+```sh
+field() { python3 -c "import json, sys; print(json.load(sys.stdin)['$1'])"; }
+api() { key=$1 route=$2; shift 2; curl -s -H "Authorization: Bearer $key" "127.0.0.1:8080$route" "$@"; }
+
+ann=$(curl -s 127.0.0.1:8080/join --json '{"name": "ann", "password": "a long password"}' | field token)
+series=/series/$(api $ann /series --json '{"title": "달의 탑"}' | field id)
+app=$(api $ann $series/keys --json '{"label": "web reader"}' | field key)
+
+edition=$series/episodes/1/editions/ko
+api $ann $edition -X PUT --json '{"width": 800, "panels": [
+  {"top": 0, "bottom": 1200}, {"top": 1400, "bottom": 2600}, {"top": 2800, "bottom": 4000}]}'
+
+api $app $edition/events --json '{"reader": "r-17", "events": [
+  {"at_ms": 1767225600000, "scroll_y": 0, "screen_width": 400, "screen_height": 600},
+  {"at_ms": 1767225603000, "scroll_y": 1400, "screen_width": 400, "screen_height": 600},
+  {"at_ms": 1767225605000, "scroll_y": 1400, "screen_width": 400, "screen_height": 600, "hidden": true}]}'
+
+api $ann $edition/report
+```
+
+That reader jumped to the end, so the three panels have a `reach` of 1, 0 and 1, and a `view_ms` of
+3000, 0 and 2000.
+
+## Routes
+
+`EDITION` stands for `/series/:series/episodes/:episode/editions/:edition`, in which the episode is
+a number and the edition is a name of your choosing. Someone else's series gets 404.
+
+| Route | Who | What for |
+|-|-|-|
+| `POST /join`, `POST /login` | anyone | `{name, password}` gives a bearer `token` |
+| `POST /logout` | a member | Ends that session |
+| `POST`, `GET /series` | a member | `{title}` starts a series. The list includes those that you edit |
+| `POST`, `GET /series/:series/editors`, `DELETE …/:id` | the artist | `{name}` makes a member an editor |
+| `POST`, `GET /series/:series/keys`, `DELETE …/:id` | the artist | `{label}` makes an app's `key`. Ten minutes after logging in, add `password` |
+| `PUT`, `GET EDITION` | the artist, editors | `{width, panels}`, in the artwork's pixels, from top to bottom without overlaps. They can't be changed, so register a recut as another edition |
+| `GET /series/:series/editions?from=&limit=` | the artist, editors | A page of editions. Pass its `next` as `from` |
+| `POST EDITION/events` | an app's key | `{reader, events}` is saved whole or not at all |
+| `GET EDITION/report` | the artist | The depth map |
+
+## What a reader app sends
+
+- `reader` is a pseudonym that stays the same between sittings, which is how they're joined.
+- Send an event when the episode opens or comes back into view, at least four times a second while
+  it scrolls, and when it stops. Send one with `"hidden": true` when it's closed or covered, or the
+  last view gets no time.
+- `scroll_y` is how far the screen's top is below the strip's top, and `screen_width` is the width
+  at which the strip is drawn. They and `screen_height` are whole numbers of the device's pixels.
+- `at_ms` is milliseconds since 1970, at most five minutes ahead of the server's clock. Events may
+  be late, out of order or repeated.
+
+## What the report means
+
+- **A flick** gets no time. It's a view that's held for under a second, and left at over two screens
+  a second.
+- **An idle screen** gets only its first 30 seconds. A hidden app gets none, and nor does a silence
+  of 30 minutes or more.
+- **`active_ms`** is the rest of the time in which some panel was on screen. It's shared out as each
+  panel's **`view_ms`**, by visible height.
+- **`reach`** counts those who read a panel: half of it showed, or it filled half of the screen, for
+  300 ms of one visit.
+- **`rereads`** counts the times that someone read it again after looking at a screen without it,
+  and **`rereaders`** counts those people.
+- Of the **`readers`**, those who read the last panel have **`finished`**. The others are
+  **`still_reading`** until 30 minutes after their last event, and have then **`left`**. They count
+  in the **`left_after`** of the furthest panel that they read, or in **`left_before_reading`**.
+- **`drop_offs`** lists up to three panels after which the most readers left, worst first.
+
+The limits are 100 series for an artist; 100 editors, 100 keys and 10,000 editions for a series; 500
+panels and 10 million readers for an edition; 1,000 events in a post; and 20,000 for one reader of
+one edition.
+
+## What's proved, and what's tested
+
+Proved, for every input:
+
+- A panel that none of a reader's events had on screen gets no time from them and isn't read, and a
+  panel that they haven't read gains no reach from them.
+- The panels' times add up exactly to the active time: in a reading, in an edition's totals and in
+  the report. Each share of a look is within a millisecond of its exact proportion.
+- When a finished reading replaces an earlier one in the totals, the reader stops counting where
+  they had stopped, and is still one reader. The report's finished, still reading and left add up
+  to its readers. Finding the earlier reading, and finding who was seen recently, are only tested.
+- Joining new events to a reader's earlier ones loses none and invents none.
+- A report is only made for a member whose role in the series is artist. Sign-in, looking up that
+  role, and matching an app's key to its series are only tested.
+
+Checked on every change: only its artist changes a series, only its artist and editors register
+editions, only its apps add events, and registered boundaries never move.
+
+Only tested: flicks (including one that passes over every panel), idle time, rereads, the choice of
+drop-offs, that the order and repeats of events don't matter, and that acknowledged events survive
+races, crashes and disk faults. The limit of 10 million readers isn't tested.
+
+## The code
+
+In src/, the calculation runs from strip.stet (geometry) through scrolling.stet (events to looks),
+reading.stet (one reader) and totals.stet (all readers) to report.stet. state.stet has the stored
+data, access.stet says who may do what, and the rest are routes.
