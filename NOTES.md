@@ -25,6 +25,7 @@
 - A reader's events from several devices make one timeline, so no moment is counted twice.
 - Of a reader's events in the same millisecond, a hidden one holds, or else the one furthest down.
 - A reader who has finished stays finished, even if they start again and stop partway.
+- A later event can take back a read of under a second, by showing that it was part of a flick.
 - Readings aren't joined across editions, since their panels differ.
 - Drop-offs go by the number of readers lost, and a tie goes to the earlier panel.
 - Registering the same boundaries again gets 200, and different ones get 409.

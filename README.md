@@ -89,9 +89,11 @@ one edition.
 Proved, for every input:
 
 - A panel that none of a reader's events had on screen gets no time from them and isn't read, and a
-  panel that they haven't read gains no reach from them.
+  panel that they haven't read gains no reach from them. Scaling a screen to the artwork is only
+  tested.
 - The panels' times add up exactly to the active time: in a reading, in an edition's totals and in
-  the report. Each share of a look is within a millisecond of its exact proportion.
+  the report. Each share of a look is within a millisecond of its exact proportion. Which time
+  counts as active is only tested.
 - When a finished reading replaces an earlier one in the totals, the reader stops counting where
   they had stopped, and is still one reader. The report's finished, still reading and left add up
   to its readers. Finding the earlier reading, and finding who was seen recently, are only tested.
