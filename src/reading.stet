@@ -54,7 +54,7 @@ pub fn Reading.is_finished(self) -> Bool { @panels.last() is some(panel) and pan
 
 spec fn was_skipped(panel: Panel, events: [Event], strip: Strip) -> Bool {
   every event in events {
-    event.is_hidden or not event.screen.view(strip.width).shows(panel)
+    event.is_hidden or not event.screen.overlaps(panel, strip.width)
   }
 }
 

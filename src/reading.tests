@@ -1,4 +1,4 @@
-import ./samples { Move, events_of, five_panels, hidden, seen, sitting }
+import ./samples { Device, Move, events_of, five_panels, hidden, seen, seen_on, sitting }
 
 fn reads_in(events: [Event]) -> List<Int> {
   Reading(events, five_panels()).panels.map(panel => Int(panel.reads))
@@ -46,6 +46,44 @@ test "looking back is a reread, but nudging the screen or resuming isn't" {
   expect reads_in(sitting(0, [0, 1000, 2000, 1000, 3000, 1000])) == [1, 3, 1, 1, 0]
   expect reads_in(sitting(0, [400, 600, 400, 600])) == [1, 1, 0, 0, 0]
   expect reads_in(sitting(0, [0, 1000]) + sitting(86_400_000, [1000, 2000])) == [1, 1, 1, 0, 0]
+}
+
+test "jumping to the end skips the same panels on any screen" {
+  device = each(Device.all)
+  events = [seen_on(device, 0, -800), seen_on(device, 2000, 6000), hidden(4000, 6000)]
+  expect times_in(events)[1..] == [0, 0, 0, 2000]
+  expect reads_in(events)[1..] == [0, 0, 0, 1]
+}
+
+test "a screen of the same shape gives the same reading at any scale" {
+  device = each(Device.phone, Device.tablet)
+  on_desktop = sitting(0, [0, 250, 1500, 0, 6000])
+  events = on_desktop.map(event => {
+    Event { ..seen_on(device, event.at_ms, event.screen.top), is_hidden: event.is_hidden }
+  })
+
+  expect times_in(events) == [5500, 1500, 1000, 0, 2000]
+  expect Reading(events, five_panels()) == Reading(on_desktop, five_panels())
+}
+
+test "turning the phone partway changes what's shown, and isn't a flick or a reread" {
+  // Upright it shows 250 to 1,250 of the artwork, and on its side about 250 to 890.
+  events = [
+    seen_on(:phone, 0, 250),
+    seen_on(:turned_phone, 400, 250),
+    seen_on(:phone, 800, 250),
+    hidden(1200, 250),
+  ]
+
+  expect times_in(events) == [1000, 200, 0, 0, 0]
+  expect reads_in(events) == [1, 0, 0, 0, 0]
+}
+
+test "making the window taller brings the next panel into view" {
+  taller = Event { at_ms: 2000, screen: strip.Screen { top: 0, width: 800, height: 2000 } }
+  events = [seen(0, 0), taller, hidden(4000, 0)]
+  expect times_in(events) == [3000, 1000, 0, 0, 0]
+  expect reads_in(events) == [1, 1, 0, 0, 0]
 }
 
 test "the panels' times add up to the active time" (first: Move, moves: List<Move>) {

@@ -15,6 +15,21 @@ pub fn seen(at_ms: Int, top: Int) -> Event {
 
 pub fn hidden(at_ms: Int, top: Int) -> Event { Event { ..seen(at_ms, top), is_hidden: true } }
 
+// Only the first is as wide as the artwork, and the last two don't scale to whole pixels.
+pub table Device | width: Int | height: Int {
+  desktop        | 800        | 1000
+  phone          | 400        | 500
+  tablet         | 1600       | 2000
+  turned_phone   | 500        | 400
+  narrow_phone   | 393        | 851
+}
+
+// An event from a device that's scrolled to `top`, in the artwork's pixels.
+pub fn seen_on(device: Device, at_ms: Int, top: Int) -> Event {
+  screen = Screen { top: top * device.width / 800, width: device.width, height: device.height }
+  Event { at_ms, screen }
+}
+
 // The events of a reader who spends two seconds at each position, and then closes the app.
 pub fn sitting(start_ms: Int, tops: [Int]) -> List<Event> {
   var events = List.filled_by(tops.size, i => seen(start_ms + i * 2000, tops[i]))
@@ -26,6 +41,7 @@ pub table Pause | ms: Int {
   tie           | 0
   frame         | 17
   short         | 251
+  glance        | 499
   rest          | 2_003
   idle          | 45_000
   away          | 7_200_000
@@ -34,13 +50,16 @@ pub table Pause | ms: Int {
 pub type Place = Int where -3 <= it <= 25
 
 // A generated reader's next event. There are few pauses and places, so that they often coincide.
-pub data Move { pause: Pause, place: Place, is_hidden: Bool }
+// Without a place or a device, it keeps the last one.
+pub data Move { pause: Pause, place: Place?, device: Device?, is_hidden: Bool }
 
 pub fn events_of(moves: [Move]) -> List<Event> {
-  var events = List<Event>(), at_ms = 0
+  var events = List<Event>(), at_ms = 0, place = 0, device = Device.desktop
   for move in moves {
     at_ms += move.pause.ms
-    events.push(Event { ..seen(at_ms, move.place * 333), is_hidden: move.is_hidden })
+    place = move.place else place
+    device = move.device else device
+    events.push(Event { ..seen_on(device, at_ms, place * 333), is_hidden: move.is_hidden })
   }
 
   events

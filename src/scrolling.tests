@@ -1,5 +1,5 @@
 import random
-import ./samples { Move, events_of, hidden, seen }
+import ./samples { Device, Move, events_of, hidden, seen, seen_on }
 
 // The top of each view that was looked at, with its time.
 fn looked_at(events: [Event]) -> List<(Int, Int)> {
@@ -23,6 +23,15 @@ test "a flick is faster than two screens a second, and rests for less than a sec
   expect looked_at([seen(0, 0), seen(250, 501)]) == []
   expect looked_at([seen(0, 0), seen(999, 90_000)]) == []
   expect looked_at([seen(0, 0), seen(1000, 90_000)]) == [(0, 1000)]
+}
+
+test "a flick's speed is in screens of the device that it's on" {
+  device = each(Device.all)
+  for (scroll_y, is_look) in [(device.height / 2 - 2, true), (device.height / 2 + 2, false)] {
+    start = seen_on(device, 0, 0)
+    moved = Event { at_ms: 250, screen: Screen { ..start.screen, top: scroll_y } }
+    expect looked_at([start, moved]).size == if is_look { 1 } else { 0 }
+  }
 }
 
 test "a still screen gets 30 seconds at most, however often it's reported" {

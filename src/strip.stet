@@ -37,10 +37,19 @@ type Edge = Int where -(1 << 44) <= it <= 1 << 44
 pub data View { top: Edge, bottom: Edge }
 
 pub fn Screen.view(self, strip_width: Pixels) -> View {
+  // Each edge is where the screen's edge falls on the artwork, rounded down.
+  claim result.top * @width <= @top * strip_width < (result.top + 1) * @width
+  claim result.bottom * @width <= (@top + @height) * strip_width < (result.bottom + 1) * @width
+
   View {
     top: (@top * strip_width).floor_div(@width),
     bottom: ((@top + @height) * strip_width).floor_div(@width),
   }
+}
+
+// Whether any of a panel is on the screen. It doesn't round, and shares nothing with `view`.
+pub spec fn Screen.overlaps(self, panel: Panel, strip_width: Pixels) -> Bool {
+  @top * strip_width < panel.bottom * @width and panel.top * @width < (@top + @height) * strip_width
 }
 
 pub fn View.visible_height(self, panel: Panel) -> Depth {
