@@ -23,7 +23,8 @@
 
 ## Other rules
 - A reader's events from several devices make one timeline, so no moment is counted twice.
-- Of a reader's events in the same millisecond, a hidden one holds, or else the one furthest down.
+- Of a reader's events in the same millisecond, a hidden one holds, or else the one furthest down
+  the artwork. The others change nothing.
 - A reader who has finished stays finished, even if they start again and stop partway.
 - A later event can take back a read of under a second, by showing that it was part of a flick.
 - Readings aren't joined across editions, since their panels differ.

@@ -17,8 +17,12 @@ pub type EventTime = Int where 0 <= it <= 1 << 48
 // A hidden event says that the reader closed the episode, or put the app in the background.
 pub data Event { at_ms: EventTime, screen: Screen, is_hidden: Bool = false }
 
-// Joins a reader's new events to their earlier ones, in order of time and without repeats. Ties are
-// sorted too, so that the order of arrival never matters.
+// Events go by time. Ties are ranked too, so that the order of arrival never matters.
+fn Event.rank(self) -> (Int, Bool, Int, Int, Int, Int) {
+  (@at_ms, @is_hidden, @screen.progress(), @screen.top, @screen.width, @screen.height)
+}
+
+// Joins a reader's new events to their earlier ones, in order and without repeats.
 pub fn merge(earlier: [Event], posted: [Event]) -> List<Event> {
   claim every event in earlier { result.has(event) }
   claim every event in posted { result.has(event) }
@@ -26,9 +30,21 @@ pub fn merge(earlier: [Event], posted: [Event]) -> List<Event> {
 
   var events = copy earlier
   events.extend(posted)
-  events.sort_by(it => (it.at_ms, it.is_hidden, it.screen.top, it.screen.width, it.screen.height))
+  events.sort_by(event => event.rank())
   events.dedup()
   events
+}
+
+// The event that holds in each millisecond, which is the last in rank. The others change nothing.
+fn timeline(events: [Event]) -> List<Event> {
+  claim every event in result { events.has(event) }
+
+  var holding = List<Event>()
+  for i, event in events {
+    if events.get(i + 1)?.at_ms != event.at_ms { holding.push(event) }
+  }
+
+  holding
 }
 
 // A time for which the screen stood still, and how far it then moved.
@@ -79,7 +95,7 @@ pub data Look { view: View, ms: LookTime }
 pub fn looks(events: [Event], strip_width: Pixels) -> List<Look> {
   claim every look in result { was_on_screen(look.view, events, strip_width) }
 
-  stays(events, strip_width).filter_map(stay => {
+  stays(timeline(events), strip_width).filter_map(stay => {
     if stay.held_ms == 0 or stay.is_flick() { return none }
     Look { view: stay.view, ms: min(stay.held_ms, idle_after_ms) }
   })

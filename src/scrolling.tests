@@ -50,6 +50,36 @@ test "a silence of 30 minutes gets no time" {
   expect looked_at([seen(0, 0), seen(500, 0), seen(9_000_000, 9000)]) == [(0, 500)]
 }
 
+test "a reader's devices make one timeline, so no moment is counted twice" {
+  on_phone = [seen_on(:phone, 0, 0), seen_on(:phone, 4000, 1000), hidden(8000, 1000)]
+  on_tablet = [seen_on(:tablet, 2000, 3000), seen_on(:tablet, 6000, 6000)]
+  expect looked_at(merge(on_phone, on_tablet))
+    == [(0, 2000), (3000, 2000), (1000, 2000), (6000, 2000)]
+}
+
+// What was looked at, when two events of one millisecond arrive in either order among others.
+fn with_tie(a: Event, b: Event, others: [Event]) -> List<(Int, Int)> {
+  (first, second) = each((a, b), (b, a))
+  looked_at(merge(merge(others, [first]), [second]))
+}
+
+test "within a millisecond, a hidden event holds" {
+  expect with_tie(hidden(0, 0), seen(0, 6000), [hidden(2000, 6000)]) == []
+}
+
+test "or else the one furthest down the artwork, whatever its screen's scale" {
+  (upper, lower) = (each(Device.all), each(Device.phone, Device.tablet))
+  expect with_tie(seen_on(upper, 0, 2000), seen_on(lower, 0, 3000), [hidden(2000, 0)])
+    == [(3000, 2000)]
+}
+
+test "an event that doesn't hold neither makes a flick nor wakes an idle screen" {
+  expect with_tie(seen(400, 0), seen(400, 6000), [seen(0, 6000), hidden(800, 6000)])
+    == [(6000, 800)]
+  expect with_tie(seen(30_000, 0), seen(30_000, 1000), [seen(0, 1000), hidden(60_000, 1000)])
+    == [(1000, 30_000)]
+}
+
 test "nobody looks for longer than the time that passed" (moves: List<Move>) {
   events = merge([], events_of(moves))
   expect looks(events, 800).sum(look => look.ms) <= moves.sum(move => move.pause.ms)

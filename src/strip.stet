@@ -47,6 +47,10 @@ pub fn Screen.view(self, strip_width: Pixels) -> View {
   }
 }
 
+// Orders screens of any width by how far down the artwork they are. No width is over 100,000, so
+// this scale tells apart any two positions that differ.
+pub fn Screen.progress(self) -> Int { (@top * 10_000_000_000).floor_div(@width) }
+
 // Whether any of a panel is on the screen. It doesn't round, and shares nothing with `view`.
 pub spec fn Screen.overlaps(self, panel: Panel, strip_width: Pixels) -> Bool {
   @top * strip_width < panel.bottom * @width and panel.top * @width < (@top + @height) * strip_width
