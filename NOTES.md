@@ -3,6 +3,9 @@
 ## Open questions
 - **Has a reader who jumps to the end finished?** Here they have, if they stay long enough to read
   the last panel. The panels that they skipped stay unread.
+- **Can a finish be taken back?** Not by anything that the reader does afterward. But an event that
+  arrives late can show that they only flicked past the last panel. Keeping that finish would break
+  rules 4 and 5, so here it goes.
 - **What is a flick, an idle screen, a read panel, or a reader who has left?** SPEC.md gives no
   numbers. Those in README.md are guesses, and haven't been tried on real readers.
 - **May editors see the figures?** SPEC.md gives them to artists, so here they may not.
@@ -25,8 +28,11 @@
 - A reader's events from several devices make one timeline, so no moment is counted twice.
 - Of a reader's events in the same millisecond, a hidden one holds, or else the one furthest down
   the artwork. The others change nothing.
-- A reader who has finished stays finished, even if they start again and stop partway.
-- A later event can take back a read of under a second, by showing that it was part of a flick.
+- A reader who has finished stays finished, whatever they do afterward, even if they start again and
+  stop partway. Nothing that they do afterward takes back a read.
+- So a view that's still on screen counts only once it has lasted a second, and can't be a flick.
+- An event that arrives late, dated no later than the reader's last, can take back a read or a
+  finish, by showing that it never happened, as when it was part of a flick.
 - Readings aren't joined across editions, since their panels differ.
 - Drop-offs go by the number of readers lost, and a tie goes to the earlier panel.
 - Registering the same boundaries again gets 200, and different ones get 409.

@@ -214,6 +214,20 @@ test "a reader leaves after 30 minutes, but not if they come back and finish" wi
   })
 }
 
+test "a reader isn't counted as finished and then as having left, as their events come in"
+    with scenarios {
+  with_comic((ann, comic, app) => {
+    var finished = List<Int>()
+    flicked_back = [seen(0, 6000), seen(500, 6000), seen(600, 0)]
+    for event in flicked_back + sitting(5000, [6000]) + sitting(86_400_000, [0]) {
+      expect post_events(app, comic, "r", [event]).status() == 204
+      finished.push(get_report(ann, comic).finished)
+    }
+
+    expect finished == [0, 0, 0, 0, 1, 1, 1]
+  })
+}
+
 test "events that come backward, one at a time and twice give the same report" with scenarios {
   with_comic((ann, comic, app) => {
     twin = Comic { ..comic, edition: "{comic.edition}-twin" }

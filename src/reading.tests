@@ -86,6 +86,37 @@ test "making the window taller brings the next panel into view" {
   expect reads_in(events) == [1, 1, 0, 0, 0]
 }
 
+test "a reader who has finished stays finished, though they start again and stop partway" {
+  again = Reading(sitting(0, [0, 6000]) + sitting(86_400_000, [0, 1000]), five_panels())
+  expect again.is_finished() and again.furthest() == 5
+}
+
+test "a view that may yet be part of a flick isn't a read, so what comes next can't undo it" {
+  so_far = [seen(0, 6000), seen(500, 6000)]
+  expect reads_in(so_far) == [0, 0, 0, 0, 0]
+  expect reads_in(so_far + [seen(600, 0)]) == [0, 0, 0, 0, 0]
+  expect reads_in(so_far + [hidden(600, 6000)]) == [0, 0, 0, 0, 1]
+  expect reads_in(so_far + [seen(999, 6000)]) == [0, 0, 0, 0, 0]
+  expect reads_in(so_far + [seen(1000, 6000)]) == [0, 0, 0, 0, 1]
+}
+
+test "an event that arrives late can take back a read, by showing that it was part of a flick" {
+  arrived = sitting(0, [6000])
+  expect Reading(arrived, five_panels()).is_finished()
+  expect not Reading(scrolling.merge(arrived, [seen(500, 0)]), five_panels()).is_finished()
+}
+
+test "nothing that a reader does later takes away a read or any time" (moves: List<Move>) {
+  events = scrolling.merge([], events_of(moves))
+  for end in 1..events.size {
+    if events[end - 1].at_ms == events[end].at_ms { continue }
+    for i in 0..5 {
+      expect reads_in(events[..end])[i] <= reads_in(events)[i]
+      expect times_in(events[..end])[i] <= times_in(events)[i]
+    }
+  }
+}
+
 test "the panels' times add up to the active time" (first: Move, moves: List<Move>) {
   events = scrolling.merge([], events_of([first] + moves))
   expect times_in(events).sum() == Reading(events, five_panels()).active_ms

@@ -64,7 +64,10 @@ fn stays(events: [Event], strip_width: Pixels) -> List<Stay> {
     has_gone = silence_ms >= gone_after_ms
     if not has_gone { held_ms += silence_ms }
 
-    if has_gone or next.is_hidden or next.screen != event.screen or i == events.size - 1 {
+    // A stay that's still going on is left out until it's too long to be a flick. Otherwise the
+    // reader's next move could take back a read, and with it their finish.
+    has_ended = has_gone or next.is_hidden or next.screen != event.screen
+    if has_ended or (i == events.size - 1 and held_ms >= rest_ms) {
       view = event.screen.view(strip_width)
       moved_by = if has_gone { 0 } else { (next.screen.view(strip_width).top - view.top).abs() }
       found.push(Stay { view, held_ms, moved_by })
