@@ -18,9 +18,9 @@ pub type Reading {
 
 pub Reading is store.Row
 
-// The events have to be in order, as `scrolling.merge` leaves them.
 pub fn Reading.new(events: [Event], strip: Strip) -> Reading {
   require not events.is_empty()
+  proved require scrolling.is_merged(events)
   claim result.panels.size == strip.panels.size
 
   // A panel that no event had on screen gets no time and isn't read, wherever the reader went next.

@@ -27,6 +27,7 @@ pub fn merge(earlier: [Event], posted: [Event]) -> List<Event> {
   claim every event in earlier { result.has(event) }
   claim every event in posted { result.has(event) }
   claim every event in result { earlier.has(event) or posted.has(event) }
+  claim is_merged(result)
 
   var events = copy earlier
   events.extend(posted)
@@ -35,16 +36,65 @@ pub fn merge(earlier: [Event], posted: [Event]) -> List<Event> {
   events
 }
 
+pub spec fn is_merged(events: [Event]) -> Bool {
+  events.strictly_sorted((a, b) => a.rank() < b.rank())
+}
+
+// The same events merge into the same list, in whatever order and batches, and however often, they
+// arrive.
+pub proof fn arrival_is_ignored(a: [Event], a_posted: [Event], b: [Event], b_posted: [Event]) {
+  require every event in a + a_posted { (b + b_posted).has(event) }
+  require every event in b + b_posted { (a + a_posted).has(event) }
+  claim merge(a, a_posted) == merge(b, b_posted)
+
+  same_members_sorted(merge(a, a_posted), merge(b, b_posted), (x, y) => x.rank() < y.rank())
+}
+
 // The event that holds in each millisecond, which is the last in rank. The others change nothing.
 fn timeline(events: [Event]) -> List<Event> {
+  proved require is_merged(events)
   claim every event in result { events.has(event) }
+  claim result.strictly_sorted((a, b) => a.at_ms < b.at_ms)
+  claim every event in events {
+    any holder in result { holder.at_ms == event.at_ms }
+  }
+
+  claim every holder in result {
+    every event in events {
+      if event.at_ms == holder.at_ms { outranks(holder, event) }
+    }
+  }
 
   var holding = List<Event>()
   for i, event in events {
+    invariant every earlier in events[..i] {
+      events.get(i)?.at_ms == earlier.at_ms or holding.any(holder => holder.at_ms == earlier.at_ms)
+    }
+
+    invariant every holder in holding {
+      every other in events {
+        if other.at_ms == holder.at_ms { other.rank() <= holder.rank() }
+      }
+    }
+
     if events.get(i + 1)?.at_ms != event.at_ms { holding.push(event) }
   }
 
+  prove every a in holding {
+    every b in events {
+      if b.rank() <= a.rank() and a.at_ms == b.at_ms { outranks(a, b) }
+    }
+  } by {
+    strip.progress_is_exact(b.screen, a.screen)
+  }
+
   holding
+}
+
+// A hidden event wins a tie, or else the one that's further down the artwork.
+spec fn outranks(a: Event, b: Event) -> Bool {
+  if a.is_hidden != b.is_hidden { return a.is_hidden }
+  a.screen.top * b.screen.width >= b.screen.top * a.screen.width
 }
 
 // A time for which the screen stood still, and how far it then moved.
@@ -94,8 +144,9 @@ pub type LookTime = Int where 0 < it <= idle_after_ms
 // A view that the reader paid attention to, and for how long.
 pub data Look { view: View, ms: LookTime }
 
-// Leaves out flicks and idle time. The events have to be in order, as `merge` leaves them.
+// Leaves out flicks and idle time.
 pub fn looks(events: [Event], strip_width: Pixels) -> List<Look> {
+  proved require is_merged(events)
   claim every look in result { was_on_screen(look.view, events, strip_width) }
 
   stays(timeline(events), strip_width).filter_map(stay => {
