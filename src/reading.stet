@@ -1,6 +1,7 @@
 // One reader's attention to each panel of an edition, over all of their sittings.
 import server/store
-import ./scrolling { Event, EventTime, Look, LookTime }
+import ./attention_rules { fresh_views, is_flicked_past, shown_ms, total_shown_ms }
+import ./scrolling { Event, EventTime, Look, LookTime, timeline }
 import ./strip { Depth, Panel, Strip }
 
 // A panel has been read once enough of it has shown for this long in one visit.
@@ -30,7 +31,39 @@ pub fn Reading.new(events: [Event], strip: Strip) -> Reading {
     }
   }
 
+  // Nor does one that was only ever flicked past.
+  claim every i in 0..strip.panels.size {
+    if was_only_flicked_past(strip.panels[i], timeline(events), strip) {
+      result.panels[i].reads == 0 and result.panels[i].view_ms == 0
+    }
+  }
+
+  // A panel that they rested on for a second is read, whatever they did before or afterward.
+  claim every i in 0..strip.panels.size {
+    if was_rested_on(strip.panels[i], timeline(events), strip) {
+      result.panels[i].reads > 0 and result.active_ms >= 1_000
+    }
+  }
+
+  // No moment counts twice, or while the app is hidden, and a still screen gets 30 seconds at most.
+  claim result.active_ms <= events[events.size - 1].at_ms - events[0].at_ms
+  claim result.active_ms <= total_shown_ms(timeline(events))
+  claim result.active_ms <= 30_000 * fresh_views(timeline(events))
+
+  claim every event in events { event.at_ms <= result.last_event_ms }
+  claim any event in events { event.at_ms == result.last_event_ms }
+
+  proof attention_rules.shown_within_span(timeline(events))
   looks = scrolling.looks(events, strip.width)
+  prove every panel in strip.panels {
+    every look in looks {
+      if look.view.shows(panel) {
+        not was_skipped(panel, events, strip)
+          and not was_only_flicked_past(panel, timeline(events), strip)
+      }
+    }
+  }
+
   times = view_times(looks, strip.panels)
   Reading {
     panels: List.filled_by(times.size, i => {
@@ -55,6 +88,20 @@ pub fn Reading.is_finished(self) -> Bool { @panels.last() is some(panel) and pan
 spec fn was_skipped(panel: Panel, events: [Event], strip: Strip) -> Bool {
   every event in events {
     event.is_hidden or not event.screen.overlaps(panel, strip.width)
+  }
+}
+
+spec fn was_only_flicked_past(panel: Panel, events: [Event], strip: Strip) -> Bool {
+  every i, event in events {
+    event.is_hidden
+      or not event.screen.overlaps(panel, strip.width)
+      or is_flicked_past(events, i, strip.width)
+  }
+}
+
+spec fn was_rested_on(panel: Panel, events: [Event], strip: Strip) -> Bool {
+  any i, event in events {
+    shown_ms(events, i) >= 1_000 and event.screen.view(strip.width).shows_enough_of(panel)
   }
 }
 

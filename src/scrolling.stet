@@ -1,4 +1,7 @@
 // Turns one reader's scrolling events into the views that they really looked at.
+import ./attention_rules {
+  is_flicked_past, is_still, shown_ms, total_shown_ms, fresh_views, was_held,
+}
 import ./strip { Pixels, Screen, View }
 
 // A screen that hasn't moved for this long is idle.
@@ -51,7 +54,7 @@ pub proof fn arrival_is_ignored(a: [Event], a_posted: [Event], b: [Event], b_pos
 }
 
 // The event that holds in each millisecond, which is the last in rank. The others change nothing.
-fn timeline(events: [Event]) -> List<Event> {
+pub fn timeline(events: [Event]) -> List<Event> {
   proved require is_merged(events)
   claim every event in result { events.has(event) }
   claim result.strictly_sorted((a, b) => a.at_ms < b.at_ms)
@@ -103,10 +106,39 @@ data Stay { view: View, held_ms: Size, moved_by: Size }
 // The screen is taken to stay where an event put it until the next one. Nothing is assumed about
 // the positions in between, which is why a jump shows none of the panels that it passes.
 fn stays(events: [Event], strip_width: Pixels) -> List<Stay> {
+  proved require events.strictly_sorted((a, b) => a.at_ms < b.at_ms)
+  claim result.sum(stay => stay.held_ms) <= total_shown_ms(events)
+  claim result.size <= fresh_views(events)
   claim every stay in result { was_on_screen(stay.view, events, strip_width) }
+  claim every stay in result { stay.is_flick() or was_held(stay.view, events, strip_width) }
+
+  claim every i in 0..events.size {
+    if shown_ms(events, i) >= 1_000 {
+      any stay in result {
+        stay.view == events[i].screen.view(strip_width) and stay.held_ms >= shown_ms(events, i)
+      }
+    }
+  }
 
   var found = List<Stay>(), held_ms = 0
   for i in 1..events.size {
+    invariant held_ms >= 0
+    invariant i == events.size or (held_ms > 0) == is_still(events, i - 1)
+    invariant found.sum(stay => stay.held_ms) + held_ms
+      <= range_list(0, i - 1).sum(j => shown_ms(events, j))
+    invariant found.size + (if held_ms > 0 { 1 } else { 0 })
+      <= range_list(0, i - 1).count(j => not is_still(events, j))
+    invariant every j in 0..i - 1 {
+      if shown_ms(events, j) >= 1_000 {
+        (i < events.size
+            and held_ms >= shown_ms(events, j)
+            and events[j].screen == events[i - 1].screen)
+          or any stay in found {
+            stay.view == events[j].screen.view(strip_width) and stay.held_ms >= shown_ms(events, j)
+          }
+      }
+    }
+
     (event, next) = (events[i - 1], events[i])
     if event.is_hidden { continue }
 
@@ -120,7 +152,13 @@ fn stays(events: [Event], strip_width: Pixels) -> List<Stay> {
     if has_ended or (i == events.size - 1 and held_ms >= rest_ms) {
       view = event.screen.view(strip_width)
       moved_by = if has_gone { 0 } else { (next.screen.view(strip_width).top - view.top).abs() }
-      found.push(Stay { view, held_ms, moved_by })
+      stay = Stay { view, held_ms, moved_by }
+      prove if is_flicked_past(events, i - 1, strip_width) {
+        held_ms == silence_ms and stay.is_flick()
+      }
+
+      prove stay.is_flick() or was_held(view, events, strip_width)
+      found.push(stay)
       held_ms = 0
     }
   }
@@ -147,10 +185,19 @@ pub data Look { view: View, ms: LookTime }
 // Leaves out flicks and idle time.
 pub fn looks(events: [Event], strip_width: Pixels) -> List<Look> {
   proved require is_merged(events)
+  claim result.sum(look => look.ms) <= total_shown_ms(timeline(events))
+  claim result.sum(look => look.ms) <= 30_000 * fresh_views(timeline(events))
   claim every look in result { was_on_screen(look.view, events, strip_width) }
+  claim every look in result { was_held(look.view, timeline(events), strip_width) }
+  claim every i, event in timeline(events) {
+    if shown_ms(timeline(events), i) >= 1_000 {
+      any look in result {
+        look.view == event.screen.view(strip_width) and look.ms >= 1_000
+      }
+    }
+  }
 
-  stays(timeline(events), strip_width).filter_map(stay => {
-    if stay.held_ms == 0 or stay.is_flick() { return none }
-    Look { view: stay.view, ms: min(stay.held_ms, idle_after_ms) }
-  })
+  stays(timeline(events), strip_width)
+    .filter(stay => stay.held_ms > 0 and not stay.is_flick())
+    .map(stay => Look { view: stay.view, ms: min(stay.held_ms, idle_after_ms) })
 }

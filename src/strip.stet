@@ -40,6 +40,9 @@ pub fn Screen.view(self, strip_width: Pixels) -> View {
   // Each edge is where the screen's edge falls on the artwork, rounded down.
   claim result.top * @width <= @top * strip_width < (result.top + 1) * @width
   claim result.bottom * @width <= (@top + @height) * strip_width < (result.bottom + 1) * @width
+  claim every panel: Panel {
+    if result.shows(panel) { @overlaps(panel, strip_width) }
+  }
 
   View {
     top: (@top * strip_width).floor_div(@width),
@@ -81,5 +84,8 @@ pub fn View.shows(self, panel: Panel) -> Bool {
 // A sliver at the edge of the screen can't be read. Half of the panel has to show, unless it's so
 // tall that it fills half of the screen first.
 pub fn View.shows_enough_of(self, panel: Panel) -> Bool {
+  claim if @top <= panel.top and panel.bottom <= @bottom { result }
+  claim if panel.top <= @top < @bottom <= panel.bottom { result }
+
   @shows(panel) and 2 * @visible_height(panel) >= min(panel.bottom - panel.top, @bottom - @top)
 }
