@@ -1,6 +1,6 @@
 // The running totals of an edition's readings, so that a report needn't visit every reader.
 import server/store
-import ./reading { Reading }
+import ./reading { Attention, Reading }
 
 pub data PanelTotals { reach: Int = 0, view_ms: Int = 0, rereaders: Int = 0, rereads: Int = 0 }
 
@@ -17,6 +17,8 @@ pub type Totals {
 pub Totals is store.Row
 
 pub fn Totals.new(panel_count: Size) -> Totals {
+  claim result.panels.size == panel_count and result.is_tally_of([])
+
   Totals {
     panels: List.filled(panel_count, PanelTotals {}),
     by_furthest: List.filled(panel_count + 1, 0),
@@ -31,6 +33,8 @@ pub fn Totals.finished(self) -> Int { @by_furthest[@panels.size] }
 pub fn Totals.replace(edit self, earlier: Reading?, latest: Reading) {
   require latest.panels.size == @panels.size
   require if earlier is some(it) { it.panels.size == @panels.size }
+
+  claim @follows(old self, earlier, latest)
 
   // A reader who resumes is still one reader.
   claim @by_furthest.sum() == (old @by_furthest).sum() + if earlier is none { 1 } else { 0 }
@@ -69,4 +73,61 @@ fn Totals.add(edit self, reading: Reading, times: Int) {
 
   @by_furthest[reading.furthest()] += times
   @active_ms += times * reading.active_ms
+}
+
+// Whether every figure has moved from `before` by just the difference between one reader's
+// `earlier` and `latest` readings. It checks `replace`, so it mustn't share code with it.
+pub fn Totals.follows(self, before: Totals, earlier: Reading?, latest: Reading?) -> Bool {
+  if before.panels.size != @panels.size { return false }
+  if latest is some(it) and it.panels.size != @panels.size { return false }
+
+  (was_at, is_at) = (earlier.map(it => it.furthest()), latest.map(it => it.furthest()))
+  stops_follow = every n in 0..@by_furthest.size {
+    i128(@by_furthest[n]) - before.by_furthest[n] == one_if(is_at == n) - one_if(was_at == n)
+  }
+
+  stops_follow and every i in 0..@panels.size {
+    @panels[i].follows(before.panels[i], attention_to(earlier, i), attention_to(latest, i))
+  }
+}
+
+fn PanelTotals.follows(self, before: PanelTotals, was: Attention, now: Attention) -> Bool {
+  i128(@reach) - before.reach == one_if(now.reads >= 1) - one_if(was.reads >= 1)
+    and i128(@view_ms) - before.view_ms == now.view_ms - was.view_ms
+    and i128(@rereaders) - before.rereaders == one_if(now.reads >= 2) - one_if(was.reads >= 2)
+    and i128(@rereads) - before.rereads == max(now.reads, 1) - max(was.reads, 1)
+}
+
+fn attention_to(reading: Reading?, panel: Int) -> Attention {
+  reading?.panels.get(panel) else Attention { view_ms: 0, reads: 0 }
+}
+
+fn one_if(condition: Bool) -> Int {
+  if condition { 1 } else { 0 }
+}
+
+// Whether these are the totals of just these readings, counted from scratch. So each reader counts
+// once in the reach of each panel that they read, and once at the furthest of those.
+pub spec fn Totals.is_tally_of(self, readings: [Reading]) -> Bool {
+  stops_match = every n in 0..@by_furthest.size {
+    @by_furthest[n] == readings.count(it => it.furthest() == n)
+  }
+
+  stops_match and every i, panel in @panels {
+    panel.reach == readings.count(it => attention_to(it, i).reads > 0)
+      and panel.view_ms == readings.sum(it => attention_to(it, i).view_ms)
+      and panel.rereaders == readings.count(it => attention_to(it, i).reads > 1)
+      and panel.rereads == readings.sum(it => max(attention_to(it, i).reads - 1, 0))
+  }
+}
+
+// Totals that follow each reading stay a true tally, whether a reader is new or resumes.
+pub proof fn stays_a_tally(before: Totals, after: Totals, readings: [Reading], latest: Reading) {
+  require before.is_tally_of(readings)
+  claim if after.follows(before, none, latest) { after.is_tally_of(readings + [latest]) }
+  claim every reader, earlier in readings {
+    if after.follows(before, earlier, latest) {
+      after.is_tally_of(readings.with_item_at(reader, latest))
+    }
+  }
 }

@@ -23,3 +23,15 @@ test "a replaced reading leaves no trace" (first: Move, early: List<Move>, late:
   at_once.replace(none, latest)
   expect resumed == at_once
 }
+
+test "totals follow only the change of reading that they were given" {
+  (earlier, latest) = (reading_of([0]), reading_of([0, 1000, 0]))
+  var before = Totals(5)
+  before.replace(none, earlier)
+  var after = copy before
+  after.replace(earlier, latest)
+  expect after.follows(before, earlier, latest)
+  expect not after.follows(before, none, latest)
+  expect not after.follows(before, earlier, reading_of([0, 0, 1000]))
+  expect not before.follows(before, earlier, latest)
+}
