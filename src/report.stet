@@ -35,11 +35,54 @@ pub Report is Json
 // to say that they've left. It has no entry for the last panel, since those readers have finished.
 pub fn Report.new(bounds: [Panel], totals: Totals, recent: [Int]) -> Report {
   require bounds.size > 0 and bounds.size == totals.panels.size and bounds.size == recent.size
+  require every n, count in recent { 0 <= count <= totals.by_furthest[n] }
   claim result.panels.sum(panel => panel.view_ms) == result.active_ms
 
   // Each reader is counted in one way, so nobody has both finished and left.
   claim result.finished + result.still_reading + result.left == result.readers
   claim result.panels.last() is some(last) and last.left_after == 0
+  claim result.finished == totals.by_furthest[bounds.size] and result.still_reading == recent.sum()
+
+  // Each of those who left is counted in one place, which is where they stopped.
+  claim result.left_before_reading + result.panels.sum(panel => panel.left_after) == result.left
+  claim result.left_before_reading == totals.by_furthest[0] - recent[0]
+  claim result.panels.size == bounds.size
+  claim every n in 1..bounds.size {
+    result.panels[n - 1].left_after == totals.by_furthest[n] - recent[n]
+  }
+
+  claim result.left >= 0 and result.left_before_reading >= 0 and result.still_reading >= 0
+  claim every panel in result.panels { panel.left_after >= 0 }
+
+  // A panel's figures are its own.
+  claim every i, panel in result.panels {
+    panel.panel == i + 1
+      and panel.top == bounds[i].top
+      and panel.bottom == bounds[i].bottom
+      and panel.reach == totals.panels[i].reach
+      and panel.view_ms == totals.panels[i].view_ms
+      and panel.rereaders == totals.panels[i].rereaders
+      and panel.rereads == totals.panels[i].rereads
+  }
+
+  // The drop-offs are three of the panels that lost readers, or all of them if there are fewer.
+  claim result.drop_offs.size == min(result.panels.count(panel => panel.left_after > 0), 3)
+  claim every drop in result.drop_offs {
+    drop.left_after > 0 and any panel in result.panels {
+      (drop.panel, drop.reach, drop.left_after) == (panel.panel, panel.reach, panel.left_after)
+    }
+  }
+
+  claim every i in 1..result.drop_offs.size {
+    (a, b) = (result.drop_offs[i - 1], result.drop_offs[i])
+    a.left_after > b.left_after or (a.left_after == b.left_after and a.panel < b.panel)
+  }
+
+  // No panel that's left out of the drop-offs lost more readers than one that's in them.
+  claim every panel in result.panels {
+    result.drop_offs.any(drop => drop.panel == panel.panel)
+      or result.drop_offs.all(drop => drop.left_after >= panel.left_after)
+  }
 
   left = List.filled_by(bounds.size, n => totals.by_furthest[n] - recent[n])
   panels = List.filled_by(bounds.size, i => PanelReport {
@@ -52,6 +95,9 @@ pub fn Report.new(bounds: [Panel], totals: Totals, recent: [Int]) -> Report {
     rereads: totals.panels[i].rereads,
     left_after: if i == bounds.size - 1 { 0 } else { left[i + 1] },
   })
+
+  prove panels.map(panel => panel.left_after) == left[1..] + [0]
+  prove left == [left[0]] + left[1..]
 
   Report {
     readers: totals.readers(),
