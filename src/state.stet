@@ -147,16 +147,53 @@ pub State is saved_state.Stored {
 
     tx.guard_rule("only a series' own apps add to its events", by_its_apps)
 
-    time_read = readings.total_change(before.readings, row => {
-      row.read(private_rows.read_as(row.owner))?.active_ms else panic("an owner can read its row")
-    })
-
-    time_counted = totals.total_change(before.totals, row => {
-      row.read(private_rows.read_as(row.owner))?.active_ms else panic("an owner can read its row")
-    })
-
+    time_read = readings.total_change(before.readings, row => opened(row).active_ms)
+    time_counted = totals.total_change(before.totals, row => opened(row).active_ms)
     tx.guard_rule("the totals' time moves by as much as the readings'", time_read == time_counted)
+
+    each_counted = readings.all_changes(before.readings, (key, earlier, latest) => {
+      was = before.totals.get(edition_of(key)) else return false
+      now = totals.get(edition_of(key)) else return false
+      opened(now)
+        .follows(opened(was), earlier.map(row => opened(row)), latest.map(row => opened(row)))
+    })
+
+    kept_each_counted =
+      tx.keeps_rule("an edition's totals follow each of its readings", each_counted)
+    proved require kept_each_counted
+
+    // Otherwise two readings that changed alike could both pass for one move of the totals.
+    one_at_a_time = readings.all_changes(before.readings, (key, _, _) => {
+      readings.all_changes(
+        before.readings,
+        (other, _, _) => other == key or edition_of(other) != edition_of(key),
+      )
+    })
+
+    kept_one_at_a_time = tx.keeps_rule("an edition's readings change one at a time", one_at_a_time)
+    proved require kept_one_at_a_time
+
+    none_made_up = totals.all_changes(before.totals, (edition, was, now) => {
+      if was is not none {
+        return not readings.all_changes(before.readings, (key, _, _) => edition_of(key) != edition)
+      }
+
+      now is some(row)
+        and editions.get(edition) is some(strip)
+        and opened(row) == Totals(opened(strip).panels.size)
+    })
+
+    kept_none_made_up =
+      tx.keeps_rule("totals start empty, and move only with a reading", none_made_up)
+    proved require kept_none_made_up
   }
+}
+
+fn edition_of(key: ReaderKey) -> EditionKey { (key.0, key.1, key.2) }
+
+// Only the rules may use this, as a claim in main.stet makes sure.
+fn opened<T: Copy + Owned>(row: Private<T>) -> T {
+  row.read(private_rows.read_as(row.owner)) else panic("an owner can read its row")
 }
 
 fn is_for_app_of(tx: Tx, series: Str) -> Bool {

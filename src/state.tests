@@ -2,11 +2,13 @@
 // would notice if a rule were weakened or removed.
 import ./samples { five_panels, sitting }
 
-// Returns whether the rules let `user_id` make this edit, when Ann's series "tower" has episode 0.
+// Returns whether the rules let `user_id` make this edit, when Ann's series "tower" has episode 0,
+// which nobody has read.
 fn is_allowed(user_id: Str, make_edit: fn(edit State)) -> Bool {
   var before = State {}
   put_series(edit before, "tower", "ann")
   put_edition(edit before, 0)
+  put_totals(edit before, 0, [])
   var after = copy before, tx = saved_state.fake_tx(user_id, Moment.epoch())
   make_edit(edit after)
   saved_state.run_rules(before, after, edit tx)
@@ -20,6 +22,21 @@ fn put_series(edit state: State, id: Str, artist: Str) {
 fn put_edition(edit state: State, episode: Int, owner: Str = "tower") {
   state.editions.put(("tower", episode, "ko"), Private(owner, five_panels()))
 }
+
+fn put_reading(edit state: State, reader: Str, reading: Reading) {
+  state.readings.put(("tower", 0, "ko", reader), Private("tower", reading))
+}
+
+fn put_totals(edit state: State, episode: Int, readings: [Reading]) {
+  var totals = Totals(5)
+  for reading in readings { totals.replace(none, reading) }
+  state.totals.put(("tower", episode, "ko"), Private("tower", totals))
+}
+
+fn reading_of(tops: [Int]) -> Reading { Reading(sitting(0, tops), five_panels()) }
+
+// It has no active time, so the rule about time can't be what refuses a change.
+fn empty_reading() -> Reading { reading_of([4500]) }
 
 test "only its artist changes a series" {
   expect is_allowed("bo", state => put_series(edit state, "moon", "bo"))
@@ -69,4 +86,37 @@ test "a reading isn't saved without its totals" {
       state.totals.put(("tower", 0, "ko"), Private("tower", totals))
     }
   })
+}
+
+fn can_save(reading: Reading, counted: [Reading]) -> Bool {
+  is_allowed("ann", state => {
+    put_reading(edit state, "r", reading)
+    put_totals(edit state, 0, counted)
+  })
+}
+
+test "the totals follow a reading's reader, reach and furthest panel, and not just its time" {
+  expect can_save(reading_of([0]), counted: [reading_of([0])])
+  expect not can_save(reading_of([0]), counted: [reading_of([6000])])
+  expect not can_save(reading_of([0, 2000, 2000]), counted: [reading_of([2000, 0, 2000])])
+  expect not can_save(empty_reading(), counted: [])
+  expect not can_save(empty_reading(), counted: [empty_reading(), empty_reading()])
+}
+
+test "two readings can't pass for one" {
+  expect not is_allowed("ann", state => {
+    for reader in ["r", "s"] { put_reading(edit state, reader, empty_reading()) }
+    put_totals(edit state, 0, [empty_reading()])
+  })
+}
+
+test "totals start empty, and move only with a reading" {
+  is_empty = each(true, false)
+  expect is_empty == is_allowed("ann", state => {
+    put_edition(edit state, 1)
+    put_totals(edit state, 1, if is_empty { [] } else { [empty_reading()] })
+  })
+
+  expect not is_allowed("ann", state => put_totals(edit state, 0, [empty_reading()]))
+  expect not is_allowed("ann", state => state.totals.remove(("tower", 0, "ko")))
 }

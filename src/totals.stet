@@ -35,6 +35,7 @@ pub fn Totals.replace(edit self, earlier: Reading?, latest: Reading) {
   require if earlier is some(it) { it.panels.size == @panels.size }
 
   claim @follows(old self, earlier, latest)
+  claim if earlier == latest { self == old self }
 
   // A reader who resumes is still one reader.
   claim @by_furthest.sum() == (old @by_furthest).sum() + if earlier is none { 1 } else { 0 }
