@@ -63,9 +63,21 @@ fn post(
 // A late event can change what its neighbors meant, so the reading is worked out afresh from all of
 // the reader's events, and then takes the place of the earlier one in the totals.
 fn record(edit state: State, viewer: Viewer, edition: EditionKey, reader: Str, posted: [Event]) {
+  // What's posted is saved under its own reader and edition, and nothing else is added or lost.
+  spec own = reader_key(edition, reader)
+  claim if succeeds {
+    every event in posted { state.saved_events(own).has(event) }
+  }
+
+  claim every other: ReaderKey { state.keeps_events(old state, other) }
+  claim every other: ReaderKey {
+    every event in state.saved_events(other) {
+      (old state).saved_events(other).has(event) or (other == own and posted.has(event))
+    }
+  }
+
   strip = access.edition(state, viewer, edition)
-  (series, episode, name) = edition
-  key: ReaderKey = (series, episode, name, reader)
+  (series, key) = (edition.0, reader_key(edition, reader))
 
   known = state.events.get(key).map(stored => viewer.open(stored)) else []
   events = scrolling.merge(known, posted)
@@ -84,4 +96,10 @@ fn record(edit state: State, viewer: Viewer, edition: EditionKey, reader: Str, p
   state.events.put(key, Private(series, events))
   state.readings.put(key, Private(series, reading))
   state.totals.put(edition, Private(series, totals))
+}
+
+fn reader_key(edition: EditionKey, reader: Str) -> ReaderKey {
+  claim (result.0, result.1, result.2) == edition and result.3 == reader
+
+  (edition.0, edition.1, edition.2, reader)
 }

@@ -104,7 +104,8 @@ pub State is saved_state.Stored {
 
     own_series = series.all_old_rows(before.series, row => row.artist == tx.user_id)
       and series.all_new_values(before.series, row => row.artist, id => id == tx.user_id)
-    tx.guard_rule("only its artist changes a series", own_series)
+    kept_own_series = tx.keeps_rule("only its artist changes a series", own_series)
+    proved require kept_own_series
 
     tx.guard_rule(
       "an artist's series are within the quota",
@@ -126,10 +127,14 @@ pub State is saved_state.Stored {
       after.role(tx.user_id, id) is not none and row?.owner == id
     })
 
-    tx.guard_rule("only those who work on a series register its editions", by_its_people)
+    kept_by_its_people =
+      tx.keeps_rule("only those who work on a series register its editions", by_its_people)
+    proved require kept_by_its_people
 
     // Readings are counted against an edition's panels, so those can't move.
-    tx.guard_rule("an edition never changes", editions.all_old_rows(before.editions, _ => false))
+    editions_fixed = editions.all_old_rows(before.editions, _ => false)
+    kept_editions_fixed = tx.keeps_rule("an edition never changes", editions_fixed)
+    proved require kept_editions_fixed
 
     few_editions = editions.all_changes(before.editions, ((id, _, _), _, _) => {
       editions.count_under(id) <= max_editions_per_series
@@ -186,7 +191,35 @@ pub State is saved_state.Stored {
     kept_none_made_up =
       tx.keeps_rule("totals start empty, and move only with a reading", none_made_up)
     proved require kept_none_made_up
+
+    // These would double the work of each post, so they're proved and never run.
+    if not tx.skips_proof {
+      proved require every key: ReaderKey { after.keeps_events(before, key) }
+      proved require every key: ReaderKey {
+        (identical(events.row(key), before.events.row(key))
+            and identical(readings.row(key), before.readings.row(key)))
+          or after.has_current_reading(key)
+      }
+    }
   }
+}
+
+pub spec fn State.saved_events(self, key: ReaderKey) -> List<Event> {
+  if @events.row(key) is some(row) { opened(row) } else { [] }
+}
+
+pub spec fn State.keeps_events(self, before: State, key: ReaderKey) -> Bool {
+  every event in before.saved_events(key) { @saved_events(key).has(event) }
+}
+
+// Whether a reader's saved reading is the one that all of their saved events give.
+spec fn State.has_current_reading(self, key: ReaderKey) -> Bool {
+  strip = @editions.row(edition_of(key)) else return false
+  reading = @readings.row(key) else return false
+  events = @saved_events(key)
+  events.size > 0
+    and scrolling.is_merged(events)
+    and Reading(events, opened(strip)) == opened(reading)
 }
 
 fn edition_of(key: ReaderKey) -> EditionKey { (key.0, key.1, key.2) }
