@@ -27,7 +27,7 @@
 ## Other rules
 - A reader's events from several devices make one timeline, so no moment is counted twice.
 - Of a reader's events in the same millisecond, a hidden one holds, or else the one furthest down
-  the artwork. The others change nothing.
+  the artwork, and then the one with the widest and tallest screen. The others change nothing.
 - A reader who has finished stays finished, whatever they do afterward, even if they start again and
   stop partway. Nothing that they do afterward takes back a read.
 - So a view that's still on screen counts only once it has lasted a second, and can't be a flick.

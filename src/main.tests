@@ -5,8 +5,9 @@ import server/access_test { Customer }
 import server/request_search
 import server/scenarios { Reply, TestClient, anonymous, as_user, day, kill, start, wait }
 import server/two_worlds
+import ./model
 import ./report { DropOff, Report }
-import ./samples { five_panels, seen, sitting }
+import ./samples { Move, events_of, five_panels, seen, sitting, uneven_panels }
 import ./scrolling { Event }
 
 fn with_server(scenario: fn()) { scenarios.run(main, scenario) }
@@ -247,6 +248,51 @@ test "each edition counts its own readers" with scenarios {
     _ = post_events(app, recut, "r", sitting(Clock.now().ms(), [1000]))
     expect get_report(ann, comic) is Report { readers: 1, still_reading: 0, left: 1, .. }
     expect get_report(ann, recut) is Report { readers: 1, still_reading: 1, left: 0, .. }
+  })
+}
+
+// How long ago a batch ends. With waits of 20 minutes, no reader is ever just about to leave.
+table Age | ms: Int {
+  fresh   | 0
+  late    | 700
+  recent  | 17 * 60_000
+  old     | 3 * 3_600_000
+}
+
+type ReaderName = min_ji | seo_yun | ha_eun
+data Post { reader: ReaderName, is_recut: Bool, age: Age, moves: [Move; 4] }
+type Step = post(Post) | wait | crash
+type Steps = List<Step> where it.size <= 12
+
+test "the server agrees with a plain model after each post, wait and crash" (steps: Steps)
+    with scenarios {
+  set_time_limit(5m)
+  with_comic((ann, comic, app) => {
+    comics = [comic, Comic { ..comic, edition: "{comic.edition}-recut" }]
+    strips = [five_panels(), uneven_panels()]
+    expect ann.put(comics[1].edition, json.encode(strips[1])).status() == 201
+    var arrived = List.filled(2, Map<ReaderName, List<Event>>())
+    for step in steps {
+      match step {
+        :post(Post { reader, is_recut, age, moves }) => {
+          start_ms = Clock.now().ms() - age.ms - moves.sum(move => move.pause.ms)
+          sent = events_of(moves).map(event => Event { ..event, at_ms: start_ms + event.at_ms })
+          i = if is_recut { 1 } else { 0 }
+          expect post_events(app, comics[i], reader.name, sent).status() == 204
+          arrived[i].get_or_insert(reader, []).extend(sent)
+        }
+        :wait => wait(20m)
+        :crash => {
+          kill()
+          start([])
+        }
+      }
+
+      for i in 0..2 {
+        expect get_report(ann, comics[i])
+          == model.report(strips[i], arrived[i].values(), Clock.now().ms())
+      }
+    }
   })
 }
 

@@ -106,15 +106,23 @@ test "an event that arrives late can take back a read, by showing that it was pa
   expect not Reading(scrolling.merge(arrived, [seen(500, 0)]), five_panels()).is_finished()
 }
 
-test "nothing that a reader does later takes away a read or any time" (moves: List<Move>) {
-  events = scrolling.merge([], events_of(moves))
+fn expect_nothing_taken_back(arrived: [Event]) {
+  events = scrolling.merge([], arrived)
   for end in 1..events.size {
     if events[end - 1].at_ms == events[end].at_ms { continue }
-    for i in 0..5 {
-      expect reads_in(events[..end])[i] <= reads_in(events)[i]
-      expect times_in(events[..end])[i] <= times_in(events)[i]
+    (earlier, later) = (Reading(events[..end], five_panels()), Reading(events, five_panels()))
+    for i, was in earlier.panels {
+      expect was.reads <= later.panels[i].reads and was.view_ms <= later.panels[i].view_ms
     }
   }
+}
+
+test "nothing that a reader does later takes away a read or any time" (moves: List<Move>) {
+  expect_nothing_taken_back(events_of(moves))
+}
+
+test "nor does it in any short reading" {
+  for events in samples.short_readings() { expect_nothing_taken_back(events) }
 }
 
 test "the panels' times add up to the active time" (first: Move, moves: List<Move>) {

@@ -1,5 +1,8 @@
+import ./model
 import ./reading { Reading }
-import ./samples { five_panels, sitting }
+import ./samples { Move, events_of, five_panels, sitting, uneven_panels }
+import ./scrolling { Event }
+import ./strip { Strip }
 
 // A report on readers who each looked at one position.
 fn report_on(tops: [Int], recent: [Int] = [0, 0, 0, 0, 0]) -> Report {
@@ -32,4 +35,24 @@ test "a reader who read nothing isn't blamed on a panel" {
 test "a recent reader hasn't left yet" {
   report = report_on([1000, 1000, 2000], recent: [0, 0, 1, 1, 0])
   expect report.still_reading == 2 and report.left == 1 and report.losses() == [(2, 1)]
+}
+
+// Compares the reports for a time when everyone has gone.
+fn expect_model_agrees(comic: Strip, readers: [List<Event>]) {
+  var totals = Totals(comic.panels.size)
+  for events in readers {
+    totals.replace(none, Reading(scrolling.merge([], events), comic))
+  }
+
+  expect Report(comic.panels, totals, List.filled(comic.panels.size, 0))
+    == model.report(comic, readers, now_ms: 1 << 48)
+}
+
+test "the report agrees with a plain model" (readers: List<(Move, List<Move>)>) {
+  events = readers.map(((first, moves)) => events_of([first] + moves))
+  for comic in [five_panels(), uneven_panels()] { expect_model_agrees(comic, events) }
+}
+
+test "it agrees on every short reading" {
+  for events in samples.short_readings() { expect_model_agrees(five_panels(), [events]) }
 }

@@ -64,3 +64,30 @@ pub fn events_of(moves: [Move]) -> List<Event> {
 
   events
 }
+
+// Every short reading of the first and last panels, with pauses on both sides of each threshold.
+// Generated readers seldom hit a particular run of three or four events.
+pub fn short_readings() -> List<List<Event>> {
+  var readings: List<List<Event>> = [[seen(0, 6000)]]
+  for _ in 0..3 {
+    var longer = List<List<Event>>()
+    for events in readings {
+      for pause_ms in [0, 299, 701, 1_800_000] {
+        at_ms = events[events.size - 1].at_ms + pause_ms
+        for next in [seen(at_ms, 0), seen(at_ms, 5900), seen(at_ms, 6000), hidden(at_ms, 6000)] {
+          longer.push(events + [next])
+        }
+      }
+    }
+
+    readings = longer
+  }
+
+  readings
+}
+
+// Panels that touch, and ones much shorter and much taller than a screen, on narrower artwork.
+pub fn uneven_panels() -> Strip {
+  bounds = [(50, 51), (51, 400), (430, 3500), (3500, 3700), (3800, 4100), (5000, 5900)]
+  Strip { width: 690, panels: bounds.map(((top, bottom)) => Panel { top, bottom }) }
+}

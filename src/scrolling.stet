@@ -22,7 +22,7 @@ pub data Event { at_ms: EventTime, screen: Screen, is_hidden: Bool = false }
 
 // Events go by time. Ties are ranked too, so that the order of arrival never matters.
 fn Event.rank(self) -> (Int, Bool, Int, Int, Int, Int) {
-  (@at_ms, @is_hidden, @screen.progress(), @screen.top, @screen.width, @screen.height)
+  (@at_ms, @is_hidden, @screen.progress(), @screen.width, @screen.height, @screen.top)
 }
 
 // Joins a reader's new events to their earlier ones, in order and without repeats.

@@ -73,6 +73,12 @@ test "or else the one furthest down the artwork, whatever its screen's scale" {
     == [(3000, 2000)]
 }
 
+test "or else the one on the widest screen, even above the strip" {
+  top = each(-800, 0, 800)
+  (narrow, wide) = (seen_on(:turned_phone, 0, top), seen_on(:tablet, 0, top))
+  expect timeline(merge([wide], [narrow])) == [wide]
+}
+
 test "an event that doesn't hold neither makes a flick nor wakes an idle screen" {
   expect with_tie(seen(400, 0), seen(400, 6000), [seen(0, 6000), hidden(800, 6000)])
     == [(6000, 800)]

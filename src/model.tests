@@ -1,0 +1,124 @@
+// A slow, plain version of the report, written from README.md and NOTES.md. It checks the real
+// code, so it mustn't call any of it.
+import ./report { DropOff, PanelReport, Report }
+import ./scrolling { Event }
+import ./strip { Panel, Strip }
+
+const gone_ms = 1_800_000
+
+fn beats(a: Event, b: Event) -> Bool {
+  (x, y) = (a.screen, b.screen)
+  (a.is_hidden, x.top * y.width, x.width, x.height)
+    > (b.is_hidden, y.top * x.width, y.width, y.height)
+}
+
+fn timeline(events: [Event]) -> List<Event> {
+  var holding = Map<Int, Event>()
+  for event in events {
+    if holding.get(event.at_ms) is some(other) and beats(other, event) { continue }
+    holding[event.at_ms] = event
+  }
+
+  holding.values().sorted_by(event => event.at_ms)
+}
+
+// The rows of the artwork that were on screen, and the time that they get.
+data Look { top: Int, bottom: Int, ms: Int }
+
+fn looks(arrived: [Event], strip: Strip) -> List<Look> {
+  events = timeline(arrived)
+  var found = List<Look>(), first = 0
+  while first < events.size {
+    start = events[first]
+    var last = first
+    while events.get(last + 1) is some(next) and is_same_view(events[last], next) { last += 1 }
+    first = last + 1
+    if start.is_hidden { continue }
+
+    top = scaled(start, 0, strip)
+    bottom = scaled(start, start.screen.height, strip)
+    var ms = events[last].at_ms - start.at_ms
+    if events.get(last + 1) is some(next) {
+      if next.at_ms - events[last].at_ms < gone_ms {
+        ms = next.at_ms - start.at_ms
+        if ms < 1000 and (scaled(next, 0, strip) - top).abs() * 500 > (bottom - top) * ms { ms = 0 }
+      }
+    } else if ms < 1000 {
+      ms = 0
+    }
+
+    if ms > 0 { found.push(Look { top, bottom, ms: min(ms, 30_000) }) }
+  }
+
+  found
+}
+
+fn is_same_view(a: Event, b: Event) -> Bool {
+  not a.is_hidden and not b.is_hidden and a.screen == b.screen and b.at_ms - a.at_ms < gone_ms
+}
+
+// The row of the artwork that's `y` below the top of an event's screen.
+fn scaled(event: Event, y: Int, strip: Strip) -> Int {
+  ((event.screen.top + y) * strip.width).floor_div(event.screen.width)
+}
+
+fn Look.rows_of(self, panel: Panel) -> Int {
+  @bottom.clamp(panel.top, panel.bottom) - @top.clamp(panel.top, panel.bottom)
+}
+
+// The time that goes to the first `count` panels together.
+fn Look.ms_for_first(self, count: Int, panels: [Panel]) -> Int {
+  rows = panels.map(panel => @rows_of(panel))
+  if rows.sum() == 0 { 0 } else { @ms * rows[..count].sum() / rows.sum() }
+}
+
+fn Look.is_readable(self, panel: Panel) -> Bool {
+  2 * @rows_of(panel) >= panel.bottom - panel.top or 2 * @rows_of(panel) >= @bottom - @top
+}
+
+fn reads(looked: [Look], panel: Panel) -> Int {
+  visits = looked.split_where(look => look.rows_of(panel) == 0)
+  visits.count(visit => visit.filter(look => look.is_readable(panel)).sum(look => look.ms) >= 300)
+}
+
+data Reader { looks: List<Look>, reads: List<Int>, furthest: Int, has_left: Bool }
+
+// The report at `now_ms`, given each reader's events in any order.
+pub fn report(strip: Strip, events_by_reader: [List<Event>], now_ms: Int) -> Report {
+  count = strip.panels.size
+  readers = events_by_reader.map(events => {
+    looked = looks(events, strip)
+    read = strip.panels.map(panel => reads(looked, panel))
+    furthest = (read.find_last_where(n => n > 0) else -1) + 1
+    has_left = furthest < count and events.all(event => now_ms - event.at_ms >= gone_ms)
+    Reader { looks: looked, reads: read, furthest, has_left }
+  })
+
+  all_looks = readers.flat_map(reader => reader.looks)
+  panels = List.filled_by(count, i => PanelReport {
+    panel: i + 1,
+    top: strip.panels[i].top,
+    bottom: strip.panels[i].bottom,
+    reach: readers.count(reader => reader.reads[i] > 0),
+    view_ms: all_looks.sum(look => {
+      look.ms_for_first(i + 1, strip.panels) - look.ms_for_first(i, strip.panels)
+    }),
+    rereaders: readers.count(reader => reader.reads[i] > 1),
+    rereads: readers.sum(reader => max(reader.reads[i] - 1, 0)),
+    left_after: readers.count(reader => reader.has_left and reader.furthest == i + 1),
+  })
+
+  losing = panels.filter(it => it.left_after > 0).sorted_by(it => (-it.left_after, it.panel))
+  Report {
+    readers: readers.size,
+    finished: readers.count(reader => reader.furthest == count),
+    still_reading: readers.count(reader => reader.furthest < count and not reader.has_left),
+    left: readers.count(reader => reader.has_left),
+    left_before_reading: readers.count(reader => reader.has_left and reader.furthest == 0),
+    active_ms: all_looks.sum(look => look.ms_for_first(count, strip.panels)),
+    drop_offs: losing.first_items(3).map(it => {
+      DropOff { panel: it.panel, reach: it.reach, left_after: it.left_after }
+    }),
+    panels,
+  }
+}
