@@ -376,3 +376,46 @@ test "nobody else can tell that Ann has a series" with scenarios {
     )
   })
 }
+
+// Here the secret is a reading. The outsiders try every id and word of the scene in each part of
+// each path, and too many of those exceed the test runner's limits. So these scenes stay small.
+test "Ann's editor can't tell whether her comic was read" with scenarios {
+  set_time_limit(10m)
+  two_worlds.run(with_server, worlds => {
+    (ann, editor) = (sign_up("ann"), sign_up("eddie"))
+    comic = publish(ann)
+    _ = add_editor(ann, comic, editor)
+    (app, _) = add_app(ann, comic)
+    _ = worlds.secretly(owner: ann, outsiders: [editor], () => {
+      post_events(app, comic, "ann", sitting(0, [0]))
+    })
+  })
+}
+
+test "nor can her app, even by posting the same events" with scenarios {
+  set_time_limit(10m)
+  two_worlds.run(with_server, worlds => {
+    ann = sign_up("ann")
+    comic = publish(ann)
+    (app, _) = add_app(ann, comic)
+    sent = sitting(0, [0])
+    _ = worlds.secretly(owner: ann, outsiders: [app], () => post_events(app, comic, "ann", sent))
+    _ = get_report(ann, comic)  // This is her last chance to see a difference.
+
+    // A repeat saves nothing, so it's answered sooner. Ids hold the time, so even that out.
+    resume_at = Clock.now() + 1s
+    expect post_events(app, comic, "ann", sent).status() == 204
+    wait(resume_at - Clock.now())
+  })
+}
+
+test "nor can another artist, even while her reader is still reading" with scenarios {
+  set_time_limit(10m)
+  two_worlds.run(with_server, worlds => {
+    (ann, bo) = (sign_up("ann"), sign_up("bo"))
+    (comic, _) = (publish(ann), publish(bo))
+    (app, _) = add_app(ann, comic)
+    sent = sitting(Clock.now().ms(), [0])
+    _ = worlds.secretly(owner: ann, outsiders: [bo], () => post_events(app, comic, "ann", sent))
+  })
+}
