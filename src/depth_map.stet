@@ -1,4 +1,5 @@
 // The route that shows an artist how an edition was read.
+import error
 import server/http { Request, SignedIn }
 import server/verbs { Verbs }
 import ./access
@@ -27,6 +28,20 @@ fn report_for(state: State, member: Str, edition: EditionKey, now: Moment) -> Re
     result.panels.sum(panel => panel.view_ms) == result.active_ms
   }
 
+  // The figures are this edition's own.
+  claim if succeeds {
+    state.saved_totals(edition) is some(totals)
+      and result.readers == totals.by_furthest.sum()
+      and result.finished == totals.by_furthest[totals.panels.size]
+      and result.panels.size == totals.panels.size
+      and every i, panel in result.panels {
+        panel.reach == totals.panels[i].reach
+          and panel.view_ms == totals.panels[i].view_ms
+          and panel.rereaders == totals.panels[i].rereaders
+          and panel.rereads == totals.panels[i].rereads
+      }
+  }
+
   (series, episode, name) = edition
   viewer = access.admit_member(state, member, series, :see_reports)
   strip = access.edition(state, viewer, edition)
@@ -38,4 +53,30 @@ fn report_for(state: State, member: Str, edition: EditionKey, now: Moment) -> Re
   }
 
   Report(strip.panels, access.edition_totals(state, viewer, edition), recent)
+}
+
+type Outcome = replied(Report) | refused(error.Error)
+
+fn outcome_of(state: State, member: Str, edition: EditionKey, now: Moment) -> Outcome {
+  :replied(report_for(state, member, edition, now) catch refusal { return :refused(refusal) })
+}
+
+// Anyone but its artist who asks for a series' report gets the same answer, whatever has been read.
+// Nothing calls this, since it's only here to be proved.
+pub fn figures_change_no_refusal(
+  edit state: State,
+  other: State,
+  member: Str,
+  edition: EditionKey,
+  now: Moment,
+) -> ProofOnly<Bool> fails nothing {
+  claim result
+
+  if state.role(member, edition.0) == :artist { return proof_only(true) }
+  before = outcome_of(state, member, edition, now)
+  state.events = copy other.events
+  state.readings = copy other.readings
+  state.totals = copy other.totals
+  after = outcome_of(state, member, edition, now)
+  proof_only(identical(before, after))
 }

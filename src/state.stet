@@ -69,6 +69,9 @@ pub fn State.add_series(edit self, edit tx: Tx, title: Title) -> Text {
 }
 
 pub fn State.role(self, member: Str, series: Str) -> Role? {
+  claim (result == :artist) == (@series.row(series) is some(row) and row.artist == member)
+  claim if result == :editor { @series.row(series) is some(row) and row.editors.has(member) }
+
   row = try @series.get(series)
   if row.artist == member { :artist } else if row.editors.has(member) { :editor } else { none }
 }
@@ -206,6 +209,10 @@ pub State is saved_state.Stored {
 
 pub spec fn State.saved_events(self, key: ReaderKey) -> List<Event> {
   if @events.row(key) is some(row) { opened(row) } else { [] }
+}
+
+pub spec fn State.saved_totals(self, edition: EditionKey) -> Totals? {
+  if @totals.row(edition) is some(row) { opened(row) } else { none }
 }
 
 pub spec fn State.keeps_events(self, before: State, key: ReaderKey) -> Bool {
