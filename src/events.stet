@@ -62,7 +62,14 @@ fn post(
 
 // A late event can change what its neighbors meant, so the reading is worked out afresh from all of
 // the reader's events, and then takes the place of the earlier one in the totals.
-fn record(edit state: State, viewer: Viewer, edition: EditionKey, reader: Str, posted: [Event]) {
+fn record(
+  edit state: State,
+  viewer: Viewer,
+  edition: EditionKey,
+  reader: Str,
+  posted: [Event],
+  max_readers: Int = max_readers_per_edition,
+) {
   // What's posted is saved under its own reader and edition, and nothing else is added or lost.
   spec own = reader_key(edition, reader)
   claim if succeeds {
@@ -89,7 +96,7 @@ fn record(edit state: State, viewer: Viewer, edition: EditionKey, reader: Str, p
   reading = Reading(events, strip)
   var totals = access.edition_totals(state, viewer, edition)
   totals.replace(state.readings.get(key).map(stored => viewer.open(stored)), reading)
-  if totals.readers() > max_readers_per_edition {
+  if totals.readers() > max_readers {
     fail error.conflict("This edition has too many readers.", code: "too_many_readers")
   }
 

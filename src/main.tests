@@ -178,6 +178,41 @@ test "an event more than five minutes in the future is refused" with scenarios {
   })
 }
 
+test "a batch with one bad event saves none of the others" with scenarios {
+  with_comic((ann, comic, app) => {
+    sent = sitting(0, [0]) + [seen((Clock.now() + 6m).ms(), 0)]
+    expect post_events(app, comic, "r", sent).status() == 400
+    expect get_report(ann, comic).readers == 0
+  })
+}
+
+test "a write past a quota gets 409, and saves nothing" with scenarios {
+  with_server(() => {
+    ann = sign_up("ann")
+    for _ in 0..100 {
+      expect ann.post("/series", `{"title":"Tower"}`).status() == 201
+    }
+
+    expect ann.post("/series", `{"title":"Tower"}`).status() == 409
+    expect ann.get("/series").int_at("series.size") == 100
+  })
+}
+
+test "a removed editor's editions stay, and so do the events from a revoked key" with scenarios {
+  with_server(() => {
+    (ann, ed) = (sign_up("ann"), sign_up("eddie"))
+    comic = publish(ann)
+    (editor_id, (app, key_id)) = (add_editor(ann, comic, ed), add_app(ann, comic))
+    recut = Comic { ..comic, edition: "{comic.edition}-recut" }
+    expect ed.put(recut.edition, json.encode(five_panels())).status() == 201
+    expect post_events(app, recut, "r", sitting(0, [6000])).status() == 204
+
+    expect ann.delete("{comic.series}/editors/{editor_id}").status() == 204
+    expect ann.delete("{comic.series}/keys/{key_id}").status() == 204
+    expect get_report(ann, recut) is Report { readers: 1, finished: 1, active_ms: 2000, .. }
+  })
+}
+
 test "an artist sees where readers lingered, looked back, skipped and left" with scenarios {
   with_comic((ann, comic, app) => {
     expect get_report(ann, comic).readers == 0

@@ -1,0 +1,2 @@
+// The data of a new server, for other modules' tests.
+pub fn empty_state() -> State { State {} }
