@@ -58,12 +58,8 @@ pub proof fn progress_is_exact(a: Screen, b: Screen) {
   claim if a.progress() <= b.progress() { a.top * b.width <= b.top * a.width }
 
   (scale, widths) = (10_000_000_000, a.width * b.width)
-  prove widths <= scale
   prove a.top * scale < (a.progress() + 1) * a.width
-  prove a.top * b.width * scale < (a.progress() + 1) * widths
-  prove b.progress() * b.width <= b.top * scale
   prove b.progress() * widths <= b.top * a.width * scale
-  prove if a.progress() <= b.progress() { a.progress() * widths <= b.progress() * widths }
 }
 
 // Whether any of a panel is on the screen. It doesn't round, and shares nothing with `view`.
