@@ -10,7 +10,12 @@
   numbers. Those in README.md are guesses, and haven't been tried on real readers.
 - **May editors see the figures?** SPEC.md gives them to artists, so here they may not.
 - **Can reader apps be trusted?** An app's key lets it post for any reader of one series, so whoever
-  holds it can make readers up. It can't read any figures.
+  holds it can make readers up. It can't read any figures. But by posting until it's refused, it
+  could count a reader's events or an edition's readers, and a repeated event is answered sooner
+  than a new one.
+- **Should events say which device they're from?** They don't, so two devices that are both left
+  open, and both keep reporting, look like one reader going back and forth. That passes for
+  attention, despite rule 4. Apps that send only the events that README.md asks for don't cause it.
 - **Who may join, and how long is data kept?** Anyone who can reach the service may join, and no
   account, series, edition or event is ever deleted. The quotas are too generous to stop a hostile
   member from filling the disk.
@@ -32,7 +37,7 @@
   stop partway. Nothing that they do afterward takes back a read.
 - So a view that's still on screen counts only once it has lasted a second, and can't be a flick.
 - An event that arrives late, dated no later than the reader's last, can take back a read or a
-  finish, by showing that it never happened, as when it was part of a flick.
+  finish, as when it shows that the view was part of a flick.
 - Readings aren't joined across editions, since their panels differ.
 - Drop-offs go by the number of readers lost, and a tie goes to the earlier panel.
 - Registering the same boundaries again gets 200, and different ones get 409.

@@ -86,30 +86,69 @@ one edition.
 
 ## What's proved, and what's tested
 
-Proved, for every input:
+The numbers are those of the rules in NOTES.md.
 
-- A panel that none of a reader's events had on screen gets no time from them and isn't read, and a
-  panel that they haven't read gains no reach from them. Scaling a screen to the artwork is only
-  tested.
-- The panels' times add up exactly to the active time: in a reading, in an edition's totals and in
-  the report. Each share of a look is within a millisecond of its exact proportion. Which time
-  counts as active is only tested.
-- When a finished reading replaces an earlier one in the totals, the reader stops counting where
-  they had stopped, and is still one reader. The report's finished, still reading and left add up
-  to its readers. Finding the earlier reading, and finding who was seen recently, are only tested.
-- Joining new events to a reader's earlier ones loses none and invents none.
-- A report is only made for a member whose role in the series is artist. Sign-in, looking up that
-  role, and matching an app's key to its series are only tested.
+### Proved, for every input
 
-Checked on every change: only its artist changes a series, only its artist and editors register
-editions, only its apps add events, and registered boundaries never move.
+1. A panel that none of a reader's events had on screen gets no time from them and isn't read, at
+   any screen size. A reader counts exactly once in the reach of each panel that they read, and in
+   no other.
+2. The panels' times add up exactly to the active time: in a reading, in an edition's totals and in
+   the report. Each share of a look is within a millisecond of its exact proportion. Measuring
+   the visible heights that it goes by is only tested.
+3. A reader who resumes is still one reader, and counts only at their furthest panel, so once they
+   finish they no longer count where they had stopped. The report's finished, still reading and left
+   add up to its readers, and `left_before_reading` and the panels' `left_after` add up to `left`.
+   Finding who was seen recently is only tested.
+4. A reader's active time never exceeds the time that passed, less hidden time and silences of 30
+   minutes. Nor does it exceed 30 seconds for each time that the screen changed, or was opened,
+   hidden or come back to. A panel gets nothing if each view of it was flicked away by the very next
+   event. One that shows in full, or fills the screen, is read if the next event comes after a
+   second or more, and within 30 minutes. Between those bounds, the exact time and reads are only
+   tested, as are rereads and a flick that reports one position twice.
+5. The same events merge into the same list, whatever their order, batches and repeats. One event
+   holds in each millisecond: a hidden one, or else one that's furthest down. A post saves its
+   events under its own reader and edition, and adds no others. Reading them from the request is
+   only tested.
+6. A report is only made for the series' artist, and anyone else's refusal is the same whatever has
+   been read. This trusts sign-in to say who's asking, and covers no other route.
 
-Only tested: flicks (including one that passes over every panel), idle time, rereads, the choice of
-drop-offs, that the order and repeats of events don't matter, and that acknowledged events survive
-races, crashes and disk faults. The limit of 10 million readers isn't tested.
+A report's readers, finished, reach, viewing time and rereads are those in its own edition's totals.
+Its drop-offs are the three worst, in order.
+
+### Proved of every route, including any that's added
+
+- No saved event is ever lost, and each reading that's saved is the one that all of its reader's
+  events give.
+- An edition's totals start empty, and each figure in them moves just as its readings do.
+- Only its artist changes a series, only its artist and editors register editions, and registered
+  boundaries never move.
+
+All but the first are also checked on each change. These proofs assume that the store works as
+documented, and say nothing of whether a request is accepted. They're about changes, so a reading
+that an older version worked out stays as it is until its reader's next post.
+
+### Checked as it runs
+
+- Only a series' own apps add to its events, and its quotas hold.
+- No report is sent that has more recent readers at a panel than the totals have there. Given that
+  check, it's proved that `left`, `left_before_reading` and `left_after` are never negative.
+
+### Only tested
+
+- The whole report agrees with a plain model (src/model.tests), on five kinds of screen that change
+  partway, and through the server with late events, waits and crashes.
+- Nothing that a reader does afterward takes back a read or a finish. That's tried on 4,096 short
+  readings of the first and last panels, and on generated ones.
+- An editor, an app and another artist are each sent the same by every route, whether or not a comic
+  was read. That leaves out how long a reply takes, and the refusals at the limits (see NOTES.md).
+- Valid requests are accepted, sign-in works, and an app's key is matched to its series.
+- Acknowledged events survive races, crashes and disk faults.
+- The limit on an edition's readers is tested at 2, and not at 10 million.
 
 ## The code
 
 In src/, the calculation runs from strip.stet (geometry) through scrolling.stet (events to looks),
 reading.stet (one reader) and totals.stet (all readers) to report.stet. state.stet has the stored
-data, access.stet says who may do what, and the rest are routes.
+data, access.stet says who may do what, and attention_rules.stet has the terms for the claims about
+flicks and idle time. The rest are routes.
