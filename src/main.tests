@@ -3,7 +3,9 @@ import json
 import tasks
 import server/access_test { Customer }
 import server/request_search
-import server/scenarios { Reply, TestClient, anonymous, as_user, day, kill, start, wait }
+import server/scenarios {
+  Reply, TestClient, anonymous, as_user, checkpoint, day, kill, start, wait,
+}
 import server/two_worlds
 import ./model
 import ./report { DropOff, Report }
@@ -210,6 +212,23 @@ test "a removed editor's editions stay, and so do the events from a revoked key"
     expect ann.delete("{comic.series}/editors/{editor_id}").status() == 204
     expect ann.delete("{comic.series}/keys/{key_id}").status() == 204
     expect get_report(ann, recut) is Report { readers: 1, finished: 1, active_ms: 2000, .. }
+  })
+}
+
+test "the log says which editor or key was removed, and keeps an edition's name to itself"
+    with scenarios {
+  with_server(() => {
+    (ann, ed) = (sign_up("ann"), sign_up("eddie"))
+    comic = publish(ann)
+    (editor_id, (_, key_id)) = (add_editor(ann, comic, ed), add_app(ann, comic))
+    since = checkpoint()
+    secret = "{comic.series}/episodes/2/editions/min-ji-dies"
+    expect ann.put(secret, json.encode(five_panels())).status() == 201
+    expect ann.delete("{comic.series}/editors/{editor_id}").status() == 204
+    expect ann.delete("{comic.series}/keys/{key_id}").status() == 204
+
+    logged = ["min-ji-dies", editor_id, key_id].map(text => since.was_logged(text))
+    expect logged == [false, true, true]
   })
 }
 
