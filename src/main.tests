@@ -232,6 +232,40 @@ test "the log says which editor or key was removed, and keeps an edition's name 
   })
 }
 
+test "no words that a caller chose, and no secret, reach the log or the metrics" with scenarios {
+  with_server(() => {
+    since = checkpoint()
+    ann = sign_up("ann-the-artist")
+    id = ann.post("/series", `{"title":"unannounced-sequel"}`).text_at("id")
+    comic = Comic { series: "/series/{id}", edition: "/series/{id}/episodes/1/editions/she-dies" }
+    expect ann.put(comic.edition, json.encode(five_panels())).status() == 201
+    _ = add_editor(ann, comic, sign_up("eddie-the-editor"))
+    key = ann.post("{comic.series}/keys", `{"label":"partner-portal"}`).text_at("key")
+    app = as_user("app").with_header("authorization", "Bearer {key}")
+    expect post_events(app, comic, "a-pseudonym", sitting(0, [0])).status() == 204
+    expect get_report(ann, comic).readers == 1
+
+    marked: List<(Str, Str)> = [
+      ("a member's name or password", "ann-the-artist"),
+      ("a member's name or password", "eddie-the-editor"),
+      ("a series' title", "unannounced-sequel"),
+      ("an edition's name", "she-dies"),
+      ("a key's label", "partner-portal"),
+      ("a key", key),
+      ("a reader", "a-pseudonym"),
+    ]
+
+    since.check_places_reached(marked, """
+      a member's name or password: nowhere
+      a series' title: nowhere
+      an edition's name: nowhere
+      a key's label: nowhere
+      a key: nowhere
+      a reader: nowhere
+      """)
+  })
+}
+
 test "an artist sees where readers lingered, looked back, skipped and left" with scenarios {
   with_comic((ann, comic, app) => {
     expect get_report(ann, comic).readers == 0
