@@ -50,7 +50,8 @@ fn main() {
   host = settings.host("HOST") else "127.0.0.1"
   port = settings.port("PORT") else 8080
 
-  http_config = http.Config { max_body: 65_536, logged_params: ["series", "edition"] }
+  // The log shows these ids, so that a removal can be redone after a backup is restored.
+  http_config = http.Config { max_body: 65_536, logged_params: ["series", "editor", "id"] }
 
   // Check the settings first, since opening the data may upgrade it, and that can't be undone.
   http_config.validate(host)
