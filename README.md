@@ -91,8 +91,9 @@ The numbers are those of the rules in NOTES.md.
 ### Proved, for every input
 
 1. A panel that none of a reader's events had on screen gets no time from them and isn't read, at
-   any screen size. A reader counts exactly once in the reach of each panel that they read, and in
-   no other.
+   any screen size. Nor is a panel read if less than half of it ever showed, and it never filled
+   half of the screen. A reader counts exactly once in the reach of each panel that they read, and
+   in no other.
 2. The panels' times add up exactly to the active time: in a reading, in an edition's totals and in
    the report. Each share of a look is within a millisecond of its exact proportion. Measuring
    the visible heights that it goes by is only tested.

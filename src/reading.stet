@@ -38,6 +38,11 @@ pub fn Reading.new(events: [Event], strip: Strip) -> Reading {
     }
   }
 
+  // Nor is one read because its edge showed, before a jump or after it.
+  claim every i in 0..strip.panels.size {
+    if was_only_a_sliver(strip.panels[i], events, strip) { result.panels[i].reads == 0 }
+  }
+
   // A panel that they rested on for a second is read, whatever they did before or afterward.
   claim every i in 0..strip.panels.size {
     if was_rested_on(strip.panels[i], timeline(events), strip) {
@@ -96,6 +101,12 @@ spec fn was_only_flicked_past(panel: Panel, events: [Event], strip: Strip) -> Bo
     event.is_hidden
       or not event.screen.overlaps(panel, strip.width)
       or is_flicked_past(events, i, strip.width)
+  }
+}
+
+spec fn was_only_a_sliver(panel: Panel, events: [Event], strip: Strip) -> Bool {
+  every event in events {
+    event.is_hidden or event.screen.view(strip.width).shows_only_a_sliver_of(panel)
   }
 }
 

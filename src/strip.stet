@@ -82,6 +82,15 @@ pub fn View.shows(self, panel: Panel) -> Bool {
 pub fn View.shows_enough_of(self, panel: Panel) -> Bool {
   claim if @top <= panel.top and panel.bottom <= @bottom { result }
   claim if panel.top <= @top < @bottom <= panel.bottom { result }
+  claim if result { not @shows_only_a_sliver_of(panel) }
 
   @shows(panel) and 2 * @visible_height(panel) >= min(panel.bottom - panel.top, @bottom - @top)
+}
+
+// Whether over half of the panel is off the screen, and over half of the screen is off the panel.
+// It counts the rows that are left out, and shares nothing with `visible_height`.
+pub spec fn View.shows_only_a_sliver_of(self, panel: Panel) -> Bool {
+  panel_rows_left_out = max(@top - panel.top, 0) + max(panel.bottom - @bottom, 0)
+  screen_rows_left_out = max(panel.top - @top, 0) + max(@bottom - panel.bottom, 0)
+  2 * panel_rows_left_out > panel.bottom - panel.top and 2 * screen_rows_left_out > @bottom - @top
 }
