@@ -9,7 +9,7 @@ import server/scenarios {
 import server/two_worlds
 import ./model
 import ./report { DropOff, Report }
-import ./samples { Move, events_of, five_panels, seen, sitting, uneven_panels }
+import ./samples { Move, events_of, five_panels, hidden, seen, sitting, uneven_panels }
 import ./scrolling { Event }
 
 fn with_server(scenario: fn()) { scenarios.run(main, scenario) }
@@ -300,6 +300,14 @@ test "a reader leaves after 30 minutes, but not if they come back and finish" wi
       expect report.drop_offs.is_empty()
       expect report.panels.all(panel => panel.reach == 1 and panel.rereads == 0)
     }
+  })
+}
+
+test "a reader who finishes, and closes the episode an hour later, hasn't left" with scenarios {
+  with_comic((ann, comic, app) => {
+    sent = [seen(0, 0), seen(2000, 6000), hidden(3_600_000, 6000)]
+    expect post_events(app, comic, "r", sent).status() == 204
+    expect get_report(ann, comic) is Report { finished: 1, left: 0, active_ms: 32_000, .. }
   })
 }
 
