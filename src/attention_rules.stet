@@ -3,12 +3,14 @@
 import ./scrolling { Event }
 import ./strip { Pixels, View }
 
-// The time from event `i` to the next, unless the app was hidden or the reader had gone.
+// The time from event `i` to the next, unless the app was hidden or the reader had gone. A screen
+// that's closed where it stood was there all along.
 pub spec fn shown_ms(events: [Event], i: Int) -> Int {
   event = events.get(i) else return 0
   next = events.get(i + 1) else return 0
-  if event.is_hidden or next.at_ms - event.at_ms >= 1_800_000 { return 0 }
-  next.at_ms - event.at_ms
+  ms = next.at_ms - event.at_ms
+  was_there = ms < 1_800_000 or (next.is_hidden and next.screen == event.screen)
+  if was_there and not event.is_hidden { ms } else { 0 }
 }
 
 // Whether event `i` only says that the screen is still where it was.

@@ -125,6 +125,18 @@ test "nor does it in any short reading" {
   for events in samples.short_readings() { expect_nothing_taken_back(events) }
 }
 
+fn closed_after(events: [Event], idle_ms: Int) -> List<Attention> {
+  last = events[events.size - 1]
+  closed = Event { ..last, at_ms: last.at_ms + idle_ms, is_hidden: true }
+  Reading(events + [closed], five_panels()).panels
+}
+
+test "it makes no difference how late an idle screen is closed" (first: Move, moves: List<Move>) {
+  events = scrolling.merge([], events_of([first] + moves))
+  idle_ms = each(1_799_999, 1_800_000, 86_400_000)
+  expect closed_after(events, idle_ms) == closed_after(events, 30_000)
+}
+
 test "the panels' times add up to the active time" (first: Move, moves: List<Move>) {
   events = scrolling.merge([], events_of([first] + moves))
   expect times_in(events).sum() == Reading(events, five_panels()).active_ms
