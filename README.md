@@ -68,7 +68,7 @@ a number and the edition is a name of your choosing. Someone else's series gets 
 - **A flick** gets no time. It's a view that's held for under a second, and left at over two screens
   a second.
 - **An idle screen** gets only its first 30 seconds. A hidden app gets none, and nor does a silence
-  of 30 minutes or more.
+  of 30 minutes or more, unless it ends with that same screen being closed.
 - **`active_ms`** is the rest of the time in which some panel was on screen. It's shared out as each
   panel's **`view_ms`**, by visible height.
 - **`reach`** counts those who read a panel: half of it showed, or it filled half of the screen, for
@@ -101,12 +101,13 @@ The numbers are those of the rules in NOTES.md.
    finish they no longer count where they had stopped. The report's finished, still reading and left
    add up to its readers, and `left_before_reading` and the panels' `left_after` add up to `left`.
    Finding who was seen recently is only tested.
-4. A reader's active time never exceeds the time that passed, less hidden time and silences of 30
-   minutes. Nor does it exceed 30 seconds for each time that the screen changed, or was opened,
-   hidden or come back to. A panel gets nothing if each view of it was flicked away by the very next
-   event. One that shows in full, or fills the screen, is read if the next event comes after a
-   second or more, and within 30 minutes. Between those bounds, the exact time and reads are only
-   tested, as are rereads and a flick that reports one position twice.
+4. A reader's active time never exceeds the time that passed, less hidden time and the silences
+   that get none. Nor does it exceed 30 seconds for each time that the screen changed, by however
+   little, or was opened, hidden or come back to. A panel gets nothing if each view of it was
+   flicked away by the very next event. One that shows in full, or fills the screen, is read if the
+   next event comes after a second or more, and either comes within 30 minutes or closes that
+   screen. Between those bounds, the exact time and reads are only tested, as are rereads and a
+   flick that reports one position twice.
 5. The same events merge into the same list, whatever their order, batches and repeats. One event
    holds in each millisecond: a hidden one, or else one that's furthest down. A post saves its
    events under its own reader and edition, and adds no others. Reading them from the request is

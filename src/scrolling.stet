@@ -142,8 +142,9 @@ fn stays(events: [Event], strip_width: Pixels) -> List<Stay> {
     (event, next) = (events[i - 1], events[i])
     if event.is_hidden { continue }
 
+    // A long silence may mean that the app was killed, but not if it ends by closing this screen.
     silence_ms = next.at_ms - event.at_ms
-    has_gone = silence_ms >= gone_after_ms
+    has_gone = silence_ms >= gone_after_ms and not (next.is_hidden and next.screen == event.screen)
     if not has_gone { held_ms += silence_ms }
 
     // A stay that's still going on is left out until it's too long to be a flick. Otherwise the

@@ -50,6 +50,12 @@ test "a silence of 30 minutes gets no time" {
   expect looked_at([seen(0, 0), seen(500, 0), seen(9_000_000, 9000)]) == [(0, 500)]
 }
 
+test "unless it ends with that same screen being closed" {
+  expect looked_at([seen(0, 0), hidden(1_800_000, 0)]) == [(0, 30_000)]
+  expect looked_at([seen(0, 0), hidden(1_800_000, 6000)]) == []
+  expect looked_at([hidden(0, 0), hidden(1_800_000, 0)]) == []
+}
+
 test "a reader's devices make one timeline, so no moment is counted twice" {
   on_phone = [seen_on(:phone, 0, 0), seen_on(:phone, 4000, 1000), hidden(8000, 1000)]
   on_tablet = [seen_on(:tablet, 2000, 3000), seen_on(:tablet, 6000, 6000)]
