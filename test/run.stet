@@ -2,6 +2,7 @@
 import exec
 import json { Json }
 import settings
+import tasks
 import unix
 import web
 
@@ -19,6 +20,7 @@ const max_panels = 500
 const max_batch = 1_000
 const max_events = 20_000
 const step_ms = 250
+const last_few = 10  // These events are posted one at a time.
 
 // Starts the server, and waits until it says that it's ready.
 fn start() -> exec.Child {
@@ -29,8 +31,25 @@ fn start() -> exec.Child {
   server
 }
 
+type Comic { artist: web.Client, app: web.Client, series: Text }
+
+fn publish(url: Url, name: Str, panel_count: Int) -> Comic {
+  var artist = web.Client { site: web.site(url) }
+  joining = json.object().put("name", name).put("password", "a long password").finish()
+  token = artist.post_json<Joined>("/join", joining).token
+  artist.auth = web.bearer_from_secret(copy token, url)
+  id = artist.post_json<Series>("/series", `{"title":"Tower"}`).id
+  key = artist.post_json<NewKey>("/series/{id}/keys", `{"label":"app"}`).key
+  app = web.Client { site: web.site(url), auth: web.bearer_from_secret(copy key, url) }
+
+  panels = List.filled_by(panel_count, i => Panel { top: i * 190, bottom: i * 190 + 150 + i % 7 })
+  strip = web.Request { method: "PUT", body: :json(json.encode(Strip { width: 100_000, panels })) }
+  _ = artist.request("/series/{id}/episodes/1/editions/ko", strip)
+  Comic { artist, app, series: id }
+}
+
 // Returns the status. These events take the most work, since each moves and shows every panel.
-fn post_batch(app: web.Client, path: Url, first: Int, count: Int) -> Int {
+fn post_batch(comic: Comic, first: Int, count: Int) -> Int {
   events = List.filled_by(count, i => Event {
     at_ms: 1_700_000_000_000 + (first + i) * step_ms,
     scroll_y: -(i % 2),
@@ -39,37 +58,57 @@ fn post_batch(app: web.Client, path: Url, first: Int, count: Int) -> Int {
   })
 
   body = json.encode(Batch { reader: "r".repeat(128), events })
-  sent = app.send(path, web.Request { method: "POST", body: :json(body) })
+  path: Url = "/series/{comic.series}/episodes/1/editions/ko/events"
+  sent = comic.app.send(path, web.Request { method: "POST", body: :json(body) })
   sent.status() else panic("the server didn't answer")
+}
+
+// Returns when the last of these events, which are posted one at a time, was answered.
+fn post_singly(comic: Comic, first: Int, count: Int) -> Moment {
+  for i in first..first + count {
+    if post_batch(comic, i, 1) != 204 { panic("an event was refused") }
+  }
+
+  Clock.now()
+}
+
+// Whether another artist's app gets three posts through during one to the longest reading.
+fn is_overtaken(long: Comic, other: Comic, round: Int) -> Bool {
+  (other_done, long_done) = tasks.all(
+    () => {
+      _ = tasks.sleep(10ms)
+      post_singly(other, 3 * round, 3)
+    },
+    () => post_singly(long, max_events - last_few + round, 1),
+  )
+
+  other_done < long_done
 }
 
 fn main() {
   url = settings.url("URL") else panic("URL isn't set")
-  var artist = web.Client { site: web.site(url) }, server = start()
-  token = artist.post_json<Joined>("/join", `{"name":"ann","password":"a long password"}`).token
-  artist.auth = web.bearer_from_secret(copy token, url)
-  id = artist.post_json<Series>("/series", `{"title":"Tower"}`).id
-  key = artist.post_json<NewKey>("/series/{id}/keys", `{"label":"app"}`).key
-  app = web.Client { site: web.site(url), auth: web.bearer_from_secret(copy key, url) }
-
-  panels = List.filled_by(max_panels, i => Panel { top: i * 190, bottom: i * 190 + 150 + i % 7 })
-  strip = web.Request { method: "PUT", body: :json(json.encode(Strip { width: 100_000, panels })) }
-  _ = artist.request("/series/{id}/episodes/1/editions/ko", strip)
-
-  events_path: Url = "/series/{id}/episodes/1/editions/ko/events"
+  var server = start()
+  (comic, other) = (publish(url, "ann", max_panels), publish(url, "bora", 5))
   for first in 0..max_events by max_batch {
-    if post_batch(app, events_path, first, max_batch) != 204 { panic("a batch was refused") }
+    count = min(max_batch, max_events - last_few - first)
+    if post_batch(comic, first, count) != 204 { panic("a batch was refused") }
   }
 
-  if post_batch(app, events_path, 0, max_batch) != 204 { panic("a repeat was refused") }
-  if post_batch(app, events_path, max_events, 1) != 409 {
-    panic("an event past the limit wasn't refused")
+  var overtaken = 0
+  for round in 0..last_few {
+    if is_overtaken(comic, other, round) { overtaken += 1 }
   }
+
+  // It's most of them and not all, since a busy machine may stall any one request.
+  if overtaken <= last_few / 2 { panic("the longest reading holds up another artist's app") }
+
+  if post_batch(comic, 0, max_batch) != 204 { panic("a repeat was refused") }
+  if post_batch(comic, max_events, 1) != 409 { panic("an event past the limit wasn't refused") }
 
   // The reading is really on the disk.
   _ = exec.stop(server, :kill, 0s)
   server = start()
-  report = artist.get_json<Report>("/series/{id}/episodes/1/editions/ko/report")
+  report = comic.artist.get_json<Report>("/series/{comic.series}/episodes/1/editions/ko/report")
   if report.readers != 1 or report.panels.count(panel => panel.reach == 1) != max_panels {
     panic("the reading is lost")
   }
