@@ -18,6 +18,7 @@ import ./depth_map
 import ./editions
 import ./editors
 import ./events
+import ./reading
 import ./series
 import ./state { database }
 
@@ -28,6 +29,10 @@ claim never uses private_rows.read_as except [
   access.admit_app,
   state.State.rules,
 ]
+
+// Everyone's writes and logins wait for a change to the store, so no reading is worked out in one.
+// It's always part of a read, which lets other requests take their turns.
+claim before reading.Reading.new(_, _) inside saved_state.Database.read { true }
 
 fn add_routes(edit router: http.Router<Text>) {
   accounts.add_routes(edit router)
