@@ -42,5 +42,7 @@
 - Drop-offs go by the number of readers lost, and a tie goes to the earlier panel.
 - Registering the same boundaries again gets 200, and different ones get 409.
 - A write that would pass a quota gets 409, and saves nothing.
+- A reader's posts are saved one at a time, and an artist's eight at a time. One that waits ten
+  seconds for either turn gets 503, and saves nothing.
 - An artist adds an editor without asking them. A removed editor's editions stay, and so do the
   events from a revoked key.

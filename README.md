@@ -62,6 +62,7 @@ a number and the edition is a name of your choosing. Someone else's series gets 
   at which the strip is drawn. They and `screen_height` are whole numbers of the device's pixels.
 - `at_ms` is milliseconds since 1970, at most five minutes ahead of the server's clock. Events may
   be late, out of order or repeated.
+- A post that gets 503, or no answer, should be sent again.
 
 ## What the report means
 
@@ -130,6 +131,9 @@ All but the first are also checked on each change. These proofs assume that the 
 documented, and say nothing of whether a request is accepted. They're about changes, so a reading
 that an older version worked out stays as it is until its reader's next post.
 
+It's also proved that no reading is worked out while other writers wait. They do wait while its
+events are merged and saved.
+
 ### Checked as it runs
 
 - Only a series' own apps add to its events, and its quotas hold.
@@ -146,11 +150,12 @@ that an older version worked out stays as it is until its reader's next post.
   was read. That leaves out how long a reply takes, and the refusals at the limits (see NOTES.md).
 - Valid requests are accepted, sign-in works, and an app's key is matched to its series.
 - Acknowledged events survive races, crashes and disk faults.
+- An artist's posts get one share of the server, and the longest reading doesn't hold up another's.
 - The limit on an edition's readers is tested at 2, and not at 10 million.
 
 ## The code
 
 In src/, the calculation runs from strip.stet (geometry) through scrolling.stet (events to looks),
 reading.stet (one reader) and totals.stet (all readers) to report.stet. state.stet has the stored
-data, access.stet says who may do what, and attention_rules.stet has the terms for the claims about
-flicks and idle time. The rest are routes.
+data, draft.stet holds a reading until it's saved, access.stet says who may do what, and
+attention_rules.stet has the terms for the claims about flicks and idle time. The rest are routes.

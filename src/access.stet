@@ -3,8 +3,8 @@
 import error
 import server/api_keys
 import server/http
+import server/members { Members }
 import server/private_rows { Private, Reader }
-import server/saved_state { Tx }
 import ./state { EditionKey, Role, State }
 import ./strip { Strip }
 import ./totals { Totals }
@@ -31,10 +31,10 @@ pub fn admit_member(state: State, member: Str, series: Str, action: Action) -> V
 }
 
 // A reader app's key works for one series. Use this only to record events, and send nothing back.
-pub fn admit_app(tx: Tx, caller: http.SignedIn<Text>, series: Str) -> Viewer {
+pub fn admit_app(members: Members, caller: http.SignedIn<Text>, series: Str) -> Viewer {
   claim if succeeds { result.reader.owner == series }
 
-  own_series = error.found(api_keys.team_of(tx.members, caller))
+  own_series = error.found(api_keys.team_of(members, caller))
   if own_series != series { fail error.not_found() }
   Viewer { reader: private_rows.read_as(own_series) }
 }

@@ -3,8 +3,10 @@ import error
 import json { Json }
 import server/http { Request, Response, SignedIn }
 import server/private_rows { Private }
+import server/slots
 import server/verbs { Verbs }
 import ./access { Viewer }
+import ./draft { Draft }
 import ./reading { Reading }
 import ./scrolling { Event, EventTime }
 import ./state { database, EditionKey, EditionName, Episode, ReaderId, ReaderKey, State }
@@ -18,10 +20,17 @@ const max_events_per_reader = 20_000
 // How far a device's clock may run ahead. A reader with an event in the future would never leave.
 const max_clock_lead = 5m
 
+// How many of an artist's posts are worked on at once, and how long the others wait for a turn.
+const max_posts_per_artist = 8
+const max_wait = 10s
+
 pub fn add_routes(edit router: http.Router<Text>) {
-  router.with(http.Options { caller_kinds: ["team_key"], max_body: 262_144 }, group => {
-    group.write("POST /series/:series/episodes/:episode/editions/:edition/events", post)
-  })
+  router.with(
+    http.Options { caller_kinds: ["team_key"], max_body: 262_144, time_limit: 30s },
+    group => {
+      group.write("POST /series/:series/episodes/:episode/editions/:edition/events", post)
+    },
+  )
 }
 
 pub data SentEvent {
@@ -48,26 +57,64 @@ fn post(
   edition: EditionName,
   batch: Batch,
 ) -> Response {
+  viewer = access.admit_app(database.members(), caller, series)
   posted = batch.events.map(sent => sent.to_event())
-  database.write(request, caller, (state, tx) => {
-    viewer = access.admit_app(tx, caller, series)
-    if posted.any(event => event.at_ms > (tx.now + max_clock_lead).ms()) {
-      fail error.bad_request("An event is dated in the future.", code: "future_event")
-    }
+  latest_ms = (Clock.now() + max_clock_lead).ms()
+  if posted.any(event => event.at_ms > latest_ms) {
+    fail error.bad_request("An event is dated in the future.", code: "future_event")
+  }
 
-    record(edit state, viewer, (series, episode, edition), batch.reader, posted)
-    http.empty(204)
+  key: EditionKey = (series, episode, edition)
+  in_turn(reader_key(key, batch.reader), () => {
+    draft = database.read(request, state => {
+      Frozen.of(draft_for(state, viewer, key, batch.reader, posted))
+    })
+
+    database.write(request, caller, (state, _) => {
+      record(edit state, viewer, key, batch.reader, posted, draft)
+      http.empty(204)
+    })
   })
 }
 
+// One reader's posts go one at a time, so that they don't spoil each other's drafts. And an artist
+// gets one share of the server, however many series and keys they make.
+fn in_turn(reader: ReaderKey, work: fn() -> Response fails error.Error) -> Response {
+  artist = database.state().artist_of(reader.0)
+  in_slot("reader {reader}", 1, () => in_slot("artist {artist}", max_posts_per_artist, work))
+}
+
+fn in_slot(key: Str, count: Int, work: fn() -> Response fails error.Error) -> Response {
+  slots.run_when_free(key, () => count, max_wait, work) else fail busy()
+}
+
+fn busy() -> error.Error { error.unavailable(code: "busy") }
+
 // A late event can change what its neighbors meant, so the reading is worked out afresh from all of
-// the reader's events, and then takes the place of the earlier one in the totals.
+// the reader's events.
+fn draft_for(
+  state: State,
+  viewer: Viewer,
+  edition: EditionKey,
+  reader: Str,
+  posted: [Event],
+) -> Draft {
+  strip = access.edition(state, viewer, edition)
+  Draft(scrolling.merge(known_events(state, viewer, reader_key(edition, reader)), posted), strip)
+}
+
+fn known_events(state: State, viewer: Viewer, key: ReaderKey) -> List<Event> {
+  state.events.get(key).map(stored => viewer.open(stored)) else []
+}
+
+// Saves the posted events, and their draft's reading takes the place of the earlier one.
 fn record(
   edit state: State,
   viewer: Viewer,
   edition: EditionKey,
   reader: Str,
   posted: [Event],
+  draft: Draft,
   max_readers: Int = max_readers_per_edition,
 ) {
   // What's posted is saved under its own reader and edition, and nothing else is added or lost.
@@ -86,22 +133,26 @@ fn record(
   strip = access.edition(state, viewer, edition)
   (series, key) = (edition.0, reader_key(edition, reader))
 
-  known = state.events.get(key).map(stored => viewer.open(stored)) else []
+  known = known_events(state, viewer, key)
   events = scrolling.merge(known, posted)
   if events == known { return }
   if events.size > max_events_per_reader {
     fail error.conflict("This reader has too many events.", code: "too_many_events")
   }
 
-  reading = Reading(events, strip)
+  // An earlier post may have been saved after its turn ended, if it gave up waiting for the disk.
+  if draft.events != events or draft.strip != strip { fail busy() }
+  prove identical(draft.events, events) and identical(draft.strip, strip)
+  prove Reading(events, strip) returns _ and Reading(events, strip) == draft.reading
+
   var totals = access.edition_totals(state, viewer, edition)
-  totals.replace(state.readings.get(key).map(stored => viewer.open(stored)), reading)
+  totals.replace(state.readings.get(key).map(stored => viewer.open(stored)), draft.reading)
   if totals.readers() > max_readers {
     fail error.conflict("This edition has too many readers.", code: "too_many_readers")
   }
 
   state.events.put(key, Private(series, events))
-  state.readings.put(key, Private(series, reading))
+  state.readings.put(key, Private(series, draft.reading))
   state.totals.put(edition, Private(series, totals))
 }
 

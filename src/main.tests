@@ -347,6 +347,41 @@ test "each edition counts its own readers" with scenarios {
   })
 }
 
+test "a reader's posts that arrive together are all saved" with scenarios {
+  with_comic((ann, comic, app) => {
+    sent = sitting(0, [0, 1000, 2000, 1000, 3000, 6000])
+    statuses = tasks.map(sent, event => post_events(app, comic, "r", [event]).status())
+    expect statuses.all(status => status == 204)
+    expect get_report(ann, comic) == model.report(five_panels(), [sent], Clock.now().ms())
+  })
+}
+
+// Returns when the post was answered.
+fn post_and_time(app: TestClient, comic: Comic) -> Moment {
+  expect post_events(app, comic, "r", sitting(0, [0])).status() == 204
+  Clock.now()
+}
+
+test "an artist's many series get one share of the server, and another artist goes ahead"
+    with scenarios {
+  with_comic((_, comic, app) => {
+    bo = sign_up("bo")
+    comics = List.filled_by(40, _ => publish(bo))
+    crowd = comics.map(it => (add_app(bo, it).0, it))
+    scenarios.set_disk_fault(:slow(1s))
+    (answered, crowd_answered) = tasks.all(
+      () => {
+        _ = tasks.sleep(100ms)
+        post_and_time(app, comic)
+      },
+      () => tasks.map(crowd, ((other_app, other)) => post_and_time(other_app, other)),
+    )
+
+    // Eight of Bo's were being saved when Ann's came, and eight more may be saved along with it.
+    expect crowd_answered.count(time => time <= answered) <= 16
+  })
+}
+
 // How long ago a batch ends. With waits of 20 minutes, no reader is ever just about to leave.
 table Age | ms: Int {
   fresh   | 0

@@ -82,6 +82,8 @@ pub fn State.series_of(self, member: Str) -> List<(Text, Series)> {
     + @series.all_with_key(it => it.editor, member).to_list()
 }
 
+pub fn State.artist_of(self, series: Str) -> Text { error.found(@series.get(series)).artist }
+
 pub fn State.editors_of(self, series: Str) -> List<Text> {
   error.found(@series.get(series)).editors
 }
