@@ -311,6 +311,17 @@ test "a reader who finishes, and closes the episode an hour later, hasn't left" 
   })
 }
 
+test "a reader whose app reports each frame can still finish" with scenarios {
+  set_time_limit(2m)
+  with_comic((ann, comic, app) => {
+    for batch in samples.steady_read(0, per_second: 120).chunks(1_000) {
+      expect post_events(app, comic, "r", batch).status() == 204
+    }
+
+    expect get_report(ann, comic) is Report { finished: 1, left: 0, .. }
+  })
+}
+
 test "a reader isn't counted as finished and then as having left, as their events come in"
     with scenarios {
   with_comic((ann, comic, app) => {

@@ -37,6 +37,13 @@ pub fn sitting(start_ms: Int, tops: [Int]) -> List<Event> {
   events
 }
 
+// The events of a reader who takes four minutes to scroll through the five panels.
+pub fn steady_read(start_ms: Int, per_second: Int) -> List<Event> {
+  count = 240 * per_second
+  List.filled_by(count, i => seen(start_ms + i * 1000 / per_second, i * 6000 / count))
+    + [hidden(start_ms + 240_000, 6000)]
+}
+
 pub table Pause | ms: Int {
   tie           | 0
   frame         | 17
