@@ -1,6 +1,6 @@
 import server/saved_state
 import ./state { empty_state }
-import ./samples { five_panels, sitting }
+import ./samples { five_panels, sitting, steady_read }
 import ./totals { Totals }
 
 // Runs a test on a state that has one edition, which nobody has read.
@@ -45,5 +45,18 @@ test "a draft is refused if its reader's events have changed since it was made" 
     }
 
     expect known_events(state, viewer, reader_key(edition, "r")) == sitting(0, [0])
+  })
+}
+
+test "a reader has room to read an episode three times, at any rate that a screen runs at" {
+  per_second = each(4, 30, 60, 90, 120)
+  with_edition((state, viewer, edition) => {
+    for day in 0..3 {
+      save(edit state, viewer, edition, "r", steady_read(day * 86_400_000, per_second))
+    }
+
+    totals = access.edition_totals(state, viewer, edition)
+    expect totals.finished() == 1
+    expect totals.panels.all(panel => panel.reach == 1 and panel.rereads == 2)
   })
 }
