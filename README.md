@@ -58,6 +58,8 @@ a number and the edition is a name of your choosing. Someone else's series gets 
 - Send an event when the episode opens or comes back into view, at least four times a second while
   it scrolls, and when it stops. Send one with `"hidden": true` when it's closed or covered, or the
   last view gets no time.
+- Ten events a second are plenty. At that rate a reader's limit (below) lasts for over two hours of
+  scrolling, and at 120 a second for under 14 minutes. Past it, their reading goes no further.
 - `scroll_y` is how far the screen's top is below the strip's top, and `screen_width` is the width
   at which the strip is drawn. They and `screen_height` are whole numbers of the device's pixels.
 - `at_ms` is milliseconds since 1970, at most five minutes ahead of the server's clock. Events may
@@ -82,7 +84,7 @@ a number and the edition is a name of your choosing. Someone else's series gets 
 - **`drop_offs`** lists up to three panels after which the most readers left, worst first.
 
 The limits are 100 series for an artist; 100 editors, 100 keys and 10,000 editions for a series; 500
-panels and 10 million readers for an edition; 1,000 events in a post; and 20,000 for one reader of
+panels and 10 million readers for an edition; 1,000 events in a post; and 100,000 for one reader of
 one edition.
 
 ## What's proved, and what's tested

@@ -14,8 +14,9 @@ import ./strip { Pixels, Screen, ScrollPosition }
 
 const max_readers_per_edition = 10_000_000
 
-// Each post works through all of its reader's events, so this also bounds how long one takes.
-const max_events_per_reader = 20_000
+// This is over 13 minutes of scrolling at 120 events a second. Each post works through all of its
+// reader's events, so it also bounds how long one takes.
+const max_events_per_reader = 100_000
 
 // How far a device's clock may run ahead. A reader with an event in the future would never leave.
 const max_clock_lead = 5m

@@ -18,7 +18,7 @@ data Report is Json { readers: Int, active_ms: Int, panels: List<PanelReport> }
 
 const max_panels = 500
 const max_batch = 1_000
-const max_events = 20_000
+const max_events = 100_000
 const step_ms = 250
 const last_few = 10  // These events are posted one at a time.
 
@@ -49,10 +49,10 @@ fn publish(url: Url, name: Str, panel_count: Int) -> Comic {
 }
 
 // Returns the status. These events take the most work, since each moves and shows every panel.
-fn post_batch(comic: Comic, first: Int, count: Int) -> Int {
-  events = List.filled_by(count, i => Event {
-    at_ms: 1_700_000_000_000 + (first + i) * step_ms,
-    scroll_y: -(i % 2),
+fn post_batch(comic: Comic, numbers: [Int]) -> Int {
+  events = numbers.map(n => Event {
+    at_ms: 1_700_000_000_000 + n * step_ms,
+    scroll_y: -(n % 2),
     screen_width: 100_000,
     screen_height: 100_000,
   })
@@ -66,7 +66,7 @@ fn post_batch(comic: Comic, first: Int, count: Int) -> Int {
 // Returns when the last of these events, which are posted one at a time, was answered.
 fn post_singly(comic: Comic, first: Int, count: Int) -> Moment {
   for i in first..first + count {
-    if post_batch(comic, i, 1) != 204 { panic("an event was refused") }
+    if post_batch(comic, [i]) != 204 { panic("an event was refused") }
   }
 
   Clock.now()
@@ -89,9 +89,11 @@ fn main() {
   url = settings.url("URL") else panic("URL isn't set")
   var server = start()
   (comic, other) = (publish(url, "ann", max_panels), publish(url, "bora", 5))
-  for first in 0..max_events by max_batch {
-    count = min(max_batch, max_events - last_few - first)
-    if post_batch(comic, first, count) != 204 { panic("a batch was refused") }
+
+  // The even events go first, to save time: the screen stands still until the odd ones come.
+  numbers = List.filled_by(max_events - last_few, n => n).sorted_by(n => n % 2)
+  for batch in numbers.chunks(max_batch) {
+    if post_batch(comic, batch) != 204 { panic("a batch was refused") }
   }
 
   var overtaken = 0
@@ -102,8 +104,8 @@ fn main() {
   // It's most of them and not all, since a busy machine may stall any one request.
   if overtaken <= last_few / 2 { panic("the longest reading holds up another artist's app") }
 
-  if post_batch(comic, 0, max_batch) != 204 { panic("a repeat was refused") }
-  if post_batch(comic, max_events, 1) != 409 { panic("an event past the limit wasn't refused") }
+  if post_batch(comic, numbers[..max_batch]) != 204 { panic("a repeat was refused") }
+  if post_batch(comic, [max_events]) != 409 { panic("an event past the limit wasn't refused") }
 
   // The reading is really on the disk.
   _ = exec.stop(server, :kill, 0s)
