@@ -8,6 +8,13 @@
   rules 4 and 5, so here it goes.
 - **What is a flick, an idle screen, a read panel, or a reader who has left?** SPEC.md gives no
   numbers. Those in README.md are guesses, and haven't been tried on real readers.
+- **Should a screen that barely moves count as idle?** Here any change wakes it, even of one pixel,
+  or of its height. So a page that twitches every 20 seconds on a table gets the whole hour, despite
+  rule 4. Ignoring small moves would stop that, but needs a number that slow readers stay above.
+- **What does a last view get, if it's never closed?** Here nothing, and nor does one that the reader
+  scrolls on from after 30 minutes of silence. So a finisher whose app is killed may count as having
+  left. Yet an app that's killed in mid-flick, and reopened within 30 minutes, gives that view 30
+  seconds and a read. If apps had to report a still screen every few seconds, both could be told.
 - **May editors see the figures?** SPEC.md gives them to artists, so here they may not.
 - **Can reader apps be trusted?** An app's key lets it post for any reader of one series, so whoever
   holds it can make readers up. It can't read any figures. But by posting until it's refused, it
@@ -15,10 +22,16 @@
   than a new one.
 - **Should events say which device they're from?** They don't, so two devices that are both left
   open, and both keep reporting, look like one reader going back and forth. That passes for
-  attention, despite rule 4. Apps that send only the events that README.md asks for don't cause it.
+  attention, despite rule 4. Apps that send only the events that README.md asks for don't cause
+  that. But with any app, closing one device ends the view on the other, which can lose a finish.
+- **What should happen past a reader's 100,000 events?** Here the rest get 409, so a reader who
+  hasn't finished by then counts as having left, despite rule 3. Folding old events into the reading
+  would lift the limit, and make posts cheaper, but late events could then no longer be placed.
 - **Who may join, and how long is data kept?** Anyone who can reach the service may join, and no
   account, series, edition or event is ever deleted. The quotas are too generous to stop a hostile
-  member from filling the disk.
+  member from filling the disk, or from slowing other writers: each post saves all of its reader's
+  events again, which is over 2 MB at the limit.
+- **Should an editor have a say?** Here an artist may add any member, who can't decline or leave.
 
 ## Rules that must always hold
 1. Jumping to the end never marks the skipped panels as read.
@@ -44,5 +57,6 @@
 - A write that would pass a quota gets 409, and saves nothing.
 - A reader's posts are saved one at a time, and an artist's eight at a time. One that waits ten
   seconds for either turn gets 503, and saves nothing.
-- An artist adds an editor without asking them. A removed editor's editions stay, and so do the
-  events from a revoked key.
+- A removed editor's editions stay, and so do the events from a revoked key.
+- Editions' names are compared byte for byte, so two that look alike may be different editions.
+- The log has the ids of series, and of removed editors and keys, but no words that a caller chose.
