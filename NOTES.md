@@ -11,10 +11,10 @@
 - **Should a screen that barely moves count as idle?** Here any change wakes it, even of one pixel,
   or of its height. So a page that twitches every 20 seconds on a table gets the whole hour, despite
   rule 4. Ignoring small moves would stop that, but needs a number that slow readers stay above.
-- **What does a last view get, if it's never closed?** Here nothing, and nor does one that the reader
-  scrolls on from after 30 minutes of silence. So a finisher whose app is killed may count as having
-  left. Yet an app that's killed in mid-flick, and reopened within 30 minutes, gives that view 30
-  seconds and a read. If apps had to report a still screen every few seconds, both could be told.
+- **What does a last view get, if it's never closed?** Here nothing, and nor does one that the
+  reader scrolls on from after 30 minutes of silence. So a finisher whose app is killed may count as
+  having left. Yet an app that's killed in mid-flick, and reopened within 30 minutes, gives that
+  view 30 seconds and a read. Having apps report a still screen every few seconds would settle both.
 - **May editors see the figures?** SPEC.md gives them to artists, so here they may not.
 - **Can reader apps be trusted?** An app's key lets it post for any reader of one series, so whoever
   holds it can make readers up. It can't read any figures. But by posting until it's refused, it

@@ -26,12 +26,11 @@ const max_posts_per_artist = 8
 const max_wait = 10s
 
 pub fn add_routes(edit router: http.Router<Text>) {
-  router.with(
-    http.Options { caller_kinds: ["team_key"], max_body: 262_144, time_limit: 30s },
-    group => {
-      group.write("POST /series/:series/episodes/:episode/editions/:edition/events", post)
-    },
-  )
+  // With a time limit of their own, posts that wait for a turn don't take other requests' slots.
+  options = http.Options { caller_kinds: ["team_key"], max_body: 262_144, time_limit: 30s }
+  router.with(options, group => {
+    group.write("POST /series/:series/episodes/:episode/editions/:edition/events", post)
+  })
 }
 
 pub data SentEvent {
@@ -143,6 +142,8 @@ fn record(
 
   // An earlier post may have been saved after its turn ended, if it gave up waiting for the disk.
   if draft.events != events or draft.strip != strip { fail busy() }
+
+  // So the draft's reading is the one that the events give, as `State.rules` asks.
   prove identical(draft.events, events) and identical(draft.strip, strip)
   prove Reading(events, strip) returns _ and Reading(events, strip) == draft.reading
 
