@@ -9,7 +9,10 @@ import server/scenarios {
 import server/two_worlds
 import ./model
 import ./report { DropOff, Report }
-import ./samples { Move, events_of, five_panels, hidden, seen, sitting, uneven_panels }
+import ./samples {
+  Move, events_of, five_panels, hidden, seen, sitting, touching_panels, twitching, uneven_panels,
+  with_toolbar,
+}
 import ./scrolling { Event }
 
 fn with_server(scenario: fn()) { scenarios.run(main, scenario) }
@@ -309,6 +312,51 @@ test "a reader who finishes, and closes the episode an hour later, hasn't left" 
     expect post_events(app, comic, "r", sent).status() == 204
     expect get_report(ann, comic) is Report { finished: 1, left: 0, active_ms: 32_000, .. }
   })
+}
+
+// Returns the report on a fresh edition of touching panels, whose one reader sent these events.
+fn report_on(sent: [Event]) -> Report {
+  var reports = List<Report>()
+  with_comic((ann, comic, app) => {
+    touching = Comic { ..comic, edition: "{comic.edition}-touching" }
+    expect ann.put(touching.edition, json.encode(touching_panels())).status() == 201
+    expect post_events(app, touching, "r", sent).status() == 204
+    reports.push(get_report(ann, touching))
+  })
+
+  reports[0]
+}
+
+fn times_in(report: Report) -> (Int, List<Int>) {
+  (report.active_ms, report.panels.map(panel => panel.view_ms))
+}
+
+test "a page that twitches for an hour gets 30 seconds" with scenarios {
+  expect times_in(report_on(twitching())) == (30_000, [29_990, 10, 0, 0, 0])
+}
+
+test "and so does one whose toolbar comes and goes" with scenarios {
+  sent = List.filled_by(181, i => {
+    if i % 2 == 0 { seen(i * 20_000, 0) } else { with_toolbar(seen(i * 20_000, 0)) }
+  })
+
+  expect times_in(report_on(sent)) == (30_000, [30_000, 0, 0, 0, 0])
+}
+
+test "an idle screen wakes once it's a tenth of a screen from the last move" with scenarios {
+  sent = [seen(0, 0), seen(40_000, 99), seen(45_000, 100), hidden(50_000, 100)]
+  expect times_in(report_on(sent)) == (35_000, [34_500, 500, 0, 0, 0])
+}
+
+test "a slow reader's small steps add up to moves, so they keep all of their time" with scenarios {
+  report = report_on(List.filled_by(301, i => seen(i * 2000, i * 10)))
+  expect report.active_ms == 600_000
+  expect report.panels.map(panel => panel.reach) == [1, 1, 1, 1, 0]
+}
+
+test "coming back from hidden is a move, however little the screen has moved" with scenarios {
+  sent = [seen(0, 0), hidden(60_000, 0), seen(70_000, 1), hidden(75_000, 1)]
+  expect times_in(report_on(sent)) == (35_000, [34_995, 5, 0, 0, 0])
 }
 
 test "a reader whose app reports each frame can still finish" with scenarios {

@@ -8,12 +8,25 @@ pub fn five_panels() -> Strip {
   Strip { width: 800, panels }
 }
 
+// The same, with no gutter before the last, which is at 4,000.
+pub fn touching_panels() -> Strip {
+  panels = List.filled_by(5, i => Panel { top: i * 1000, bottom: (i + 1) * 1000 })
+  Strip { width: 800, panels }
+}
+
 // An event from a screen that's as wide as the artwork, and 1,000 pixels tall.
 pub fn seen(at_ms: Int, top: Int) -> Event {
   Event { at_ms, screen: Screen { top, width: 800, height: 1000 } }
 }
 
 pub fn hidden(at_ms: Int, top: Int) -> Event { Event { ..seen(at_ms, top), is_hidden: true } }
+
+pub fn with_toolbar(event: Event) -> Event {
+  Event { ..event, screen: Screen { ..event.screen, height: 944 } }
+}
+
+// The events of a page that twitches by a pixel every 20 seconds, for an hour.
+pub fn twitching() -> List<Event> { List.filled_by(181, i => seen(i * 20_000, i % 2)) }
 
 // Only the first is as wide as the artwork, and the last two don't scale to whole pixels.
 pub table Device | width: Int | height: Int {
