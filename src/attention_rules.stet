@@ -1,7 +1,37 @@
 // What does and doesn't pass for attention, in the terms that claims use. These all take a reader's
 // timeline, and spell out README.md's numbers, so that a slip in a constant can't change them too.
 import ./scrolling { Event }
-import ./strip { Pixels, View }
+import ./strip { Pixels, Screen, View }
+
+// Whether the top of `screen` is less than a tenth of `start`'s height from its top. On the artwork
+// each length is over its own screen's width, so this multiplies through by both widths.
+pub spec fn is_near(screen: Screen, start: Screen) -> Bool {
+  (top, start_top) = (screen.top * start.width, start.top * screen.width)
+  tenfold_limit = start.height * screen.width
+  10 * start_top - tenfold_limit < 10 * top < 10 * start_top + tenfold_limit
+}
+
+// Whether event `i` opened the episode, or came back to it.
+pub spec fn is_return(events: [Event], i: Int) -> Bool {
+  not (0 < i < events.size)
+    or events[i - 1].is_hidden
+    or events[i].at_ms - events[i - 1].at_ms >= 1_800_000
+}
+
+// The last move as of event `i`, which may be that event itself.
+pub spec fn last_move(events: [Event], i: Int) -> Event {
+  require 0 <= i < events.size
+
+  if is_return(events, i) { return events[i] }
+  earlier = last_move(events, i - 1)
+  if is_near(events[i].screen, earlier.screen) { earlier } else { events[i] }
+}
+
+pub spec fn is_move(events: [Event], i: Int) -> Bool {
+  0 <= i < events.size
+    and not events[i].is_hidden
+    and (is_return(events, i) or not is_near(events[i].screen, last_move(events, i - 1).screen))
+}
 
 // The time from event `i` to the next, unless the app was hidden or the reader had gone. A screen
 // that's closed where it stood was there all along.
@@ -11,6 +41,12 @@ pub spec fn shown_ms(events: [Event], i: Int) -> Int {
   ms = next.at_ms - event.at_ms
   was_there = ms < 1_800_000 or (next.is_hidden and next.screen == event.screen)
   if was_there and not event.is_hidden { ms } else { 0 }
+}
+
+// How much of that time is within 30 seconds of the last move.
+pub spec fn awake_ms(events: [Event], i: Int) -> Int {
+  if not (0 <= i < events.size) { return 0 }
+  min(shown_ms(events, i), max(last_move(events, i).at_ms + 30_000 - events[i].at_ms, 0))
 }
 
 // Whether event `i` only says that the screen is still where it was.
@@ -38,6 +74,22 @@ pub spec fn total_shown_ms(events: [Event]) -> Int {
 // How many times the screen moved, or was opened, hidden or come back to.
 pub spec fn fresh_views(events: [Event]) -> Int {
   range_list(0, events.size).count(i => not is_still(events, i))
+}
+
+pub spec fn total_awake_ms(events: [Event]) -> Int {
+  range_list(0, events.size).sum(i => awake_ms(events, i))
+}
+
+pub spec fn moves(events: [Event]) -> Int {
+  range_list(0, events.size).count(i => is_move(events, i))
+}
+
+// Whether the screen was opened once, and then only twitched or changed its size.
+pub spec fn lay_on_a_table(events: [Event]) -> Bool {
+  every i in 1..events.size {
+    events[i].is_hidden
+      or (not is_return(events, i) and is_near(events[i].screen, events[0].screen))
+  }
 }
 
 // Whether a view was ever on screen, other than in a flick.

@@ -22,6 +22,24 @@ fn timeline(events: [Event]) -> List<Event> {
   holding.values().sorted_by(event => event.at_ms)
 }
 
+// Whether `event` is a tenth of `start`'s screen or more from it. The artwork's width cancels out.
+fn is_far(event: Event, start: Event) -> Bool {
+  (a, b) = (start.screen, event.screen)
+  max(a.top * b.width, b.top * a.width) - min(a.top * b.width, b.top * a.width)
+    >= (a.height * b.width).ceil_div(10)
+}
+
+// The last move, up to and including the last of these events.
+fn last_move(events: [Event]) -> Event {
+  var found = events[0]
+  for i in 1..events.size {
+    is_back = events[i - 1].is_hidden or events[i].at_ms - events[i - 1].at_ms >= gone_ms
+    if is_back or is_far(events[i], found) { found = events[i] }
+  }
+
+  found
+}
+
 // The rows of the artwork that were on screen, and the time that they get.
 data Look { top: Int, bottom: Int, ms: Int }
 
@@ -35,6 +53,7 @@ fn looks(arrived: [Event], strip: Strip) -> List<Look> {
     first = last + 1
     if start.is_hidden { continue }
 
+    moved = last_move(events[..=last])
     top = scaled(start, 0, strip)
     bottom = scaled(start, start.screen.height, strip)
     var ms = events[last].at_ms - start.at_ms
@@ -48,7 +67,8 @@ fn looks(arrived: [Event], strip: Strip) -> List<Look> {
       ms = 0
     }
 
-    if ms > 0 { found.push(Look { top, bottom, ms: min(ms, 30_000) }) }
+    end_ms = min(start.at_ms + ms, moved.at_ms + 30_000)
+    if end_ms > start.at_ms { found.push(Look { top, bottom, ms: end_ms - start.at_ms }) }
   }
 
   found

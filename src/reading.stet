@@ -1,6 +1,8 @@
 // One reader's attention to each panel of an edition, over all of their sittings.
 import server/store
-import ./attention_rules { fresh_views, is_flicked_past, shown_ms, total_shown_ms }
+import ./attention_rules {
+  fresh_views, is_flicked_past, lay_on_a_table, moves, shown_ms, total_awake_ms, total_shown_ms,
+}
 import ./scrolling { Event, EventTime, Look, LookTime, timeline }
 import ./strip { Depth, Panel, Strip }
 
@@ -54,6 +56,11 @@ pub fn Reading.new(events: [Event], strip: Strip) -> Reading {
   claim result.active_ms <= events[events.size - 1].at_ms - events[0].at_ms
   claim result.active_ms <= total_shown_ms(timeline(events))
   claim result.active_ms <= 30_000 * fresh_views(timeline(events))
+
+  // Only the 30 seconds after a move count, so that's all that a phone on the table gets.
+  claim result.active_ms <= total_awake_ms(timeline(events))
+  claim result.active_ms <= 30_000 * moves(timeline(events))
+  claim if lay_on_a_table(timeline(events)) { result.active_ms <= 30_000 }
 
   claim every event in events { event.at_ms <= result.last_event_ms }
   claim any event in events { event.at_ms == result.last_event_ms }

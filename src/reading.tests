@@ -1,4 +1,5 @@
 import ./samples { Device, Move, events_of, five_panels, hidden, seen, seen_on, sitting }
+import ./strip { Pixels, Screen }
 
 fn reads_in(events: [Event]) -> List<Int> {
   Reading(events, five_panels()).panels.map(panel => Int(panel.reads))
@@ -80,7 +81,7 @@ test "turning the phone partway changes what's shown, and isn't a flick or a rer
 }
 
 test "making the window taller brings the next panel into view" {
-  taller = Event { at_ms: 2000, screen: strip.Screen { top: 0, width: 800, height: 2000 } }
+  taller = Event { at_ms: 2000, screen: Screen { top: 0, width: 800, height: 2000 } }
   events = [seen(0, 0), taller, hidden(4000, 0)]
   expect times_in(events) == [3000, 1000, 0, 0, 0]
   expect reads_in(events) == [1, 1, 0, 0, 0]
@@ -140,4 +141,19 @@ test "it makes no difference how late an idle screen is closed" (first: Move, mo
 test "the panels' times add up to the active time" (first: Move, moves: List<Move>) {
   events = scrolling.merge([], events_of([first] + moves))
   expect times_in(events).sum() == Reading(events, five_panels()).active_ms
+}
+
+// A change to a screen that stays within a tenth of where it was opened, a second or more later.
+data Twitch { pause_s: u8, rows: i8, height: Pixels, is_zoomed: Bool }
+
+test "however a screen twitches or resizes, it gets 30 seconds at most" (twitches: List<Twitch>) {
+  var events: List<Event> = [seen(0, 1500)], at_ms = 0
+  for twitch in twitches {
+    at_ms += (twitch.pause_s + Int(1)) * 1000
+    scale = if twitch.is_zoomed { 2 } else { 1 }
+    top = (1500 + Int(twitch.rows) % 100) * scale
+    events.push(Event { at_ms, screen: Screen { top, width: 800 * scale, height: twitch.height } })
+  }
+
+  expect Reading(events, five_panels()).active_ms <= min(at_ms, 30_000)
 }

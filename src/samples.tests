@@ -63,23 +63,38 @@ pub table Pause | ms: Int {
   short         | 251
   glance        | 499
   rest          | 2_003
+  lull          | 29_700
   idle          | 45_000
   away          | 7_200_000
 }
 
 pub type Place = Int where -3 <= it <= 25
 
+// How far below its place a screen is. A tenth of the desktop's screen is 100.
+pub table Nudge  | rows: Int {
+  on_the_spot    | 0
+  pixel          | 1
+  nearly_a_tenth | 99
+  tenth          | 100
+}
+
 // A generated reader's next event. There are few pauses and places, so that they often coincide.
-// Without a place or a device, it keeps the last one.
-pub data Move { pause: Pause, place: Place?, device: Device?, is_hidden: Bool }
+// Without a place, a nudge or a device, it keeps the last one.
+pub data Move { pause: Pause, place: Place?, nudge: Nudge?, device: Device?, is_hidden: Bool }
 
 pub fn events_of(moves: [Move]) -> List<Event> {
-  var events = List<Event>(), at_ms = 0, place = 0, device = Device.desktop
+  var events = List<Event>()
+  var at_ms = 0
+  var place = 0
+  var nudge = Nudge.on_the_spot
+  var device = Device.desktop
   for move in moves {
     at_ms += move.pause.ms
     place = move.place else place
+    nudge = move.nudge else nudge
     device = move.device else device
-    events.push(Event { ..seen_on(device, at_ms, place * 333), is_hidden: move.is_hidden })
+    event = seen_on(device, at_ms, place * 333 + nudge.rows)
+    events.push(Event { ..event, is_hidden: move.is_hidden })
   }
 
   events
