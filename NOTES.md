@@ -8,9 +8,6 @@
   rules 4 and 5, so here it goes.
 - **What is a flick, an idle screen, a read panel, or a reader who has left?** SPEC.md gives no
   numbers. Those in README.md are guesses, and haven't been tried on real readers.
-- **Should a screen that barely moves count as idle?** Here any change wakes it, even of one pixel,
-  or of its height. So a page that twitches every 20 seconds on a table gets the whole hour, despite
-  rule 4. Ignoring small moves would stop that, but needs a number that slow readers stay above.
 - **What does a last view get, if it's never closed?** Here nothing, and nor does one that the
   reader scrolls on from after 30 minutes of silence. So a finisher whose app is killed may count as
   having left. Yet an app that's killed in mid-flick, and reopened within 30 minutes, gives that
@@ -37,7 +34,8 @@
 1. Jumping to the end never marks the skipped panels as read.
 2. The time shared among visible panels adds up exactly to the active reading time.
 3. A reader who resumes and finishes is no longer counted as having left.
-4. A fast flick, or a phone left on the table, doesn't pass for attention.
+4. A fast flick, or a phone left on the table, doesn't pass for attention. However a screen twitches
+   or resizes, it gets 30 seconds at most from one move to the next.
 5. Events that arrive twice, late or out of order give the same figures, and none that was
    acknowledged is lost.
 6. Nobody else sees my series' figures, and only the editors and apps that I let in can add to it.
@@ -46,6 +44,8 @@
 - A reader's events from several devices make one timeline, so no moment is counted twice.
 - Of a reader's events in the same millisecond, a hidden one holds, or else the one furthest down
   the artwork, and then the one with the widest and tallest screen. The others change nothing.
+- A move's tenth of a screen is measured exactly, without rounding to the artwork's pixels.
+- A view is judged a flick or not by all the time that it was held, even if the screen went idle.
 - A reader who has finished stays finished, whatever they do afterward, even if they start again and
   stop partway. Nothing that they do afterward takes back a read.
 - So a view that's still on screen counts only once it has lasted a second, and can't be a flick.

@@ -70,8 +70,14 @@ a number and the edition is a name of your choosing. Someone else's series gets 
 
 - **A flick** gets no time. It's a view that's held for under a second, and left at over two screens
   a second.
-- **An idle screen** gets only its first 30 seconds. A hidden app gets none, and nor does a silence
-  of 30 minutes or more, unless it ends with that same screen being closed.
+- **A move** is an event whose screen's top is a tenth of a screen or more, up or down, from the top
+  at the last move. Both are measured on the artwork, with the screen's height at that last move.
+  Opening the episode is a move too, as is coming back from hidden, or from a silence of 30 minutes.
+  A change of size alone isn't.
+- **An idle screen** gets nothing: only the 30 seconds after the last move count. Within them, each
+  event's own view gets its time and its reads.
+- **A hidden app** gets no time, and nor does a silence of 30 minutes or more, unless it ends with
+  that same screen being closed.
 - **`active_ms`** is the rest of the time in which some panel was on screen. It's shared out as each
   panel's **`view_ms`**, by visible height.
 - **`reach`** counts those who read a panel: half of it showed, or it filled half of the screen, for
@@ -104,13 +110,14 @@ The numbers are those of the rules in NOTES.md.
    finish they no longer count where they had stopped. The report's finished, still reading and left
    add up to its readers, and `left_before_reading` and the panels' `left_after` add up to `left`.
    Finding who was seen recently is only tested.
-4. A reader's active time never exceeds the time that passed, less hidden time and the silences
-   that get none. Nor does it exceed 30 seconds for each time that the screen changed, by however
-   little, or was opened, hidden or come back to. A panel gets nothing if each view of it was
-   flicked away by the very next event. One that shows in full, or fills the screen, is read if the
-   next event comes after a second or more, and either comes within 30 minutes or closes that
-   screen. Between those bounds, the exact time and reads are only tested, as are rereads and a
-   flick that reports one position twice.
+4. A reader's active time never exceeds the time that passed within 30 seconds of a move, less
+   hidden time and the silences that get none. So it's at most 30 seconds for each move, and 30
+   seconds in all for a screen that's opened and then only twitches or resizes. A panel gets nothing
+   if each view of it was flicked away by the very next event. One that shows in full, or fills the
+   screen, is read if that view began within 29 seconds of the last move, and the next event comes
+   after a second or more, and either comes within 30 minutes or closes that screen. Between those
+   bounds, the exact time and reads are only tested, as are rereads and a flick that reports one
+   position twice.
 5. The same events merge into the same list, whatever their order, batches and repeats. One event
    holds in each millisecond: a hidden one, or else one that's furthest down. A post saves its
    events under its own reader and edition, and adds no others. Reading them from the request is

@@ -46,7 +46,7 @@ pub spec fn shown_ms(events: [Event], i: Int) -> Int {
 // How much of that time is within 30 seconds of the last move.
 pub spec fn awake_ms(events: [Event], i: Int) -> Int {
   if not (0 <= i < events.size) { return 0 }
-  min(shown_ms(events, i), max(last_move(events, i).at_ms + 30_000 - events[i].at_ms, 0))
+  min(shown_ms(events, i), time_left_ms(events, i))
 }
 
 // Whether event `i` only says that the screen is still where it was.
@@ -55,6 +55,19 @@ pub spec fn is_still(events: [Event], i: Int) -> Bool {
     and shown_ms(events, i - 1) > 0
     and not events[i].is_hidden
     and events[i].screen == events[i - 1].screen
+}
+
+// How long after the last move the screen came to be as event `i` has it.
+pub spec fn settled_after_ms(events: [Event], i: Int) -> Int {
+  require 0 <= i < events.size
+
+  if is_still(events, i) { return settled_after_ms(events, i - 1) }
+  events[i].at_ms - last_move(events, i).at_ms
+}
+
+// Whether event `i` was shown for a second, on a screen that had at least that long until it idled.
+pub spec fn is_rest(events: [Event], i: Int) -> Bool {
+  0 <= i < events.size and shown_ms(events, i) >= 1_000 and settled_after_ms(events, i) <= 29_000
 }
 
 // Whether event `i` brought a view that was left within a second, at over two screens a second.
@@ -69,11 +82,6 @@ pub spec fn is_flicked_past(events: [Event], i: Int, strip_width: Pixels) -> Boo
 
 pub spec fn total_shown_ms(events: [Event]) -> Int {
   range_list(0, events.size).sum(i => shown_ms(events, i))
-}
-
-// How many times the screen moved, or was opened, hidden or come back to.
-pub spec fn fresh_views(events: [Event]) -> Int {
-  range_list(0, events.size).count(i => not is_still(events, i))
 }
 
 pub spec fn total_awake_ms(events: [Event]) -> Int {
@@ -107,5 +115,35 @@ pub proof fn shown_within_span(events: [Event]) {
 
   prove every n in 0..events.size {
     range_list(0, n).sum(i => shown_ms(events, i)) <= events[n].at_ms - events[0].at_ms
+  }
+}
+
+// From one move to the next, a screen gets 30 seconds at most.
+pub proof fn awake_within_moves(events: [Event]) {
+  require events.strictly_sorted((a, b) => a.at_ms < b.at_ms)
+  claim total_awake_ms(events) <= total_shown_ms(events)
+  claim total_awake_ms(events) <= 30_000 * moves(events)
+  claim if lay_on_a_table(events) { moves(events) <= 1 }
+
+  prove every n in 0..events.size {
+    range_list(0, n).sum(i => awake_ms(events, i)) + time_left_ms(events, n)
+      <= 30_000 * range_list(0, n + 1).count(i => is_move(events, i))
+  }
+
+  prove if lay_on_a_table(events) {
+    every n in 0..events.size {
+      (events[n].is_hidden or last_move(events, n) == events[0])
+        and range_list(0, n + 1).count(i => is_move(events, i)) <= 1
+    }
+  }
+}
+
+spec fn time_left_ms(events: [Event], i: Int) -> Int {
+  require 0 <= i < events.size
+
+  if events[i].is_hidden {
+    0
+  } else {
+    max(last_move(events, i).at_ms + 30_000 - events[i].at_ms, 0)
   }
 }

@@ -1,7 +1,7 @@
 // One reader's attention to each panel of an edition, over all of their sittings.
 import server/store
 import ./attention_rules {
-  fresh_views, is_flicked_past, lay_on_a_table, moves, shown_ms, total_awake_ms, total_shown_ms,
+  is_flicked_past, is_rest, lay_on_a_table, moves, total_awake_ms, total_shown_ms,
 }
 import ./scrolling { Event, EventTime, Look, LookTime, timeline }
 import ./strip { Depth, Panel, Strip }
@@ -45,17 +45,16 @@ pub fn Reading.new(events: [Event], strip: Strip) -> Reading {
     if was_only_a_sliver(strip.panels[i], events, strip) { result.panels[i].reads == 0 }
   }
 
-  // A panel that they rested on for a second is read, whatever they did before or afterward.
+  // A panel that they rested on for a second is read, unless the screen was idle by then.
   claim every i in 0..strip.panels.size {
     if was_rested_on(strip.panels[i], timeline(events), strip) {
       result.panels[i].reads > 0 and result.active_ms >= 1_000
     }
   }
 
-  // No moment counts twice, or while the app is hidden, and a still screen gets 30 seconds at most.
+  // No moment counts twice, or while the app is hidden.
   claim result.active_ms <= events[events.size - 1].at_ms - events[0].at_ms
   claim result.active_ms <= total_shown_ms(timeline(events))
-  claim result.active_ms <= 30_000 * fresh_views(timeline(events))
 
   // Only the 30 seconds after a move count, so that's all that a phone on the table gets.
   claim result.active_ms <= total_awake_ms(timeline(events))
@@ -66,6 +65,7 @@ pub fn Reading.new(events: [Event], strip: Strip) -> Reading {
   claim any event in events { event.at_ms == result.last_event_ms }
 
   proof attention_rules.shown_within_span(timeline(events))
+  proof attention_rules.awake_within_moves(timeline(events))
   looks = scrolling.looks(events, strip.width)
   prove every panel in strip.panels {
     every look in looks {
@@ -119,7 +119,7 @@ spec fn was_only_a_sliver(panel: Panel, events: [Event], strip: Strip) -> Bool {
 
 spec fn was_rested_on(panel: Panel, events: [Event], strip: Strip) -> Bool {
   any i, event in events {
-    shown_ms(events, i) >= 1_000 and event.screen.view(strip.width).shows_enough_of(panel)
+    is_rest(events, i) and event.screen.view(strip.width).shows_enough_of(panel)
   }
 }
 

@@ -1,11 +1,12 @@
 // Turns one reader's scrolling events into the views that they really looked at.
 import ./attention_rules {
-  is_flicked_past, is_still, shown_ms, total_shown_ms, fresh_views, was_held,
+  awake_ms, is_flicked_past, is_near, is_rest, is_still, settled_after_ms, total_awake_ms, was_held,
 }
 import ./strip { Pixels, Screen, View }
 
-// A screen that hasn't moved for this long is idle.
+// A screen is idle this long after its last move, and a move takes it at least 1/10 of its height.
 pub const idle_after_ms = 30_000
+const moves_per_screen = 10
 
 // After this long without an event, the reader has gone, though they may come back.
 pub const gone_after_ms = 30 * 60_000
@@ -100,52 +101,75 @@ spec fn outranks(a: Event, b: Event) -> Bool {
   a.screen.top * b.screen.width >= b.screen.top * a.screen.width
 }
 
-// A time for which the screen stood still, and how far it then moved.
-data Stay { view: View, held_ms: Size, moved_by: Size }
+// Whether a screen's top is far enough from `start`'s, on the artwork, to make a move. It doesn't
+// go by their views, whose rounding would make a twitch a move on artwork that's only a few pixels
+// wide.
+fn has_moved(screen: Screen, start: Screen) -> Bool {
+  claim result == not is_near(screen, start)
+
+  distance = (screen.top * start.width - start.top * screen.width).abs()
+  distance * moves_per_screen >= start.height * screen.width
+}
+
+// A time for which the screen stood still, how long after the last move it began, and how far the
+// screen then went.
+data Stay { view: View, since_move_ms: Size, held_ms: Size, moved_by: Size }
 
 // The screen is taken to stay where an event put it until the next one. Nothing is assumed about
 // the positions in between, which is why a jump shows none of the panels that it passes.
 fn stays(events: [Event], strip_width: Pixels) -> List<Stay> {
   proved require events.strictly_sorted((a, b) => a.at_ms < b.at_ms)
-  claim result.sum(stay => stay.held_ms) <= total_shown_ms(events)
-  claim result.size <= fresh_views(events)
+  claim result.sum(stay => stay.awake_ms()) <= total_awake_ms(events)
   claim every stay in result { was_on_screen(stay.view, events, strip_width) }
   claim every stay in result { stay.is_flick() or was_held(stay.view, events, strip_width) }
 
   claim every i in 0..events.size {
-    if shown_ms(events, i) >= 1_000 {
+    if is_rest(events, i) {
       any stay in result {
-        stay.view == events[i].screen.view(strip_width) and stay.held_ms >= shown_ms(events, i)
+        stay.view == events[i].screen.view(strip_width) and stay.awake_ms() >= 1_000
       }
     }
   }
 
-  var found = List<Stay>(), held_ms = 0
+  var last_move = events.first() else return []
+  var found = List<Stay>(), since_move_ms = 0, held_ms = 0
   for i in 1..events.size {
-    invariant held_ms >= 0
+    invariant held_ms >= 0 and since_move_ms >= 0
+    invariant last_move == attention_rules.last_move(events, i - 1)
+    invariant last_move.at_ms <= events[i - 1].at_ms
     invariant i == events.size or (held_ms > 0) == is_still(events, i - 1)
-    invariant found.sum(stay => stay.held_ms) + held_ms
-      <= range_list(0, i - 1).sum(j => shown_ms(events, j))
-    invariant found.size + (if held_ms > 0 { 1 } else { 0 })
-      <= range_list(0, i - 1).count(j => not is_still(events, j))
+    invariant if held_ms > 0 {
+      since_move_ms == settled_after_ms(events, i - 1)
+        and since_move_ms + held_ms == events[i - 1].at_ms - last_move.at_ms
+    }
+
+    invariant found.sum(stay => stay.awake_ms()) + min(held_ms, max(30_000 - since_move_ms, 0))
+      <= range_list(0, i - 1).sum(j => awake_ms(events, j))
     invariant every j in 0..i - 1 {
-      if shown_ms(events, j) >= 1_000 {
+      if is_rest(events, j) {
         (i < events.size
-            and held_ms >= shown_ms(events, j)
+            and held_ms >= 1_000
+            and since_move_ms <= 29_000
             and events[j].screen == events[i - 1].screen)
           or any stay in found {
-            stay.view == events[j].screen.view(strip_width) and stay.held_ms >= shown_ms(events, j)
+            stay.view == events[j].screen.view(strip_width) and stay.awake_ms() >= 1_000
           }
       }
     }
 
     (event, next) = (events[i - 1], events[i])
-    if event.is_hidden { continue }
+    if event.is_hidden {
+      last_move = next
+      continue
+    }
+
+    if held_ms == 0 { since_move_ms = event.at_ms - last_move.at_ms }
 
     // A long silence may mean that the app was killed, but not if it ends by closing this screen.
     silence_ms = next.at_ms - event.at_ms
     has_gone = silence_ms >= gone_after_ms and not (next.is_hidden and next.screen == event.screen)
     if not has_gone { held_ms += silence_ms }
+    if silence_ms >= gone_after_ms or has_moved(next.screen, last_move.screen) { last_move = next }
 
     // A stay that's still going on is left out until it's too long to be a flick. Otherwise the
     // reader's next move could take back a read, and with it their finish.
@@ -153,7 +177,7 @@ fn stays(events: [Event], strip_width: Pixels) -> List<Stay> {
     if has_ended or (i == events.size - 1 and held_ms >= rest_ms) {
       view = event.screen.view(strip_width)
       moved_by = if has_gone { 0 } else { (next.screen.view(strip_width).top - view.top).abs() }
-      stay = Stay { view, held_ms, moved_by }
+      stay = Stay { view, since_move_ms, held_ms, moved_by }
       prove if is_flicked_past(events, i - 1, strip_width) {
         held_ms == silence_ms and stay.is_flick()
       }
@@ -178,6 +202,9 @@ fn Stay.is_flick(self) -> Bool {
   @held_ms < rest_ms and @moved_by * 1_000 > flick_screens_per_second * screen_height * @held_ms
 }
 
+// The part of a stay that came before the screen was idle.
+fn Stay.awake_ms(self) -> Size { min(@held_ms, max(idle_after_ms - @since_move_ms, 0)) }
+
 pub type LookTime = Int where 0 < it <= idle_after_ms
 
 // A view that the reader paid attention to, and for how long.
@@ -186,12 +213,11 @@ pub data Look { view: View, ms: LookTime }
 // Leaves out flicks and idle time.
 pub fn looks(events: [Event], strip_width: Pixels) -> List<Look> {
   proved require is_merged(events)
-  claim result.sum(look => look.ms) <= total_shown_ms(timeline(events))
-  claim result.sum(look => look.ms) <= 30_000 * fresh_views(timeline(events))
+  claim result.sum(look => look.ms) <= total_awake_ms(timeline(events))
   claim every look in result { was_on_screen(look.view, events, strip_width) }
   claim every look in result { was_held(look.view, timeline(events), strip_width) }
   claim every i, event in timeline(events) {
-    if shown_ms(timeline(events), i) >= 1_000 {
+    if is_rest(timeline(events), i) {
       any look in result {
         look.view == event.screen.view(strip_width) and look.ms >= 1_000
       }
@@ -199,6 +225,6 @@ pub fn looks(events: [Event], strip_width: Pixels) -> List<Look> {
   }
 
   stays(timeline(events), strip_width)
-    .filter(stay => stay.held_ms > 0 and not stay.is_flick())
-    .map(stay => Look { view: stay.view, ms: min(stay.held_ms, idle_after_ms) })
+    .filter(stay => stay.awake_ms() > 0 and not stay.is_flick())
+    .map(stay => Look { view: stay.view, ms: stay.awake_ms() })
 }

@@ -39,6 +39,37 @@ test "a still screen gets 30 seconds at most, however often it's reported" {
   expect looked_at(List.filled_by(100, i => seen(i * 5000, 0))) == [(0, 30_000)]
 }
 
+test "a move is a tenth of the last move's screen, up or down, on any device" {
+  (device, direction) = (each(Device.all), each(-1, 1))
+  start = seen_on(device, 0, 3000)
+  tenth = device.height.ceil_div(10)
+  for (rows, count) in [(tenth - 1, 1), (tenth, 2)] {
+    screen = Screen { ..start.screen, top: start.screen.top + direction * rows }
+    expect looked_at([start, Event { at_ms: 40_000, screen }, hidden(45_000, 0)]).size == count
+  }
+}
+
+test "it's measured on the artwork, whatever size the screen has become" {
+  (device, is_far) = (each(Device.phone, Device.tablet, Device.turned_phone), each(false, true))
+  next = seen_on(device, 40_000, if is_far { 3104 } else { 3096 })
+  expect looked_at([seen(0, 3000), next, hidden(45_000, 0)]).size == if is_far { 2 } else { 1 }
+}
+
+test "a twitch isn't a move on artwork that's only a few pixels wide" {
+  events = List.filled_by(10, i => seen(i * 20_000, 99 + i % 2))
+  expect looks(events, each(1, 8)).sum(look => look.ms) == 30_000
+}
+
+test "a view that the 30 seconds cut short isn't a flick, and a flick within them still is" {
+  expect looked_at([seen(0, 0), seen(29_900, 1), seen(40_000, 6000)]) == [(0, 29_900), (1, 100)]
+  expect looked_at([seen(0, 0), seen(29_900, 1), seen(30_100, 6000)]) == [(0, 29_900)]
+}
+
+test "coming back after 30 minutes is a move, and coming back sooner isn't" {
+  expect looked_at([seen(0, 0), seen(1_800_000, 1), hidden(1_805_000, 1)]) == [(1, 5000)]
+  expect looked_at([seen(0, 0), seen(1_799_999, 1), hidden(1_805_000, 1)]) == [(0, 30_000)]
+}
+
 test "a hidden app gets no time" {
   events = [seen(0, 0), hidden(2000, 0), seen(9000, 0), hidden(10_000, 0)]
   expect looked_at(events) == [(0, 2000), (0, 1000)]
