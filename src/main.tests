@@ -10,8 +10,8 @@ import server/two_worlds
 import ./model
 import ./report { DropOff, Report }
 import ./samples {
-  Move, events_of, five_panels, hidden, seen, sitting, touching_panels, twitching, uneven_panels,
-  with_toolbar,
+  Move, closing_late, events_of, five_panels, hidden, seen, sitting, touching_panels, twitching,
+  uneven_panels, with_toolbar,
 }
 import ./scrolling { Event }
 
@@ -357,6 +357,18 @@ test "a slow reader's small steps add up to moves, so they keep all of their tim
 test "coming back from hidden is a move, however little the screen has moved" with scenarios {
   sent = [seen(0, 0), hidden(60_000, 0), seen(70_000, 1), hidden(75_000, 1)]
   expect times_in(report_on(sent)) == (35_000, [34_995, 5, 0, 0, 0])
+}
+
+test "a finisher may close an hour later, a pixel down and with the toolbar back" with scenarios {
+  report = report_on(closing_late(at: 4001))
+  expect (report.finished, report.left) == (1, 0)
+  expect times_in(report) == (32_000, [2000, 0, 0, 0, 30_000])
+}
+
+test "but if it's closed a tenth of a screen away, nothing shows that they were there"
+    with scenarios {
+  report = report_on(closing_late(at: 4100))
+  expect (report.finished, report.active_ms, report.panels[0].left_after) == (0, 2000, 1)
 }
 
 test "a reader whose app reports each frame can still finish" with scenarios {

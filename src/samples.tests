@@ -28,6 +28,11 @@ pub fn with_toolbar(event: Event) -> Event {
 // The events of a page that twitches by a pixel every 20 seconds, for an hour.
 pub fn twitching() -> List<Event> { List.filled_by(181, i => seen(i * 20_000, i % 2)) }
 
+// The events of a reader who jumps to the last of the touching panels, and closes it an hour later.
+pub fn closing_late(at: Int) -> List<Event> {
+  [seen(0, 0), seen(2000, 4000), with_toolbar(hidden(3_600_000, at))]
+}
+
 // Only the first is as wide as the artwork, and the last two don't scale to whole pixels.
 pub table Device | width: Int | height: Int {
   desktop        | 800        | 1000
