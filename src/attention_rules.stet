@@ -34,12 +34,13 @@ pub spec fn is_move(events: [Event], i: Int) -> Bool {
 }
 
 // The time from event `i` to the next, unless the app was hidden or the reader had gone. A screen
-// that's closed where it stood was there all along.
+// that's closed near its last move was there all along.
 pub spec fn shown_ms(events: [Event], i: Int) -> Int {
   event = events.get(i) else return 0
   next = events.get(i + 1) else return 0
   ms = next.at_ms - event.at_ms
-  was_there = ms < 1_800_000 or (next.is_hidden and next.screen == event.screen)
+  was_there =
+    ms < 1_800_000 or (next.is_hidden and is_near(next.screen, last_move(events, i).screen))
   if was_there and not event.is_hidden { ms } else { 0 }
 }
 

@@ -58,8 +58,7 @@ fn looks(arrived: [Event], strip: Strip) -> List<Look> {
     bottom = scaled(start, start.screen.height, strip)
     var ms = events[last].at_ms - start.at_ms
     if events.get(last + 1) is some(next) {
-      if next.at_ms - events[last].at_ms < gone_ms
-          or (next.is_hidden and next.screen == start.screen) {
+      if next.at_ms - events[last].at_ms < gone_ms or (next.is_hidden and not is_far(next, moved)) {
         ms = next.at_ms - start.at_ms
         if ms < 1000 and (scaled(next, 0, strip) - top).abs() * 500 > (bottom - top) * ms { ms = 0 }
       }

@@ -146,14 +146,31 @@ test "the panels' times add up to the active time" (first: Move, moves: List<Mov
 // A change to a screen that stays within a tenth of where it was opened, a second or more later.
 data Twitch { pause_s: u8, rows: i8, height: Pixels, is_zoomed: Bool }
 
-test "however a screen twitches or resizes, it gets 30 seconds at most" (twitches: List<Twitch>) {
-  var events: List<Event> = [seen(0, 1500)], at_ms = 0
+fn twitching_at(top: Int, twitches: [Twitch]) -> List<Event> {
+  var events: List<Event> = [seen(0, top)], at_ms = 0
   for twitch in twitches {
     at_ms += (twitch.pause_s + Int(1)) * 1000
     scale = if twitch.is_zoomed { 2 } else { 1 }
-    top = (1500 + Int(twitch.rows) % 100) * scale
-    events.push(Event { at_ms, screen: Screen { top, width: 800 * scale, height: twitch.height } })
+    scroll_y = (top + Int(twitch.rows) % 100) * scale
+    screen = Screen { top: scroll_y, width: 800 * scale, height: twitch.height }
+    events.push(Event { at_ms, screen })
   }
 
-  expect Reading(events, five_panels()).active_ms <= min(at_ms, 30_000)
+  events
+}
+
+test "however a screen twitches or resizes, it gets 30 seconds at most" (twitches: List<Twitch>) {
+  events = twitching_at(1500, twitches)
+  expect Reading(events, five_panels()).active_ms <= min(events[events.size - 1].at_ms, 30_000)
+}
+
+test "however late a finisher's screen is closed, and however it twitches, they've finished" (
+  twitches: List<Twitch>,
+  closing: Twitch,
+) {
+  idle_ms = each(30_000, 1_800_000, 86_400_000)
+  var events = twitching_at(6000, twitches + [closing])
+  edit last = events[events.size - 1]
+  last = Event { ..last, at_ms: last.at_ms + idle_ms, is_hidden: true }
+  expect Reading(events, five_panels()).is_finished()
 }
