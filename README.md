@@ -77,7 +77,7 @@ a number and the edition is a name of your choosing. Someone else's series gets 
 - **An idle screen** gets nothing: only the 30 seconds after the last move count. Within them, each
   event's own view gets its time and its reads.
 - **A hidden app** gets no time, and nor does a silence of 30 minutes or more, unless it ends with
-  that same screen being closed.
+  a hidden event that's less than that tenth from the last move.
 - **`active_ms`** is the rest of the time in which some panel was on screen. It's shared out as each
   panel's **`view_ms`**, by visible height.
 - **`reach`** counts those who read a panel: half of it showed, or it filled half of the screen, for
@@ -115,9 +115,9 @@ The numbers are those of the rules in NOTES.md.
    seconds in all for a screen that's opened and then only twitches or resizes. A panel gets nothing
    if each view of it was flicked away by the very next event. One that shows in full, or fills the
    screen, is read if that view began within 29 seconds of the last move, and the next event comes
-   after a second or more, and either comes within 30 minutes or closes that screen. Between those
-   bounds, the exact time and reads are only tested, as are rereads and a flick that reports one
-   position twice.
+   after a second or more, and either comes within 30 minutes or is a hidden one near that move.
+   Between those bounds, the exact time and reads are only tested, as are rereads and a flick that
+   reports one position twice.
 5. The same events merge into the same list, whatever their order, batches and repeats. One event
    holds in each millisecond: a hidden one, or else one that's furthest down. A post saves its
    events under its own reader and edition, and adds no others. Reading them from the request is

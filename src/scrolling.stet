@@ -165,11 +165,12 @@ fn stays(events: [Event], strip_width: Pixels) -> List<Stay> {
 
     if held_ms == 0 { since_move_ms = event.at_ms - last_move.at_ms }
 
-    // A long silence may mean that the app was killed, but not if it ends by closing this screen.
+    // A long silence may mean that the app was killed, but not if it's then closed without a move.
     silence_ms = next.at_ms - event.at_ms
-    has_gone = silence_ms >= gone_after_ms and not (next.is_hidden and next.screen == event.screen)
+    is_far = has_moved(next.screen, last_move.screen)
+    has_gone = silence_ms >= gone_after_ms and (is_far or not next.is_hidden)
     if not has_gone { held_ms += silence_ms }
-    if silence_ms >= gone_after_ms or has_moved(next.screen, last_move.screen) { last_move = next }
+    if is_far or silence_ms >= gone_after_ms { last_move = next }
 
     // A stay that's still going on is left out until it's too long to be a flick. Otherwise the
     // reader's next move could take back a read, and with it their finish.

@@ -87,6 +87,12 @@ test "unless it ends with that same screen being closed" {
   expect looked_at([hidden(0, 0), hidden(1_800_000, 0)]) == []
 }
 
+test "a close is measured from the last move, and not from the event before it" {
+  drifted = [seen(0, 0), seen(2000, 90)]
+  expect looked_at(drifted + [hidden(3_600_000, -90)]) == [(0, 2000), (90, 28_000)]
+  expect looked_at(drifted + [hidden(3_600_000, 100)]) == [(0, 2000)]
+}
+
 test "a reader's devices make one timeline, so no moment is counted twice" {
   on_phone = [seen_on(:phone, 0, 0), seen_on(:phone, 4000, 1000), hidden(8000, 1000)]
   on_tablet = [seen_on(:tablet, 2000, 3000), seen_on(:tablet, 6000, 6000)]
