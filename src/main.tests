@@ -1,11 +1,15 @@
 // These tests run the real server on a simulated network, disk and clock.
+import error
 import json
 import tasks
 import server/access_test { Customer }
+import server/private_rows { Private }
 import server/request_search
+import server/rules
 import server/scenarios {
-  Reply, TestClient, anonymous, as_user, checkpoint, day, kill, start, wait,
+  Reply, TestClient, anonymous, as_user, becomes_true, checkpoint, day, kill, start, wait,
 }
+import server/store
 import server/two_worlds
 import ./model
 import ./report { DropOff, Report }
@@ -14,6 +18,7 @@ import ./samples {
   uneven_panels, with_toolbar,
 }
 import ./scrolling { Event }
+import ./strip { Screen }
 
 fn with_server(scenario: fn()) { scenarios.run(main, scenario) }
 
@@ -520,6 +525,105 @@ test "whatever fails as batches race, what's acknowledged is kept, and retries c
     report = get_report(ann, comic)
     expect report is Report { readers: 2, finished: 1, left: 1, active_ms: 6000, .. }
     expect report.panels.map(panel => panel.reach) == [1, 0, 1, 0, 1]
+  })
+}
+
+// Kills the server, and leaves its data as a version with other rules would have. That version gave
+// each reader the reading that today's rules give to `misjudge(events)`.
+fn save_as_older_version(misjudge: fn(List<Event>) -> List<Event>) {
+  kill()
+  scenarios.main_host().run_function(() => {
+    with saved_state.Store = saved_state_disk.open_in(database, "data") {
+      for (key, stored) in store.read_state(database.state(), it => it.events.all().to_list()) {
+        series = key.0
+        edition = (series, key.1, key.2)
+        events = scrolling.merge([], misjudge(opened(stored)))
+        strip =
+          store.read_state(database.state(), it => opened(error.found(it.editions.get(edition))))
+        latest = reading.Reading(events, strip)
+        database.change(rules.no_caller(), (state, _) => {
+          var totals = opened(error.found(state.totals.get(edition)))
+          totals.replace(state.readings.get(key).map(row => opened(row)), latest)
+          state.readings.put(key, Private(series, latest))
+          state.totals.put(edition, Private(series, totals))
+        })
+      }
+
+      database.close()
+    }
+  })
+}
+
+fn opened<T: Copy + Owned>(row: Private<T>) -> T {
+  row.read(private_rows.read_as(row.owner)) else panic("an owner can read its row")
+}
+
+// Makes a move of each one-pixel twitch, as the version before there were moves did.
+fn exaggerated(sent: List<Event>) -> List<Event> {
+  sent.map(event => {
+    Event {
+      ..event,
+      screen: Screen { ..event.screen, top: event.screen.top + event.screen.top % 2 * 99 },
+    }
+  })
+}
+
+test "an older version's figures are mended with no post, whatever fails partway" with scenarios {
+  set_time_limit(5m)
+  with_comic((ann, comic, app) => {
+    touching = Comic { ..comic, edition: "{comic.edition}-touching" }
+    expect ann.put(touching.edition, json.encode(touching_panels())).status() == 201
+    expect post_events(app, touching, "twitcher", twitching()).status() == 204
+    expect post_events(app, touching, "finisher", closing_late(at: 4001)).status() == 204
+    save_as_older_version(exaggerated)
+
+    simulate(() => {
+      start([])
+      wait(1s)
+    })
+
+    expect becomes_true(2m, () => get_report(ann, touching).active_ms == 62_000)
+    report = get_report(ann, touching)
+    expect report is Report { readers: 2, finished: 1, left: 1, .. }
+    expect times_in(report) == (62_000, [31_990, 10, 0, 0, 30_000])
+  })
+}
+
+// What a reader sent before an upgrade, and what they send just as the new version starts.
+data Straddler { is_recut: Bool, before: [Move; 4], after: [Move; 2]? }
+type Straddlers = List<Straddler> where it.size <= 4
+
+test "whatever an older version made of its readers, each report comes to be the model's" (
+  readers: Straddlers,
+  misjudged: [Move; 3],
+) with scenarios {
+  set_time_limit(5m)
+  with_comic((ann, comic, app) => {
+    comics = [comic, Comic { ..comic, edition: "{comic.edition}-recut" }]
+    strips = [five_panels(), uneven_panels()]
+    expect ann.put(comics[1].edition, json.encode(strips[1])).status() == 201
+    var arrived = List.filled(2, List<List<Event>>()), later = List<(Int, Text, List<Event>)>()
+    for n, reader in readers {
+      i = if reader.is_recut { 1 } else { 0 }
+      var sent = events_of(reader.before)
+      expect post_events(app, comics[i], "r{n}", sent).status() == 204
+      if reader.after is some(moves) {
+        later.push((i, "r{n}", events_of(moves)))
+        sent.extend(events_of(moves))
+      }
+
+      arrived[i].push(sent)
+    }
+
+    save_as_older_version(_ => events_of(misjudged))
+    start([])
+    statuses =
+      tasks.map(later, ((i, name, sent)) => post_events(app, comics[i], name, sent).status())
+    expect statuses.all(status => status == 204)
+    for i in 0..2 {
+      expected = model.report(strips[i], arrived[i], Clock.now().ms())
+      expect becomes_true(10s, () => get_report(ann, comics[i]) == expected)
+    }
   })
 }
 
