@@ -42,7 +42,7 @@ fn publish(url: Url, name: Str, panel_count: Int) -> Comic {
   key = artist.post_json<NewKey>("/series/{id}/keys", `{"label":"app"}`).key
   app = web.Client { site: web.site(url), auth: web.bearer_from_secret(copy key, url) }
 
-  panels = List.filled_by(panel_count, i => Panel { top: i * 190, bottom: i * 190 + 150 + i % 7 })
+  panels = List.filled_by(panel_count, i => Panel { top: i * 170, bottom: i * 170 + 150 + i % 7 })
   strip = web.Request { method: "PUT", body: :json(json.encode(Strip { width: 100_000, panels })) }
   _ = artist.request("/series/{id}/episodes/1/editions/ko", strip)
   Comic { artist, app, series: id }
@@ -52,7 +52,7 @@ fn publish(url: Url, name: Str, panel_count: Int) -> Comic {
 fn post_batch(comic: Comic, numbers: [Int]) -> Int {
   events = numbers.map(n => Event {
     at_ms: 1_700_000_000_000 + n * step_ms,
-    scroll_y: -(n % 2),
+    scroll_y: -10_000 * (n % 2),
     screen_width: 100_000,
     screen_height: 100_000,
   })
