@@ -39,6 +39,7 @@
 5. Events that arrive twice, late or out of order give the same figures, and none that was
    acknowledged is lost.
 6. Nobody else sees my series' figures, and only the editors and apps that I let in can add to it.
+7. A reader's figures depend on their events, and not on which version took them in.
 
 ## Other rules
 - A reader's events from several devices make one timeline, so no moment is counted twice.
@@ -51,6 +52,7 @@
 - So a view that's still on screen counts only once it has lasted a second, and can't be a flick.
 - An event that arrives late, dated no later than the reader's last, can take back a read or a
   finish, as when it shows that the view was part of a flick.
+- So can a recount, if today's rules don't give it.
 - Readings aren't joined across editions, since their panels differ.
 - Drop-offs go by the number of readers lost, and a tie goes to the earlier panel.
 - Registering the same boundaries again gets 200, and different ones get 409.

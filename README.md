@@ -93,6 +93,17 @@ The limits are 100 series for an artist; 100 editors, 100 keys and 10,000 editio
 panels and 10 million readers for an edition; 1,000 events in a post; and 100,000 for one reader of
 one edition.
 
+## Upgrading
+
+When the server starts on data that was saved under other rules, it works out each reader's figures
+again from their saved events. This *recount* runs in the background. Posts and reports work
+meanwhile, and a report mixes old figures with new until the log says `recount: every reading
+follows today's rules`. After a crash it goes on from near where it was, and once it's done, later
+starts skip it. On a fast disk, 40,000 short readings took about five seconds, and one at the limits
+takes about half a second.
+
+Take a backup first, since versions from before the recount refuse the data that this one saves.
+
 ## What's proved, and what's tested
 
 The numbers are those of the rules in NOTES.md.
@@ -132,13 +143,15 @@ Its drop-offs are the three worst, in order.
 
 - No saved event is ever lost, and each reading that's saved is the one that all of its reader's
   events give.
+- A reading is only saved along with a mark of the rules that gave it, so a server with other rules
+  can't take its own recount to be done.
 - An edition's totals start empty, and each figure in them moves just as its readings do.
 - Only its artist changes a series, only its artist and editors register editions, and registered
   boundaries never move.
 
 All but the first are also checked on each change. These proofs assume that the store works as
-documented, and say nothing of whether a request is accepted. They're about changes, so a reading
-that an older version worked out stays as it is until its reader's next post.
+documented, and say nothing of whether a request is accepted. They cover the recount's changes
+too, but that it reaches every reader is only tested.
 
 It's also proved that no reading is worked out while other writers wait. They do wait while its
 events are merged and saved.
@@ -158,6 +171,9 @@ events are merged and saved.
 - An editor, an app and another artist are each sent the same by every route, whether or not a comic
   was read. That leaves out how long a reply takes, and the refusals at the limits (see NOTES.md).
 - Valid requests are accepted, sign-in works, and an app's key is matched to its series.
+- After a recount, each report is the model's, whatever readings were saved before, and despite
+  posts, crashes and disk faults. A later start doesn't do it over. One test starts on data that two
+  earlier versions really wrote.
 - Acknowledged events survive races, crashes and disk faults.
 - An artist's posts get one share of the server, and the longest reading doesn't hold up another's.
 - The limit on an edition's readers is tested at 2, and not at 10 million.
@@ -166,5 +182,6 @@ events are merged and saved.
 
 In src/, the calculation runs from strip.stet (geometry) through scrolling.stet (events to looks),
 reading.stet (one reader) and totals.stet (all readers) to report.stet. state.stet has the stored
-data, draft.stet holds a reading until it's saved, access.stet says who may do what, and
-attention_rules.stet has the terms for the claims about flicks and idle time. The rest are routes.
+data, draft.stet holds a reading until it's saved, recount.stet brings old readings up to date,
+access.stet says who may do what, and attention_rules.stet has the terms for the claims about
+flicks, moves and idle time. The rest are routes.

@@ -5,7 +5,9 @@ import server/api_keys
 import server/http
 import server/members { Members }
 import server/private_rows { Private, Reader }
-import ./state { EditionKey, Role, State }
+import ./reading { Reading }
+import ./scrolling { Event }
+import ./state { EditionKey, ReaderKey, Role, State }
 import ./strip { Strip }
 import ./totals { Totals }
 
@@ -39,6 +41,9 @@ pub fn admit_app(members: Members, caller: http.SignedIn<Text>, series: Str) -> 
   Viewer { reader: private_rows.read_as(own_series) }
 }
 
+// The recount has no caller, and sends nothing. A claim in main.stet keeps this from any route.
+pub fn admit_recount(series: Str) -> Viewer { Viewer { reader: private_rows.read_as(series) } }
+
 pub fn Viewer.open<T: Copy + Owned>(self, stored: Private<T>) -> T {
   stored.read(@reader) else panic("a row that's kept under a series belongs to it")
 }
@@ -49,4 +54,12 @@ pub fn edition(state: State, viewer: Viewer, key: EditionKey) -> Strip {
 
 pub fn edition_totals(state: State, viewer: Viewer, key: EditionKey) -> Totals {
   viewer.open(state.totals.get(key) else panic("an edition has totals from its start"))
+}
+
+pub fn known_events(state: State, viewer: Viewer, key: ReaderKey) -> List<Event> {
+  state.events.get(key).map(stored => viewer.open(stored)) else []
+}
+
+pub fn known_reading(state: State, viewer: Viewer, key: ReaderKey) -> Reading? {
+  state.readings.get(key).map(stored => viewer.open(stored))
 }

@@ -5,7 +5,7 @@ import server/http { Request, Response, SignedIn }
 import server/private_rows { Private }
 import server/slots
 import server/verbs { Verbs }
-import ./access { Viewer }
+import ./access { known_events, Viewer }
 import ./draft { Draft }
 import ./reading { Reading }
 import ./scrolling { Event, EventTime }
@@ -103,10 +103,6 @@ fn draft_for(
   Draft(scrolling.merge(known_events(state, viewer, reader_key(edition, reader)), posted), strip)
 }
 
-fn known_events(state: State, viewer: Viewer, key: ReaderKey) -> List<Event> {
-  state.events.get(key).map(stored => viewer.open(stored)) else []
-}
-
 // Saves the posted events, and their draft's reading takes the place of the earlier one.
 fn record(
   edit state: State,
@@ -148,14 +144,13 @@ fn record(
   prove Reading(events, strip) returns _ and Reading(events, strip) == draft.reading
 
   var totals = access.edition_totals(state, viewer, edition)
-  totals.replace(state.readings.get(key).map(stored => viewer.open(stored)), draft.reading)
+  totals.replace(access.known_reading(state, viewer, key), draft.reading)
   if totals.readers() > max_readers {
     fail error.conflict("This edition has too many readers.", code: "too_many_readers")
   }
 
   state.events.put(key, Private(series, events))
-  state.readings.put(key, Private(series, draft.reading))
-  state.totals.put(edition, Private(series, totals))
+  state.save_reading(key, draft.reading, totals)
 }
 
 fn reader_key(edition: EditionKey, reader: Str) -> ReaderKey {

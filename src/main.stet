@@ -19,20 +19,26 @@ import ./editions
 import ./editors
 import ./events
 import ./reading
+import ./recount
 import ./series
 import ./state { database }
 
-// A series' rows can only be read for a caller whom src/access.stet has admitted to it, and by
-// the rules that check each change.
+// A series' rows can only be read for a caller whom src/access.stet has admitted to it, by the
+// recount, and by the rules that check each change.
 claim never uses private_rows.read_as except [
   access.admit_member,
   access.admit_app,
+  access.admit_recount,
   state.State.rules,
 ]
 
+claim never uses access.admit_recount except [recount.run]
+
 // Everyone's writes and logins wait for a change to the store, so no reading is worked out in one.
-// It's always part of a read, which lets other requests take their turns.
-claim before reading.Reading.new(_, _) inside saved_state.Database.read { true }
+// It's always part of a read, or on the recount's helper thread, so other requests get their turns.
+claim before reading.Reading.new(_, _) inside saved_state.Database.read, recount.draft_aside {
+  true
+}
 
 fn add_routes(edit router: http.Router<Text>) {
   accounts.add_routes(edit router)
@@ -42,6 +48,7 @@ fn add_routes(edit router: http.Router<Text>) {
   editions.add_routes(edit router)
   events.add_routes(edit router)
   depth_map.add_routes(edit router)
+  recount.start(edit router)
   router.health("/healthz", () => true)
 }
 

@@ -18,6 +18,7 @@ import ./samples {
   uneven_panels, with_toolbar,
 }
 import ./scrolling { Event }
+import ./state { edition_of, Progress, Recount }
 import ./strip { Screen }
 
 fn with_server(scenario: fn()) { scenarios.run(main, scenario) }
@@ -529,14 +530,14 @@ test "whatever fails as batches race, what's acknowledged is kept, and retries c
 }
 
 // Kills the server, and leaves its data as a version with other rules would have. That version gave
-// each reader the reading that today's rules give to `misjudge(events)`.
-fn save_as_older_version(misjudge: fn(List<Event>) -> List<Event>) {
+// each reader the reading that today's rules give to `misjudge(events)`. Without a `left_as`, the
+// recount's progress stays as the server left it.
+fn save_as_older_version(left_as: Recount? = Recount {}, misjudge: fn(List<Event>) -> List<Event>) {
   kill()
   scenarios.main_host().run_function(() => {
     with saved_state.Store = saved_state_disk.open_in(database, "data") {
       for (key, stored) in store.read_state(database.state(), it => it.events.all().to_list()) {
-        series = key.0
-        edition = (series, key.1, key.2)
+        edition = edition_of(key)
         events = scrolling.merge([], misjudge(opened(stored)))
         strip =
           store.read_state(database.state(), it => opened(error.found(it.editions.get(edition))))
@@ -544,9 +545,12 @@ fn save_as_older_version(misjudge: fn(List<Event>) -> List<Event>) {
         database.change(rules.no_caller(), (state, _) => {
           var totals = opened(error.found(state.totals.get(edition)))
           totals.replace(state.readings.get(key).map(row => opened(row)), latest)
-          state.readings.put(key, Private(series, latest))
-          state.totals.put(edition, Private(series, totals))
+          state.save_reading(key, latest, totals)
         })
+      }
+
+      if left_as is some(recount) {
+        database.change(rules.no_caller(), (state, _) => state.recount = recount)
       }
 
       database.close()
@@ -575,7 +579,7 @@ test "an older version's figures are mended with no post, whatever fails partway
     expect ann.put(touching.edition, json.encode(touching_panels())).status() == 201
     expect post_events(app, touching, "twitcher", twitching()).status() == 204
     expect post_events(app, touching, "finisher", closing_late(at: 4001)).status() == 204
-    save_as_older_version(exaggerated)
+    save_as_older_version(misjudge: exaggerated)
 
     simulate(() => {
       start([])
@@ -589,6 +593,58 @@ test "an older version's figures are mended with no post, whatever fails partway
   })
 }
 
+// Runs a scene in which an older version gave no time to readers who each read for two seconds.
+fn with_misjudged_readers(count: Int, scene: fn(TestClient, Comic, TestClient)) {
+  with_comic((ann, comic, app) => {
+    for n in 0..count {
+      expect post_events(app, comic, "r{n.zero_pad(3)}", sitting(0, [0])).status() == 204
+    }
+
+    save_as_older_version(misjudge: _ => [seen(0, 0)])
+    scene(ann, comic, app)
+  })
+}
+
+test "posts and reports work during a recount, and it goes on after a kill" with scenarios {
+  set_time_limit(2m)
+  with_misjudged_readers(250, (ann, comic, app) => {
+    scenarios.set_disk_fault(:slow(100ms))
+    start([])
+    expect becomes_true(1m, () => get_report(ann, comic).panels[0].reach > 100)
+
+    // One reader is behind the recount, one is ahead of it, and one is new.
+    for reader in ["r000", "r249", "new"] {
+      expect post_events(app, comic, reader, sitting(9000, [6000])).status() == 204
+    }
+
+    partway = get_report(ann, comic)
+    expect partway.finished == 3 and partway.panels[0].reach < 200
+    kill()
+    start([])
+    expect get_report(ann, comic).panels[0].reach >= partway.panels[0].reach
+    expect becomes_true(1m, () => get_report(ann, comic).panels[0].reach == 250)
+    expect get_report(ann, comic) is Report { readers: 251, finished: 3, active_ms: 506_000, .. }
+  })
+}
+
+test "a later start doesn't do a recount over, unless the rules have changed" with scenarios {
+  with_misjudged_readers(2, (ann, comic, _) => {
+    since = checkpoint()
+    start([])
+    expect becomes_true(10s, () => since.was_logged("every reading follows today's rules"))
+    expect get_report(ann, comic).active_ms == 4000
+
+    // Readings that are spoiled behind its back show whether it looks at them again.
+    save_as_older_version(left_as: none, misjudge: _ => [seen(0, 0)])
+    start([])
+    expect scenarios.consistently(1m, () => get_report(ann, comic).active_ms == 0)
+
+    save_as_older_version(Recount { rulebook: [0], progress: :done }, _ => [seen(0, 0)])
+    start([])
+    expect becomes_true(10s, () => get_report(ann, comic).active_ms == 4000)
+  })
+}
+
 // What a reader sent before an upgrade, and what they send just as the new version starts.
 data Straddler { is_recut: Bool, before: [Move; 4], after: [Move; 2]? }
 type Straddlers = List<Straddler> where it.size <= 4
@@ -596,6 +652,7 @@ type Straddlers = List<Straddler> where it.size <= 4
 test "whatever an older version made of its readers, each report comes to be the model's" (
   readers: Straddlers,
   misjudged: [Move; 3],
+  progress: Progress,
 ) with scenarios {
   set_time_limit(5m)
   with_comic((ann, comic, app) => {
@@ -615,7 +672,7 @@ test "whatever an older version made of its readers, each report comes to be the
       arrived[i].push(sent)
     }
 
-    save_as_older_version(_ => events_of(misjudged))
+    save_as_older_version(Recount { rulebook: [0], progress }, _ => events_of(misjudged))
     start([])
     statuses =
       tasks.map(later, ((i, name, sent)) => post_events(app, comics[i], name, sent).status())

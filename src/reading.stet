@@ -9,6 +9,12 @@ import ./strip { Depth, Panel, Strip }
 // A panel has been read once enough of it has shown for this long in one visit.
 const read_after_ms = 300
 
+// Add 1 whenever a change to the code, other than to a threshold, gives any events another reading.
+const revision = 1
+
+// What tells today's rules from others. Data that was saved under others is recounted.
+pub const rulebook: List<Int> = [revision, read_after_ms] + scrolling.thresholds
+
 // Each read after the first is a reread.
 pub data Attention { view_ms: Size, reads: Size }
 

@@ -15,6 +15,15 @@ pub const gone_after_ms = 30 * 60_000
 const flick_screens_per_second = 2
 const rest_ms = 1_000
 
+// Each of those numbers has to be listed here, so that changing it starts a recount.
+pub const thresholds: List<Int> = [
+  idle_after_ms,
+  moves_per_screen,
+  gone_after_ms,
+  flick_screens_per_second,
+  rest_ms,
+]
+
 // Milliseconds since 1970, by the device's clock.
 pub type EventTime = Int where 0 <= it <= 1 << 48
 
@@ -52,6 +61,14 @@ pub proof fn arrival_is_ignored(a: [Event], a_posted: [Event], b: [Event], b_pos
   claim merge(a, a_posted) == merge(b, b_posted)
 
   same_members_sorted(merge(a, a_posted), merge(b, b_posted), (x, y) => x.rank() < y.rank())
+}
+
+pub proof fn merging_again_changes_nothing(events: [Event]) {
+  claim if is_merged(events) { merge(events, []) == events }
+
+  if is_merged(events) {
+    same_members_sorted(merge(events, []), events, (x, y) => x.rank() < y.rank())
+  }
 }
 
 // The event that holds in each millisecond, which is the last in rank. The others change nothing.

@@ -47,6 +47,10 @@ pub ReadingIndexes is store.Indexes<ReaderKey, Private<Reading>> {
   }
 }
 
+// How many of the readings, in the order of their keys, are known to follow a rulebook.
+pub type Progress = not_begun | through(ReaderKey) | done
+pub data Recount { rulebook: List<Int> = [], progress: Progress = :not_begun }
+
 // The owner of each Private row is its series.
 pub type State {
   series: store.Table<Text, Series, store.InMemory, SeriesIndexes> = store.Table(),
@@ -55,6 +59,7 @@ pub type State {
   pub readings: store.Table<ReaderKey, Private<Reading>, store.OnDisk, ReadingIndexes> =
     store.Table(),
   pub totals: store.Table<EditionKey, Private<Totals>, store.OnDisk> = store.Table(),
+  pub recount: Recount = Recount {},
 }
 
 pub State is store.Tables
@@ -100,12 +105,28 @@ pub fn State.remove_editor(edit self, series: Str, member: Str) {
   }
 }
 
+// Progress that was made under other rules counts for nothing.
+pub fn State.recount_progress(self) -> Progress {
+  if @recount.rulebook == reading.rulebook { @recount.progress } else { :not_begun }
+}
+
+pub fn State.set_recount_progress(edit self, take progress: Progress) {
+  @recount = Recount { rulebook: reading.rulebook, progress }
+}
+
+// Saves a reading that today's rules gave, with the totals that count it.
+pub fn State.save_reading(edit self, key: ReaderKey, take latest: Reading, take totals: Totals) {
+  @readings.put(key, Private(key.0, latest))
+  @totals.put(edition_of(key), Private(key.0, totals))
+  @set_recount_progress(@recount_progress())
+}
+
 pub State is saved_state.Stored {
   keeps_members = true
 
   fn rules(before: State, after: State, edit tx: Tx) {
     // A new table won't compile until it's listed here.
-    State { series, editions, events, readings, totals } = after
+    State { series, editions, events, readings, totals, recount } = after
 
     own_series = series.all_old_rows(before.series, row => row.artist == tx.user_id)
       and series.all_new_values(before.series, row => row.artist, id => id == tx.user_id)
@@ -197,9 +218,21 @@ pub State is saved_state.Stored {
       tx.keeps_rule("totals start empty, and move only with a reading", none_made_up)
     proved require kept_none_made_up
 
+    // A post may be saved before the recount has saved anything. If the earlier rules then came
+    // back, they mustn't find their own recount still marked as done.
+    marked = recount.rulebook == reading.rulebook
+      or readings.all_changes(before.readings, (_, _, _) => false)
+    kept_marked = tx.keeps_rule("a reading is only saved along with today's rulebook", marked)
+    proved require kept_marked
+
     // These would double the work of each post, so they're proved and never run.
     if not tx.skips_proof {
       proved require every key: ReaderKey { after.keeps_events(before, key) }
+      proved require every key: ReaderKey {
+        identical(events.row(key), before.events.row(key))
+          or scrolling.is_merged(after.saved_events(key))
+      }
+
       proved require every key: ReaderKey {
         (identical(events.row(key), before.events.row(key))
             and identical(readings.row(key), before.readings.row(key)))
@@ -221,17 +254,19 @@ pub spec fn State.keeps_events(self, before: State, key: ReaderKey) -> Bool {
   every event in before.saved_events(key) { @saved_events(key).has(event) }
 }
 
-// Whether a reader's saved reading is the one that all of their saved events give.
+// Whether a reader's saved reading is the one that all of their saved events give. The first
+// version may have saved those in another order.
 spec fn State.has_current_reading(self, key: ReaderKey) -> Bool {
   strip = @editions.row(edition_of(key)) else return false
   reading = @readings.row(key) else return false
-  events = @saved_events(key)
+  saved = @saved_events(key)
+  events = if scrolling.is_merged(saved) { saved } else { scrolling.merge(saved, []) }
   events.size > 0
     and scrolling.is_merged(events)
     and Reading(events, opened(strip)) == opened(reading)
 }
 
-fn edition_of(key: ReaderKey) -> EditionKey { (key.0, key.1, key.2) }
+pub fn edition_of(key: ReaderKey) -> EditionKey { (key.0, key.1, key.2) }
 
 // Only the rules may use this, as a claim in main.stet makes sure.
 fn opened<T: Copy + Owned>(row: Private<T>) -> T {

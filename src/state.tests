@@ -9,6 +9,7 @@ fn is_allowed(user_id: Str, make_edit: fn(edit State)) -> Bool {
   put_series(edit before, "tower", "ann")
   put_edition(edit before, 0)
   put_totals(edit before, 0, [])
+  before.set_recount_progress(:done)
   var after = copy before, tx = saved_state.fake_tx(user_id, Moment.epoch())
   make_edit(edit after)
   saved_state.run_rules(before, after, edit tx)
@@ -101,6 +102,23 @@ test "the totals follow a reading's reader, reach and furthest panel, and not ju
   expect not can_save(reading_of([0, 2000, 2000]), counted: [reading_of([2000, 0, 2000])])
   expect not can_save(empty_reading(), counted: [])
   expect not can_save(empty_reading(), counted: [empty_reading(), empty_reading()])
+}
+
+test "a reading is only saved along with today's rulebook" {
+  expect not is_allowed("ann", state => {
+    put_reading(edit state, "r", empty_reading())
+    put_totals(edit state, 0, [empty_reading()])
+    state.recount = Recount { rulebook: [0], progress: :done }
+  })
+}
+
+test "saving one keeps today's recount where it is, and starts any other's again" {
+  is_todays = each(true, false)
+  rulebook = if is_todays { reading.rulebook } else { reading.rulebook + [0] }
+  var state = State { recount: Recount { rulebook, progress: :done } }
+  state.save_reading(("tower", 0, "ko", "r"), empty_reading(), Totals(5))
+  expect state.recount
+    == Recount { rulebook: reading.rulebook, progress: if is_todays { :done } else { :not_begun } }
 }
 
 test "two readings can't pass for one" {
