@@ -104,6 +104,19 @@ takes about half a second.
 
 Take a backup first, since versions from before the recount refuse the data that this one saves.
 
+### Changing the numbers
+
+1. Change the constant. `read_after_ms` is in src/reading.stet, and the rest are at the top of
+   src/scrolling.stet: the 30 seconds, the tenth, the 30 minutes and a flick's two. They're all part
+   of the `rulebook` that's saved with the data, so that's enough to start a recount.
+2. For any other change to how events become figures, including a new constant, add 1 to `revision`
+   in src/reading.stet. A test of 2,000 fixed readers fails if their readings change, as a reminder.
+3. Change the number in the checks, which spell it out so that one slip can't change both. Those are
+   src/attention_rules.stet, the claims and invariants in src/scrolling.stet and src/reading.stet,
+   src/model.tests and the tests' expected figures. Change it here and in NOTES.md too.
+4. Run `stet prove --thorough` and `stet test --thorough --scripts`, and deploy. There's no
+   migration to write. Going back to the earlier numbers starts a recount too.
+
 ## What's proved, and what's tested
 
 The numbers are those of the rules in NOTES.md.

@@ -1,4 +1,8 @@
-import ./samples { Device, Move, events_of, five_panels, hidden, seen, seen_on, sitting }
+import crc
+import random
+import ./samples {
+  Device, Move, Nudge, Pause, events_of, five_panels, hidden, seen, seen_on, sitting,
+}
 import ./strip { Pixels, Screen }
 
 fn reads_in(events: [Event]) -> List<Int> {
@@ -173,4 +177,29 @@ test "however late a finisher's screen is closed, and however it twitches, they'
   edit last = events[events.size - 1]
   last = Event { ..last, at_ms: last.at_ms + idle_ms, is_hidden: true }
   expect Reading(events, five_panels()).is_finished()
+}
+
+// A checksum of the readings of 2,000 varied readers, who are the same in every run.
+fn fingerprint() -> u32 {
+  var rng = random.new(1), sum = u32(0)
+  for _ in 0..2000 {
+    moves = List.filled_by(8, _ => Move {
+      pause: Pause.all[rng.below(Pause.all.size)],
+      place: if rng.below(2) == 0 { none } else { rng.below(29) - 3 },
+      nudge: Nudge.all[rng.below(Nudge.all.size)],
+      device: if rng.below(4) == 0 { Device.all[rng.below(Device.all.size)] } else { none },
+      is_hidden: rng.below(5) == 0,
+    })
+
+    found = Reading(scrolling.merge([], events_of(moves)), samples.uneven_panels())
+    sum = crc.crc32(sum, "{found.panels} {found.last_event_ms}")
+  }
+
+  sum
+}
+
+// If the code now gives other readings, and the rulebook is the same, the saved ones would never be
+// recounted. So add 1 to `revision` before you copy the new values here.
+test "readings change only along with the rulebook" {
+  expect (copy rulebook, fingerprint()) == ([1, 300, 30_000, 10, 1_800_000, 2, 1000], 3_659_596_398)
 }
