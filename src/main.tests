@@ -459,6 +459,37 @@ test "an artist's many series get one share of the server, and another artist go
   })
 }
 
+test "a post that waits ten seconds for its turn gets 503, and counts once when it's sent again"
+    with scenarios {
+  // It's behind one post for the same reader, or eight for the same artist.
+  ahead: List<Text> = each(["r"], List.filled_by(8, n => "other-{n}"))
+  with_comic((ann, comic, app) => {
+    waiting = sitting(9000, [6000])
+    scenarios.set_disk_fault(:slow(12s))
+    (statuses, (status, waited)) = tasks.all(
+      () => tasks.map(ahead, reader => post_events(app, comic, reader, sitting(0, [0])).status()),
+      () => {
+        _ = tasks.sleep(100ms)
+        sent_at = Clock.now()
+        reply = post_events(app, comic, "r", waiting)
+        (reply.status(), Clock.now() - sent_at)
+      },
+    )
+
+    scenarios.set_disk_fault(:ok)
+    expect statuses.all(it => it == 204)
+    expect status == 503 and 10s <= waited < 11s
+    before = get_report(ann, comic)
+    expect (before.readers, before.finished) == (ahead.size, 0)
+    expect before.active_ms == 2000 * ahead.size
+
+    expect post_events(app, comic, "r", waiting).status() == 204
+    after = get_report(ann, comic)
+    expect (after.finished, after.panels[4].reach, after.panels[4].view_ms) == (1, 1, 2000)
+    expect after.active_ms == before.active_ms + 2000
+  })
+}
+
 // How long ago a batch ends. With waits of 20 minutes, no reader is ever just about to leave.
 table Age | ms: Int {
   fresh   | 0
