@@ -37,7 +37,7 @@
 4. A fast flick, or a phone left on the table, doesn't pass for attention. However a screen twitches
    or resizes, it gets 30 seconds at most from one move to the next.
 5. Events that arrive twice, late or out of order give the same figures, and none that was
-   acknowledged is lost.
+   acknowledged is lost. A post that gets 204 has been saved.
 6. Nobody else sees my series' figures, and only the editors and apps that I let in can add to it.
 7. A reader's figures depend on their events, and not on which version took them in.
 

@@ -144,8 +144,9 @@ The numbers are those of the rules in NOTES.md.
    reports one position twice.
 5. The same events merge into the same list, whatever their order, batches and repeats. One event
    holds in each millisecond: a hidden one, or else one that's furthest down. A post saves its
-   events under its own reader and edition, and adds no others. Reading them from the request is
-   only tested.
+   events under its own reader and edition, and adds no others. A post only gets 204 as the store's
+   reply to a change that has all of its events. This trusts the store to reply once that's on disk.
+   Reading the events from the request is only tested.
 6. A report is only made for the series' artist, and anyone else's refusal is the same whatever has
    been read. This trusts sign-in to say who's asking, and covers no other route.
 
@@ -188,6 +189,7 @@ events are merged and saved.
   posts, crashes and disk faults. A later start doesn't do it over. One test starts on data that two
   earlier versions really wrote.
 - Acknowledged events survive races, crashes and disk faults.
+- A post that waits ten seconds for its turn gets 503, and counts once when it's sent again.
 - An artist's posts get one share of the server, and the longest reading doesn't hold up another's.
 - The limit on an edition's readers is tested at 2, and not at 10 million.
 

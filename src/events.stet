@@ -3,6 +3,7 @@ import error
 import json { Json }
 import server/http { Request, Response, SignedIn }
 import server/private_rows { Private }
+import server/saved_state
 import server/slots
 import server/verbs { Verbs }
 import ./access { known_events, Viewer }
@@ -57,6 +58,11 @@ fn post(
   edition: EditionName,
   batch: Batch,
 ) -> Response {
+  // The only reply that isn't a failure is the store's, which it gives once the change is on disk.
+  claim if succeeds {
+    any saved_state.Database<State>.write(_, _, _, _) returned reply { identical(reply, result) }
+  }
+
   viewer = access.admit_app(database.members(), caller, series)
   posted = batch.events.map(sent => sent.to_event())
   latest_ms = (Clock.now() + max_clock_lead).ms()
@@ -71,6 +77,10 @@ fn post(
     })
 
     database.write(request, caller, (state, _) => {
+      claim if succeeds {
+        every event in posted { state.saved_events(reader_key(key, batch.reader)).has(event) }
+      }
+
       record(edit state, viewer, key, batch.reader, posted, draft)
       http.empty(204)
     })
