@@ -58,6 +58,8 @@ a number and the edition is a name of your choosing. Someone else's series gets 
 - Send an event when the episode opens or comes back into view, at least four times a second while
   it scrolls, and when it stops. Send one with `"hidden": true` when it's closed or covered, or the
   last view gets no time.
+- Repeat the position once, a second after the screen stops. Then an app that's killed keeps its
+  last read.
 - Ten events a second are plenty. At that rate a reader's limit (below) lasts for over two hours of
   scrolling, and at 120 a second for under 14 minutes. Past it, their reading goes no further.
 - `scroll_y` is how far the screen's top is below the strip's top, and `screen_width` is the width
@@ -89,9 +91,27 @@ a number and the edition is a name of your choosing. Someone else's series gets 
   in the **`left_after`** of the furthest panel that they read, or in **`left_before_reading`**.
 - **`drop_offs`** lists up to three panels after which the most readers left, worst first.
 
+## Limits
+
 The limits are 100 series for an artist; 100 editors, 100 keys and 10,000 editions for a series; 500
 panels and 10 million readers for an edition; 1,000 events in a post; and 100,000 for one reader of
-one edition.
+one edition. A reader who hasn't finished by then counts as having left.
+
+- **Two devices that report at once** look like one reader going back and forth, since events don't
+  name their device. If they're a tenth of a screen apart and both keep reporting, each event is a
+  move, so two idle devices pass for attention. Closing one ends the view on the other, which can
+  lose a finish.
+- **An app that's killed in mid-flick** leaves a view that nobody looked at. If it's reopened within
+  30 minutes, that view can get up to 30 seconds and a read, and if it shows the last panel, a
+  finish. Otherwise it gets nothing.
+- **A hostile member** of a server that's open to the public can fill its disk, and then everyone's
+  writes fail. Anyone may join, nothing is deleted, and the quotas are too generous to stop that.
+  They can also slow everyone's writes and logins, since each post saves all of its reader's events
+  again, which is over 2 MB at the limit, and they can draw out a recount. They can name any member
+  as their editor. They can't see another artist's figures, or add to them.
+- **Whoever holds an app's key** can make up readers for that series. They can't read its figures.
+  But by posting until they're refused, they could count a reader's events or an edition's readers,
+  and a repeated event is answered sooner than a new one.
 
 ## Upgrading
 
@@ -183,7 +203,7 @@ events are merged and saved.
 - Nothing that a reader does afterward takes back a read or a finish. That's tried on 4,096 short
   readings of the first and last panels, and on generated ones.
 - An editor, an app and another artist are each sent the same by every route, whether or not a comic
-  was read. That leaves out how long a reply takes, and the refusals at the limits (see NOTES.md).
+  was read. That leaves out how long a reply takes, and the refusals at the limits (above).
 - Valid requests are accepted, sign-in works, and an app's key is matched to its series.
 - After a recount, each report is the model's, whatever readings were saved before, and despite
   posts, crashes and disk faults. A later start doesn't do it over. One test starts on data that two

@@ -377,6 +377,13 @@ test "but if it's closed a tenth of a screen away, nothing shows that they were 
   expect (report.finished, report.active_ms, report.panels[0].left_after) == (0, 2000, 1)
 }
 
+test "an app that repeats its position after a second keeps its last read, though it's killed"
+    with scenarios {
+  report = report_on([seen(0, 0), seen(2000, 4000), seen(3000, 4000)])
+  expect report.finished == 1
+  expect times_in(report) == (3000, [2000, 0, 0, 0, 1000])
+}
+
 test "a reader whose app reports each frame can still finish" with scenarios {
   set_time_limit(2m)
   with_comic((ann, comic, app) => {
