@@ -133,7 +133,8 @@ Take a backup first, since versions from before the recount refuse the data that
    in src/reading.stet. A test of 2,000 fixed readers fails if their readings change, as a reminder.
 3. Change the number in the checks, which spell it out so that one slip can't change both. Those are
    src/attention_rules.stet, the claims and invariants in src/scrolling.stet and src/reading.stet,
-   src/model.tests and the tests' expected figures. Change it here and in NOTES.md too.
+   src/model.tests and the tests' expected figures. Their 29,000 is the 30 seconds less one. Change
+   it here and in NOTES.md too.
 4. Run `stet prove --thorough` and `stet test --thorough --scripts`, and deploy. There's no
    migration to write. Going back to the earlier numbers starts a recount too.
 

@@ -44,7 +44,15 @@ pub spec fn shown_ms(events: [Event], i: Int) -> Int {
   if was_there and not event.is_hidden { ms } else { 0 }
 }
 
-// How much of that time is within 30 seconds of the last move.
+// How long the screen has at event `i` until it's idle.
+spec fn time_left_ms(events: [Event], i: Int) -> Int {
+  require 0 <= i < events.size
+
+  if events[i].is_hidden { return 0 }
+  max(last_move(events, i).at_ms + 30_000 - events[i].at_ms, 0)
+}
+
+// How much of the time that event `i` was shown is within 30 seconds of the last move.
 pub spec fn awake_ms(events: [Event], i: Int) -> Int {
   if not (0 <= i < events.size) { return 0 }
   min(shown_ms(events, i), time_left_ms(events, i))
@@ -136,15 +144,5 @@ pub proof fn awake_within_moves(events: [Event]) {
       (events[n].is_hidden or last_move(events, n) == events[0])
         and range_list(0, n + 1).count(i => is_move(events, i)) <= 1
     }
-  }
-}
-
-spec fn time_left_ms(events: [Event], i: Int) -> Int {
-  require 0 <= i < events.size
-
-  if events[i].is_hidden {
-    0
-  } else {
-    max(last_move(events, i).at_ms + 30_000 - events[i].at_ms, 0)
   }
 }

@@ -4,8 +4,10 @@ import ./attention_rules {
 }
 import ./strip { Pixels, Screen, View }
 
-// A screen is idle this long after its last move, and a move takes it at least 1/10 of its height.
+// A screen is idle this long after its last move.
 pub const idle_after_ms = 30_000
+
+// A move takes a screen's top at least its height over this number from where the last one did.
 const moves_per_screen = 10
 
 // After this long without an event, the reader has gone, though they may come back.
@@ -119,8 +121,7 @@ spec fn outranks(a: Event, b: Event) -> Bool {
 }
 
 // Whether a screen's top is far enough from `start`'s, on the artwork, to make a move. It doesn't
-// go by their views, whose rounding would make a twitch a move on artwork that's only a few pixels
-// wide.
+// go by their views, whose rounding would make a twitch a move on very narrow artwork.
 fn has_moved(screen: Screen, start: Screen) -> Bool {
   claim result == not is_near(screen, start)
 

@@ -47,7 +47,7 @@ pub ReadingIndexes is store.Indexes<ReaderKey, Private<Reading>> {
   }
 }
 
-// How many of the readings, in the order of their keys, are known to follow a rulebook.
+// Which of the readings, in the order of their keys, are known to follow a rulebook.
 pub type Progress = not_begun | through(ReaderKey) | done
 pub data Recount { rulebook: List<Int> = [], progress: Progress = :not_begun }
 
