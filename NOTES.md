@@ -1,9 +1,9 @@
 # Notes
 
 ## Open questions
-- **Is a new width with the same `scroll_y` a change of size alone?** Here it's measured on the
-  artwork like any other event. The strip is then drawn at another scale, so far enough down it the
-  top has shifted by a tenth, and that's a move. An app that keeps the reader's place isn't affected.
+- **Does a reader whose usual pace is zero linger everywhere?** Here they do, on each panel that they
+  read but the last, since any pace is at least twice zero. It takes panels a few pixels tall, so
+  that over half of those that they read got under a millisecond.
 
 ## Rules that must always hold
 1. Jumping to the end never marks the skipped panels as read.
@@ -15,6 +15,11 @@
    acknowledged is lost. A post that gets 204 has been saved.
 6. Nobody else sees my series' figures, and only the editors and apps that I let in can add to it.
 7. A reader's figures depend on their events, and not on which version took them in.
+8. A reader counts at most once among a panel's lingerers, and only if they read it, so nobody can
+   make a panel stand out alone.
+9. At every panel, each reader is exactly one of these: read it, skipped it, or hasn't got that far.
+10. The picture's figures are the report's.
+11. Neither the report nor the picture slows down as an edition gathers past readers.
 
 ## Other rules
 The owner has decided these, and README.md gives the limits that follow from them:
@@ -27,6 +32,10 @@ The owner has decided these, and README.md gives the limits that follow from the
 - Anyone may join, and no account, series, edition or event is ever deleted.
 - A view that's never closed gets no time after its last event.
 - Events don't name their device, and a reader's limit is 100,000. The rest get 409.
+- A new width is measured on the artwork like any other event, so it can be a move.
+- Lingering goes by a reader's own usual pace, so reading on can take it back.
+- Readers who were saved before there was lingering need no post. Until the recount ends,
+  `lingerers` may be too low.
 
 And these are the program's own:
 - A reader's events from several devices make one timeline, so no moment is counted twice.
@@ -40,6 +49,11 @@ And these are the program's own:
 - A recount takes back a read or a finish if today's rules don't give it.
 - Readings aren't joined across editions, since their panels differ.
 - Drop-offs go by the number of readers lost, and a tie goes to the earlier panel.
+- The last panel counts toward a reader's five panels and their usual pace.
+- Those who left before reading any panel are in no slump.
+- In the picture, each column's bars have their own scale, and only a zero has no bar.
+- In a title or a name there, a control character or a mark that turns the text's direction shows as
+  a space.
 - Registering the same boundaries again gets 200, and different ones get 409.
 - A write that would pass a quota gets 409, and saves nothing.
 - A reader's posts are saved one at a time, and an artist's eight at a time. One that waits ten

@@ -75,7 +75,7 @@ a number and the edition is a name of your choosing. Someone else's series gets 
 - **A move** is an event whose screen's top is a tenth of a screen or more, up or down, from the top
   at the last move. Both are measured on the artwork, with the screen's height at that last move.
   Opening the episode is a move too, as is coming back from hidden, or from a silence of 30 minutes.
-  A change of size alone isn't.
+  A change of height alone isn't.
 - **An idle screen** gets nothing: only the 30 seconds after the last move count. Within them, each
   event's own view gets its time and its reads.
 - **A hidden app** gets no time, and nor does a silence of 30 minutes or more, unless it ends with
@@ -101,6 +101,9 @@ one edition. A reader who hasn't finished by then counts as having left.
   name their device. If they're a tenth of a screen apart and both keep reporting, each event is a
   move, so two idle devices pass for attention. Closing one ends the view on the other, which can
   lose a finish.
+- **A new width with the same `scroll_y`** is measured on the artwork, which is then drawn at another
+  scale. Far enough down the strip, that shifts the top by a tenth of a screen, and is a move. So a
+  page whose width keeps changing can pass for attention, unless its app keeps the reader's place.
 - **An app that's killed in mid-flick** leaves a view that nobody looked at. If it's reopened within
   30 minutes, that view can get up to 30 seconds and a read, and if it shows the last panel, a
   finish. Otherwise it gets nothing.
