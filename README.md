@@ -84,6 +84,8 @@ a number and the edition is a name of your choosing. Someone else's series gets 
   panel's **`view_ms`**, by visible height.
 - **`reach`** counts those who read a panel: half of it showed, or it filled half of the screen, for
   300 ms of one visit.
+- **`skipped`** counts those who haven't read it, but have read a later one, even if they're still
+  reading.
 - **`rereads`** counts the times that someone read it again after looking at a screen without it,
   and **`rereaders`** counts those people.
 - Of the **`readers`**, those who read the last panel have **`finished`**. The others are

@@ -19,7 +19,7 @@ import ./samples {
 }
 import ./scrolling { Event }
 import ./state { edition_of, Progress, Recount }
-import ./strip { Screen }
+import ./strip { Screen, Strip }
 
 fn with_server(scenario: fn()) { scenarios.run(main, scenario) }
 
@@ -382,6 +382,25 @@ test "an app that repeats its position after a second keeps its last read, thoug
   report = report_on([seen(0, 0), seen(2000, 4000), seen(3000, 4000)])
   expect report.finished == 1
   expect times_in(report) == (3000, [2000, 0, 0, 0, 1000])
+}
+
+// Runs a scene with an artist, a fresh edition of this strip and its reader app.
+fn with_strip(strip: Strip, scene: fn(TestClient, Comic, TestClient)) {
+  with_comic((ann, comic, app) => {
+    fresh = Comic { ..comic, edition: "{comic.edition}-fresh" }
+    expect ann.put(fresh.edition, json.encode(strip)).status() == 201
+    scene(ann, fresh, app)
+  })
+}
+
+test "a panel is skipped by those who read a later one, until they go back to it" with scenarios {
+  with_strip(touching_panels(8), (ann, comic, app) => {
+    _ = post_events(app, comic, "first", sitting(0, [0, 7000]))
+    _ = post_events(app, comic, "second", sitting(0, [0, 1000, 3000]))
+    expect get_report(ann, comic).panels.map(panel => panel.skipped) == [0, 1, 2, 1, 1, 1, 1, 0]
+    _ = post_events(app, comic, "first", sitting(86_400_000, [2000]))
+    expect get_report(ann, comic).panels.map(panel => panel.skipped) == [0, 1, 1, 1, 1, 1, 1, 0]
+  })
 }
 
 test "a reader whose app reports each frame can still finish" with scenarios {

@@ -120,6 +120,7 @@ pub fn report(strip: Strip, events_by_reader: [List<Event>], now_ms: Int) -> Rep
     top: strip.panels[i].top,
     bottom: strip.panels[i].bottom,
     reach: readers.count(reader => reader.reads[i] > 0),
+    skipped: readers.count(reader => reader.reads[i] == 0 and reader.reads[i..].any(n => n > 0)),
     view_ms: all_looks.sum(look => {
       look.ms_for_first(i + 1, strip.panels) - look.ms_for_first(i, strip.panels)
     }),

@@ -10,6 +10,7 @@ pub data PanelReport {
   top: Int,
   bottom: Int,
   reach: Int,
+  skipped: Int,
   view_ms: Int,
   rereaders: Int,
   rereads: Int,
@@ -60,6 +61,7 @@ pub fn Report.new(bounds: [Panel], totals: Totals, recent: [Int]) -> Report {
       and panel.top == bounds[i].top
       and panel.bottom == bounds[i].bottom
       and panel.reach == totals.panels[i].reach
+      and panel.skipped == totals.skipped(i)
       and panel.view_ms == totals.panels[i].view_ms
       and panel.rereaders == totals.panels[i].rereaders
       and panel.rereads == totals.panels[i].rereads
@@ -90,6 +92,7 @@ pub fn Report.new(bounds: [Panel], totals: Totals, recent: [Int]) -> Report {
     top: bounds[i].top,
     bottom: bounds[i].bottom,
     reach: totals.panels[i].reach,
+    skipped: totals.skipped(i),
     view_ms: totals.panels[i].view_ms,
     rereaders: totals.panels[i].rereaders,
     rereads: totals.panels[i].rereads,

@@ -37,6 +37,11 @@ test "a recent reader hasn't left yet" {
   expect report.still_reading == 2 and report.left == 1 and report.losses() == [(2, 1)]
 }
 
+test "a reader who is still reading has skipped the panels above, but one who read nothing hasn't" {
+  report = report_on([2000, 4500], recent: [0, 0, 0, 1, 0])
+  expect report.panels.map(panel => panel.skipped) == [1, 1, 0, 0, 0]
+}
+
 // Compares the reports for a time when everyone has gone.
 fn expect_model_agrees(comic: Strip, readers: [List<Event>]) {
   var totals = Totals(comic.panels.size)

@@ -8,9 +8,9 @@ pub fn five_panels() -> Strip {
   Strip { width: 800, panels }
 }
 
-// The same, with no gutter before the last, which is at 4,000.
-pub fn touching_panels() -> Strip {
-  panels = List.filled_by(5, i => Panel { top: i * 1000, bottom: (i + 1) * 1000 })
+// Panels of the same size, with no gutters. So the last of five is at 4,000.
+pub fn touching_panels(count: Int = 5) -> Strip {
+  panels = List.filled_by(count, i => Panel { top: i * 1000, bottom: (i + 1) * 1000 })
   Strip { width: 800, panels }
 }
 

@@ -29,6 +29,13 @@ pub fn Totals.readers(self) -> Int { @by_furthest.sum() }
 
 pub fn Totals.finished(self) -> Int { @by_furthest[@panels.size] }
 
+// Whoever got as far as the panel at index `i`, and isn't in its reach, has skipped it.
+pub fn Totals.skipped(self, i: Size) -> Int {
+  require i < @panels.size
+
+  @by_furthest[i + 1..].sum() - @panels[i].reach
+}
+
 // Counts a reader's latest reading in place of their earlier one, if they had one.
 pub fn Totals.replace(edit self, earlier: Reading?, latest: Reading) {
   require latest.panels.size == @panels.size
