@@ -92,6 +92,10 @@ a number and the edition is a name of your choosing. Someone else's series gets 
   **`still_reading`** until 30 minutes after their last event, and have then **`left`**. They count
   in the **`left_after`** of the furthest panel that they read, or in **`left_before_reading`**.
 - **`drop_offs`** lists up to three panels after which the most readers left, worst first.
+- **`slumps`** lists up to three of `{from, to, left}`, worst first. The first is the run of one to
+  five panels whose `left_after` adds up to most. A tie goes to the shorter run, and then to the
+  earlier. Each of the others is the worst that shares no panel with those before it, if it lost
+  anyone.
 
 ## Limits
 

@@ -18,6 +18,7 @@ import ./samples {
   uneven_panels, with_toolbar,
 }
 import ./scrolling { Event }
+import ./slumps { Slump }
 import ./state { edition_of, Progress, Recount }
 import ./strip { Screen, Strip }
 
@@ -400,6 +401,38 @@ test "a panel is skipped by those who read a later one, until they go back to it
     expect get_report(ann, comic).panels.map(panel => panel.skipped) == [0, 1, 2, 1, 1, 1, 1, 0]
     _ = post_events(app, comic, "first", sitting(86_400_000, [2000]))
     expect get_report(ann, comic).panels.map(panel => panel.skipped) == [0, 1, 1, 1, 1, 1, 1, 0]
+  })
+}
+
+// Has `counts[i]` readers leave after each touching panel. The first after panel 1 is "1-0".
+fn post_leavers(app: TestClient, comic: Comic, counts: [Int]) {
+  for i, count in counts {
+    for n in 0..count {
+      expect post_events(app, comic, "{i + 1}-{n}", sitting(0, [i * 1000])).status() == 204
+    }
+  }
+}
+
+const dull_scene: List<Int> = [5, 0, 0, 0, 0, 0, 2, 2, 2, 2, 2, 0, 1, 0]
+
+test "a dull scene is one slump, though it takes two of the drop-offs" with scenarios {
+  with_strip(touching_panels(14), (ann, comic, app) => {
+    post_leavers(app, comic, dull_scene)
+    expect ann.get("{comic.edition}/report").json_at("slumps")
+      == `[{"from":7,"to":11,"left":10},{"from":1,"to":1,"left":5},{"from":13,"to":13,"left":1}]`
+    expect get_report(ann, comic).drop_offs.map(drop => drop.panel) == [1, 7, 8]
+  })
+}
+
+test "a reader who comes back and finishes is no longer part of a slump" with scenarios {
+  with_strip(touching_panels(8), (ann, comic, app) => {
+    post_leavers(app, comic, [1, 1, 1, 1, 1, 1, 1])
+    expect get_report(ann, comic).slumps
+      == [Slump { from: 1, to: 5, left: 5 }, Slump { from: 6, to: 7, left: 2 }]
+
+    _ = post_events(app, comic, "1-0", sitting(86_400_000, [7000]))
+    expect get_report(ann, comic).slumps
+      == [Slump { from: 2, to: 6, left: 5 }, Slump { from: 7, to: 7, left: 1 }]
   })
 }
 

@@ -2,6 +2,7 @@
 // code, so it mustn't call any of it.
 import ./report { DropOff, PanelReport, Report }
 import ./scrolling { Event }
+import ./slumps { Slump }
 import ./strip { Panel, Strip }
 
 const gone_ms = 1_800_000
@@ -101,6 +102,21 @@ fn reads(looked: [Look], panel: Panel) -> Int {
   visits.count(visit => visit.filter(look => look.is_readable(panel)).sum(look => look.ms) >= 300)
 }
 
+fn slumps_in(panels: [PanelReport]) -> List<Slump> {
+  var runs = List<Slump>(), taken = List<Slump>()
+  for from in 1..=panels.size {
+    for to in from..=min(from + 4, panels.size) {
+      runs.push(Slump { from, to, left: panels[from - 1..to].sum(panel => panel.left_after) })
+    }
+  }
+
+  for run in runs.sorted_by(it => (-it.left, it.to - it.from, it.from)) {
+    if taken.all(other => max(run.from, other.from) > min(run.to, other.to)) { taken.push(run) }
+  }
+
+  taken.first_items(3).filter(run => run.left > 0)
+}
+
 data Reader { looks: List<Look>, reads: List<Int>, furthest: Int, has_left: Bool }
 
 // The report at `now_ms`, given each reader's events in any order.
@@ -140,6 +156,7 @@ pub fn report(strip: Strip, events_by_reader: [List<Event>], now_ms: Int) -> Rep
     drop_offs: losing.first_items(3).map(it => {
       DropOff { panel: it.panel, reach: it.reach, left_after: it.left_after }
     }),
+    slumps: slumps_in(panels),
     panels,
   }
 }

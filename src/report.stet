@@ -1,5 +1,6 @@
 // The depth map of an edition, as its artist is sent it.
 import json { Json }
+import ./slumps { Slump }
 import ./strip { Panel }
 import ./totals { Totals }
 
@@ -27,6 +28,7 @@ pub data Report {
   left_before_reading: Int,
   active_ms: Int,
   drop_offs: List<DropOff>,
+  slumps: List<Slump>,
   panels: List<PanelReport>,
 }
 
@@ -112,6 +114,7 @@ pub fn Report.new(bounds: [Panel], totals: Totals, recent: [Int]) -> Report {
     drop_offs: sharpest(panels).map(it => {
       DropOff { panel: it.panel, reach: it.reach, left_after: it.left_after }
     }),
+    slumps: slumps.find(panels.map(panel => panel.left_after)),
     panels,
   }
 }
