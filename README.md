@@ -86,6 +86,13 @@ a number and the edition is a name of your choosing. Someone else's series gets 
   300 ms of one visit.
 - **`skipped`** counts those who haven't read it, but have read a later one, even if they're still
   reading.
+- A panel's **length** is its height, plus half of each gutter between it and a neighbor. Each half
+  is rounded down, and is at most the strip's width. A reader's **pace** on it is their own `view_ms`
+  over all sittings, divided by that length. Their **usual pace** is the median over the panels that
+  they read, or the larger of the middle two.
+- **`lingerers`** counts those who read it, and whose pace there is at least twice their usual one.
+  Nobody lingers until they've read five panels, or on the last panel. Reading on changes someone's
+  usual pace, so it can take their lingering back.
 - **`rereads`** counts the times that someone read it again after looking at a screen without it,
   and **`rereaders`** counts those people.
 - Of the **`readers`**, those who read the last panel have **`finished`**. The others are
@@ -135,11 +142,12 @@ Take a backup first, since versions from before the recount refuse the data that
 
 ### Changing the numbers
 
-1. Change the constant. `read_after_ms` is in src/reading.stet, and the rest are at the top of
-   src/scrolling.stet: the 30 seconds, the tenth, the 30 minutes and a flick's two. They're all part
-   of the `rulebook` that's saved with the data, so that's enough to start a recount.
+1. Change the constant. `read_after_ms` is in src/reading.stet, lingering's two and five are in
+   src/lingering.stet, and the rest are at the top of src/scrolling.stet: the 30 seconds, the tenth,
+   the 30 minutes and a flick's two. They're all part of the `rulebook` that's saved with the data,
+   so that's enough to start a recount.
 2. For any other change to how events become figures, including a new constant, add 1 to `revision`
-   in src/reading.stet. A test of 2,000 fixed readers fails if their readings change, as a reminder.
+   in src/reading.stet. A test of 2,500 fixed readers fails if their readings change, as a reminder.
 3. Change the number in the checks, which spell it out so that one slip can't change both. Those are
    src/attention_rules.stet, the claims and invariants in src/scrolling.stet and src/reading.stet,
    src/model.tests and the tests' expected figures. Their 29,000 is the 30 seconds less one. Change

@@ -37,6 +37,7 @@ fn report_for(state: State, member: Str, edition: EditionKey, now: Moment) -> Re
       and every i, panel in result.panels {
         panel.reach == totals.panels[i].reach
           and panel.view_ms == totals.panels[i].view_ms
+          and panel.lingerers == totals.panels[i].lingerers
           and panel.rereaders == totals.panels[i].rereaders
           and panel.rereads == totals.panels[i].rereads
       }

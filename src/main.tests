@@ -14,8 +14,8 @@ import server/two_worlds
 import ./model
 import ./report { DropOff, Report }
 import ./samples {
-  Move, closing_late, events_of, five_panels, hidden, seen, sitting, touching_panels, twitching,
-  uneven_panels, with_toolbar,
+  Move, closing_late, events_of, five_panels, hidden, seen, sitting, spending, staying,
+  touching_panels, twitching, uneven_panels, with_toolbar,
 }
 import ./scrolling { Event }
 import ./slumps { Slump }
@@ -433,6 +433,55 @@ test "a reader who comes back and finishes is no longer part of a slump" with sc
     _ = post_events(app, comic, "1-0", sitting(86_400_000, [7000]))
     expect get_report(ann, comic).slumps
       == [Slump { from: 2, to: 6, left: 5 }, Slump { from: 7, to: 7, left: 1 }]
+  })
+}
+
+fn lingerers_in(report: Report) -> List<Int> { report.panels.map(panel => panel.lingerers) }
+
+// On eight touching panels, these readers linger on panel 3, on panels 3 and 4, and nowhere.
+fn quick_reader() -> List<Event> { spending([2, 2, 4, 2, 2, 2, 2, 9].map(s => s * 1000)) }
+
+fn slow_reader() -> List<Event> {
+  spending([10, 10, 20, 20, 10, 10, 10, 10].map(s => s * 1000))
+}
+
+fn even_reader() -> List<Event> { spending([2000, 2000, 3999, 2000, 2000, 2000, 2000, 2000]) }
+
+fn post_three_paces(app: TestClient, comic: Comic) {
+  for (reader, sent) in [("a", quick_reader()), ("b", slow_reader()), ("c", even_reader())] {
+    expect post_events(app, comic, reader, sent).status() == 204
+  }
+}
+
+test "quick and slow readers each linger by their own pace" with scenarios {
+  with_strip(touching_panels(8), (ann, comic, app) => {
+    post_three_paces(app, comic)
+    report = get_report(ann, comic)
+    expect lingerers_in(report) == [0, 0, 2, 1, 0, 0, 0, 0]
+    expect report.slumps == []
+  })
+}
+
+test "reading on can make a reader a lingerer, and can take that back" with scenarios {
+  with_strip(touching_panels(8), (ann, comic, app) => {
+    for (sent, expected) in [
+      (spending([2000, 6000, 2000, 2000]), [0, 0, 0, 0, 0, 0, 0, 0]),
+      (staying(86_400_000, [(4000, 6000)]), [0, 1, 0, 0, 1, 0, 0, 0]),
+      (staying(2 * 86_400_000, [(5000, 6000)]), [0, 0, 0, 0, 0, 0, 0, 0]),
+    ] {
+      expect post_events(app, comic, "r", sent).status() == 204
+      report = get_report(ann, comic)
+      expect lingerers_in(report) == expected
+    }
+  })
+}
+
+test "a tall panel, or one with long gutters, takes more time to linger on" with scenarios {
+  with_strip(samples.spaced_panels(), (ann, comic, app) => {
+    stays = [0, 1000, 2000, 3000, 4000].map(top => (top, 2000))
+      + [(5000, 7200), (10_000, 7999), (11_401, 4800), (12_401, 2000)]
+    expect post_events(app, comic, "r", staying(0, stays)).status() == 204
+    expect lingerers_in(get_report(ann, comic)) == [0, 0, 0, 0, 1, 0, 1, 0]
   })
 }
 

@@ -102,6 +102,20 @@ fn reads(looked: [Look], panel: Panel) -> Int {
   visits.count(visit => visit.filter(look => look.is_readable(panel)).sum(look => look.ms) >= 300)
 }
 
+fn length(strip: Strip, i: Int) -> Int {
+  panel = strip.panels[i]
+  neighbors = [i - 1, i + 1].filter_map(at => strip.panels.get(at))
+  gutters = neighbors.map(other => max(other.top, panel.top) - min(other.bottom, panel.bottom))
+  panel.bottom - panel.top + gutters.sum(gutter => min(gutter / 2, strip.width))
+}
+
+// A pace is at least twice the median if it's at least twice that of over half of the panels read.
+fn lingers(strip: Strip, times: [Int], read: [Int], i: Int) -> Bool {
+  others = List.filled_by(read.size, at => at).filter(at => read[at] > 0)
+  quick = others.count(at => times[i] * length(strip, at) >= 2 * times[at] * length(strip, i))
+  read[i] > 0 and i + 1 != read.size and others.size >= 5 and 2 * quick > others.size
+}
+
 fn slumps_in(panels: [PanelReport]) -> List<Slump> {
   var runs = List<Slump>(), taken = List<Slump>()
   for from in 1..=panels.size {
@@ -117,7 +131,7 @@ fn slumps_in(panels: [PanelReport]) -> List<Slump> {
   taken.first_items(3).filter(run => run.left > 0)
 }
 
-data Reader { looks: List<Look>, reads: List<Int>, furthest: Int, has_left: Bool }
+data Reader { looks: List<Look>, reads: List<Int>, times: List<Int>, furthest: Int, has_left: Bool }
 
 // The report at `now_ms`, given each reader's events in any order.
 pub fn report(strip: Strip, events_by_reader: [List<Event>], now_ms: Int) -> Report {
@@ -127,7 +141,11 @@ pub fn report(strip: Strip, events_by_reader: [List<Event>], now_ms: Int) -> Rep
     read = strip.panels.map(panel => reads(looked, panel))
     furthest = (read.find_last_where(n => n > 0) else -1) + 1
     has_left = furthest < count and events.all(event => now_ms - event.at_ms >= gone_ms)
-    Reader { looks: looked, reads: read, furthest, has_left }
+    times = List.filled_by(count, i => looked.sum(look => {
+      look.ms_for_first(i + 1, strip.panels) - look.ms_for_first(i, strip.panels)
+    }))
+
+    Reader { looks: looked, reads: read, times, furthest, has_left }
   })
 
   all_looks = readers.flat_map(reader => reader.looks)
@@ -137,9 +155,8 @@ pub fn report(strip: Strip, events_by_reader: [List<Event>], now_ms: Int) -> Rep
     bottom: strip.panels[i].bottom,
     reach: readers.count(reader => reader.reads[i] > 0),
     skipped: readers.count(reader => reader.reads[i] == 0 and reader.reads[i..].any(n => n > 0)),
-    view_ms: all_looks.sum(look => {
-      look.ms_for_first(i + 1, strip.panels) - look.ms_for_first(i, strip.panels)
-    }),
+    view_ms: readers.sum(reader => reader.times[i]),
+    lingerers: readers.count(reader => lingers(strip, reader.times, reader.reads, i)),
     rereaders: readers.count(reader => reader.reads[i] > 1),
     rereads: readers.sum(reader => max(reader.reads[i] - 1, 0)),
     left_after: readers.count(reader => reader.has_left and reader.furthest == i + 1),

@@ -3,6 +3,7 @@ import server/store
 import ./attention_rules {
   is_flicked_past, is_rest, lay_on_a_table, moves, total_awake_ms, total_shown_ms,
 }
+import ./lingering
 import ./scrolling { Event, EventTime, Look, LookTime, timeline }
 import ./strip { Depth, Panel, Strip }
 
@@ -10,13 +11,14 @@ import ./strip { Depth, Panel, Strip }
 const read_after_ms = 300
 
 // Add 1 whenever a change to the code, other than to a threshold, gives any events another reading.
-const revision = 1
+const revision = 2
 
 // What tells today's rules from others. Data that was saved under others is recounted.
-pub const rulebook: List<Int> = [revision, read_after_ms] + scrolling.thresholds
+pub const rulebook: List<Int> =
+  [revision, read_after_ms] + scrolling.thresholds + lingering.thresholds
 
 // Each read after the first is a reread.
-pub data Attention { view_ms: Size, reads: Size }
+pub data Attention { view_ms: Size, reads: Size, has_lingered: Bool = false }
 
 pub type Reading {
   pub readonly panels: List<Attention>,
@@ -24,6 +26,7 @@ pub type Reading {
   pub readonly last_event_ms: EventTime,
 }
   claim @panels.sum(panel => panel.view_ms) == @active_ms
+  claim every panel in @panels { panel.reads > 0 or not panel.has_lingered }
 
 pub Reading is store.Row
 
@@ -83,9 +86,11 @@ pub fn Reading.new(events: [Event], strip: Strip) -> Reading {
   }
 
   times = view_times(looks, strip.panels)
+  reads = strip.panels.map(panel => count_reads(looks, panel))
+  lingered = lingering.find(strip, times, reads)
   Reading {
     panels: List.filled_by(times.size, i => {
-      Attention { view_ms: times[i], reads: count_reads(looks, strip.panels[i]) }
+      Attention { view_ms: times[i], reads: reads[i], has_lingered: lingered[i] }
     }),
     active_ms: looks.sum(look => active_ms(look, strip.panels)),
     last_event_ms: events[events.size - 1].at_ms,

@@ -198,8 +198,21 @@ fn fingerprint() -> u32 {
   sum
 }
 
+// Those seldom read enough to linger, so this is a checksum of 500 who stop at every panel.
+fn lingering_fingerprint() -> u32 {
+  var rng = random.new(1), sum = u32(0)
+  strip = samples.spaced_panels()
+  for _ in 0..500 {
+    events = samples.staying(0, strip.panels.map(panel => (Int(panel.top), 600 * rng.below(9))))
+    sum = crc.crc32(sum, "{Reading(scrolling.merge([], events), strip).panels}")
+  }
+
+  sum
+}
+
 // If the code now gives other readings, and the rulebook is the same, the saved ones would never be
 // recounted. So add 1 to `revision` before you copy the new values here.
 test "readings change only along with the rulebook" {
-  expect (copy rulebook, fingerprint()) == ([1, 300, 30_000, 10, 1_800_000, 2, 1000], 3_659_596_398)
+  expect rulebook == [2, 300, 30_000, 10, 1_800_000, 2, 1000, 2, 5]
+  expect (fingerprint(), lingering_fingerprint()) == (3_311_362_879, 1_513_098_445)
 }

@@ -13,6 +13,7 @@ pub data PanelReport {
   reach: Int,
   skipped: Int,
   view_ms: Int,
+  lingerers: Int,
   rereaders: Int,
   rereads: Int,
   left_after: Int,
@@ -65,6 +66,7 @@ pub fn Report.new(bounds: [Panel], totals: Totals, recent: [Int]) -> Report {
       and panel.reach == totals.panels[i].reach
       and panel.skipped == totals.skipped(i)
       and panel.view_ms == totals.panels[i].view_ms
+      and panel.lingerers == totals.panels[i].lingerers
       and panel.rereaders == totals.panels[i].rereaders
       and panel.rereads == totals.panels[i].rereads
   }
@@ -96,6 +98,7 @@ pub fn Report.new(bounds: [Panel], totals: Totals, recent: [Int]) -> Report {
     reach: totals.panels[i].reach,
     skipped: totals.skipped(i),
     view_ms: totals.panels[i].view_ms,
+    lingerers: totals.panels[i].lingerers,
     rereaders: totals.panels[i].rereaders,
     rereads: totals.panels[i].rereads,
     left_after: if i == bounds.size - 1 { 0 } else { left[i + 1] },

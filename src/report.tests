@@ -1,6 +1,6 @@
 import ./model
 import ./reading { Reading }
-import ./samples { Move, events_of, five_panels, sitting, uneven_panels }
+import ./samples { Move, events_of, five_panels, sitting, spaced_panels, staying, uneven_panels }
 import ./scrolling { Event }
 import ./strip { Strip }
 
@@ -60,4 +60,24 @@ test "the report agrees with a plain model" (readers: List<(Move, List<Move>)>) 
 
 test "it agrees on every short reading" {
   for events in samples.short_readings() { expect_model_agrees(five_panels(), [events]) }
+}
+
+// Those readers seldom read five panels. These stop at each, for times that are often just double.
+table Stay      | ms: Int {
+  passing       | 0
+  brief         | 1000
+  usual         | 2000
+  nearly_double | 3999
+  double        | 4000
+  long          | 7200
+}
+
+test "it agrees on readers who take their time over each panel" (readers: List<[Stay; 8]>) {
+  for comic in [samples.touching_panels(8), spaced_panels(), uneven_panels()] {
+    events = readers.map(stays => {
+      staying(0, List.filled_by(comic.panels.size, i => (Int(comic.panels[i].top), stays[i].ms)))
+    })
+
+    expect_model_agrees(comic, events)
+  }
 }

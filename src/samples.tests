@@ -55,6 +55,22 @@ pub fn sitting(start_ms: Int, tops: [Int]) -> List<Event> {
   events
 }
 
+// The same, given each position and the milliseconds that they spend there.
+pub fn staying(start_ms: Int, stays: [(Int, Int)]) -> List<Event> {
+  var events = List<Event>(), at_ms = start_ms
+  for (top, ms) in stays {
+    events.push(seen(at_ms, top))
+    at_ms += ms
+  }
+
+  events + [hidden(at_ms, stays[stays.size - 1].0)]
+}
+
+// The events of a reader who spends these milliseconds on each of the touching panels in turn.
+pub fn spending(times: [Int]) -> List<Event> {
+  staying(0, List.filled_by(times.size, i => (i * 1000, times[i])))
+}
+
 // The events of a reader who takes four minutes to scroll through the five panels.
 pub fn steady_read(start_ms: Int, per_second: Int) -> List<Event> {
   count = 240 * per_second
@@ -130,4 +146,13 @@ pub fn short_readings() -> List<List<Event>> {
 pub fn uneven_panels() -> Strip {
   bounds = [(50, 51), (51, 400), (430, 3500), (3500, 3700), (3800, 4100), (5000, 5900)]
   Strip { width: 690, panels: bounds.map(((top, bottom)) => Panel { top, bottom }) }
+}
+
+// Eight panels, with a tall one, a gutter of over twice the width, and one of an odd height.
+pub fn spaced_panels() -> Strip {
+  panels = [0, 1000, 3000, 4000, 5000, 10_000, 11_401, 12_401].map(top => {
+    Panel { top, bottom: if top == 1000 { 3000 } else { top + 1000 } }
+  })
+
+  Strip { width: 800, panels }
 }

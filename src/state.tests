@@ -104,6 +104,13 @@ test "the totals follow a reading's reader, reach and furthest panel, and not ju
   expect not can_save(empty_reading(), counted: [empty_reading(), empty_reading()])
 }
 
+test "the totals follow where a reading lingers" {
+  lingering = reading_of([0, 0, 1000, 2000, 3000, 6000])
+  expect can_save(lingering, counted: [lingering])
+  expect not can_save(lingering, counted: [reading.without_lingering(lingering)])
+  expect not can_save(reading.without_lingering(lingering), counted: [lingering])
+}
+
 test "a reading is only saved along with today's rulebook" {
   expect not is_allowed("ann", state => {
     put_reading(edit state, "r", empty_reading())

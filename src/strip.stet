@@ -25,6 +25,18 @@ fn are_in_order(panels: [Panel]) -> Bool {
   every i in 1..panels.size { panels[i - 1].bottom <= panels[i].top }
 }
 
+pub type Length = Int where 1 <= it <= 100_000_000
+
+// The height of the panel at index `i`, with its share of the gutters beside it.
+pub fn Strip.length_of(self, i: Size) -> Length {
+  require i < @panels.size
+
+  panel = @panels[i]
+  above = if i == 0 { 0 } else { panel.top - @panels[i - 1].bottom }
+  below = if i == @panels.size - 1 { 0 } else { @panels[i + 1].top - panel.bottom }
+  panel.bottom - panel.top + min(above / 2, @width) + min(below / 2, @width)
+}
+
 // This is negative while the screen shows something above the strip, such as a header.
 pub type ScrollPosition = Int where -100_000_000 <= it <= 100_000_000
 

@@ -1,3 +1,5 @@
+import ./samples { spaced_panels, uneven_panels }
+
 test "a screen is scaled to the artwork's width" {
   expect Screen { top: 100, width: 400, height: 700 }.view(800) == View { top: 200, bottom: 1600 }
   expect Screen { top: 100, width: 1600, height: 900 }.view(800) == View { top: 50, bottom: 500 }
@@ -29,4 +31,16 @@ test "panels may touch, but not overlap or come out of order" {
 test "any screen has a view of any strip" (screen: Screen, strip_width: Pixels) {
   view = screen.view(strip_width)
   expect view.top <= view.bottom
+}
+
+fn lengths(strip: Strip) -> List<Int> {
+  List.filled_by(strip.panels.size, i => Int(strip.length_of(i)))
+}
+
+test "a panel's length has half of each gutter beside it, rounded down, and up to the width" {
+  expect lengths(spaced_panels()) == [1000, 2000, 1000, 1000, 1800, 2000, 1200, 1000]
+}
+
+test "the space above the first panel isn't a gutter" {
+  expect lengths(uneven_panels()) == [1, 364, 3085, 250, 800, 1350]
 }

@@ -2,7 +2,13 @@
 import server/store
 import ./reading { Attention, Reading }
 
-pub data PanelTotals { reach: Int = 0, view_ms: Int = 0, rereaders: Int = 0, rereads: Int = 0 }
+pub data PanelTotals {
+  reach: Int = 0,
+  view_ms: Int = 0,
+  rereaders: Int = 0,
+  rereads: Int = 0,
+  lingerers: Int = 0,
+}
 
 // `by_furthest[n]` counts the readers whose furthest panel is number n. So it starts with those who
 // have read nothing, and ends with those who have finished.
@@ -73,6 +79,7 @@ fn Totals.add(edit self, reading: Reading, times: Int) {
     edit panel = @panels[i]
     panel.view_ms += times * attention.view_ms
     if attention.reads > 0 { panel.reach += times }
+    if attention.has_lingered { panel.lingerers += times }
     if attention.reads > 1 {
       panel.rereaders += times
       panel.rereads += times * (attention.reads - 1)
@@ -104,6 +111,7 @@ fn PanelTotals.follows(self, before: PanelTotals, was: Attention, now: Attention
     and i128(@view_ms) - before.view_ms == now.view_ms - was.view_ms
     and i128(@rereaders) - before.rereaders == one_if(now.reads >= 2) - one_if(was.reads >= 2)
     and i128(@rereads) - before.rereads == max(now.reads, 1) - max(was.reads, 1)
+    and i128(@lingerers) - before.lingerers == one_if(now.has_lingered) - one_if(was.has_lingered)
 }
 
 fn attention_to(reading: Reading?, panel: Int) -> Attention {
@@ -126,6 +134,7 @@ pub spec fn Totals.is_tally_of(self, readings: [Reading]) -> Bool {
       and panel.view_ms == readings.sum(it => attention_to(it, i).view_ms)
       and panel.rereaders == readings.count(it => attention_to(it, i).reads > 1)
       and panel.rereads == readings.sum(it => max(attention_to(it, i).reads - 1, 0))
+      and panel.lingerers == readings.count(it => attention_to(it, i).has_lingered)
   }
 }
 
