@@ -93,6 +93,9 @@ a number and the edition is a name of your choosing. Someone else's series gets 
 - **`lingerers`** counts those who read it, and whose pace there is at least twice their usual one.
   Nobody lingers until they've read five panels, or on the last panel. Reading on changes someone's
   usual pace, so it can take their lingering back.
+- A panel **stands out** if it has at least two lingerers, who are at least a third of its reach.
+  **`lingered_on`** lists each whole run of such panels as `{from, to}`, from top to bottom. Both
+  ends are included.
 - **`rereads`** counts the times that someone read it again after looking at a screen without it,
   and **`rereaders`** counts those people.
 - Of the **`readers`**, those who read the last panel have **`finished`**. The others are

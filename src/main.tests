@@ -462,6 +462,25 @@ test "quick and slow readers each linger by their own pace" with scenarios {
   })
 }
 
+test "panels stand out while a third of their readers linger on them" with scenarios {
+  with_strip(touching_panels(8), (ann, comic, app) => {
+    post_three_paces(app, comic)
+    panel_3 = `[{"from":3,"to":3}]`
+    expect ann.get("{comic.edition}/report").json_at("lingered_on") == panel_3
+    for n, (sent, expected) in [
+      (even_reader(), panel_3),
+      (even_reader(), panel_3),
+      (even_reader(), panel_3),
+      (even_reader(), "[]"),
+      (slow_reader(), panel_3),
+      (slow_reader(), `[{"from":3,"to":4}]`),
+    ] {
+      expect post_events(app, comic, "r{n}", sent).status() == 204
+      expect ann.get("{comic.edition}/report").json_at("lingered_on") == expected
+    }
+  })
+}
+
 test "reading on can make a reader a lingerer, and can take that back" with scenarios {
   with_strip(touching_panels(8), (ann, comic, app) => {
     for (sent, expected) in [
@@ -471,7 +490,7 @@ test "reading on can make a reader a lingerer, and can take that back" with scen
     ] {
       expect post_events(app, comic, "r", sent).status() == 204
       report = get_report(ann, comic)
-      expect lingerers_in(report) == expected
+      expect lingerers_in(report) == expected and report.lingered_on == []
     }
   })
 }

@@ -3,6 +3,7 @@
 import ./report { DropOff, PanelReport, Report }
 import ./scrolling { Event }
 import ./slumps { Slump }
+import ./standing_out { Run }
 import ./strip { Panel, Strip }
 
 const gone_ms = 1_800_000
@@ -116,6 +117,11 @@ fn lingers(strip: Strip, times: [Int], read: [Int], i: Int) -> Bool {
   read[i] > 0 and i + 1 != read.size and others.size >= 5 and 2 * quick > others.size
 }
 
+fn lingered_on(panels: [PanelReport]) -> List<Run> {
+  stretches = panels.split_where(panel => panel.lingerers < max(panel.reach.ceil_div(3), 2))
+  stretches.filter_map(it => Run { from: (try it.first()).panel, to: (try it.last()).panel })
+}
+
 fn slumps_in(panels: [PanelReport]) -> List<Slump> {
   var runs = List<Slump>(), taken = List<Slump>()
   for from in 1..=panels.size {
@@ -174,6 +180,7 @@ pub fn report(strip: Strip, events_by_reader: [List<Event>], now_ms: Int) -> Rep
       DropOff { panel: it.panel, reach: it.reach, left_after: it.left_after }
     }),
     slumps: slumps_in(panels),
+    lingered_on: lingered_on(panels),
     panels,
   }
 }

@@ -1,6 +1,7 @@
 // The depth map of an edition, as its artist is sent it.
 import json { Json }
 import ./slumps { Slump }
+import ./standing_out { Run }
 import ./strip { Panel }
 import ./totals { Totals }
 
@@ -30,6 +31,7 @@ pub data Report {
   active_ms: Int,
   drop_offs: List<DropOff>,
   slumps: List<Slump>,
+  lingered_on: List<Run>,
   panels: List<PanelReport>,
 }
 
@@ -118,6 +120,7 @@ pub fn Report.new(bounds: [Panel], totals: Totals, recent: [Int]) -> Report {
       DropOff { panel: it.panel, reach: it.reach, left_after: it.left_after }
     }),
     slumps: slumps.find(panels.map(panel => panel.left_after)),
+    lingered_on: standing_out.runs(totals.panels),
     panels,
   }
 }
