@@ -12,6 +12,7 @@ import server/scenarios {
 import server/store
 import server/two_worlds
 import ./model
+import ./reading { Reading }
 import ./report { DropOff, Report }
 import ./samples {
   Move, closing_late, events_of, five_panels, hidden, seen, sitting, spending, staying,
@@ -691,15 +692,21 @@ test "whatever fails as batches race, what's acknowledged is kept, and retries c
 // each reader the reading that today's rules give to `misjudge(events)`. Without a `left_as`, the
 // recount's progress stays as the server left it.
 fn save_as_older_version(left_as: Recount? = Recount {}, misjudge: fn(List<Event>) -> List<Event>) {
+  kill_and_save_readings(
+    left_as,
+    (sent, strip) => Reading(scrolling.merge([], misjudge(sent)), strip),
+  )
+}
+
+fn kill_and_save_readings(left_as: Recount?, judge: fn(List<Event>, Strip) -> Reading) {
   kill()
   scenarios.main_host().run_function(() => {
     with saved_state.Store = saved_state_disk.open_in(database, "data") {
       for (key, stored) in store.read_state(database.state(), it => it.events.all().to_list()) {
         edition = edition_of(key)
-        events = scrolling.merge([], misjudge(opened(stored)))
         strip =
           store.read_state(database.state(), it => opened(error.found(it.editions.get(edition))))
-        latest = reading.Reading(events, strip)
+        latest = judge(opened(stored), strip)
         database.change(rules.no_caller(), (state, _) => {
           var totals = opened(error.found(state.totals.get(edition)))
           totals.replace(state.readings.get(key).map(row => opened(row)), latest)
@@ -800,6 +807,59 @@ test "a later start doesn't do a recount over, unless the rules have changed" wi
     save_as_older_version(Recount { rulebook: [0], progress: :done }, _ => [seen(0, 0)])
     start([])
     expect becomes_true(10s, () => get_report(ann, comic).active_ms == 4000)
+  })
+}
+
+// Kills the server, and leaves its data as the last version without lingering would have.
+fn save_without_lingering() {
+  finished = Recount { rulebook: [1, 300, 30_000, 10, 1_800_000, 2, 1000], progress: :done }
+  kill_and_save_readings(finished, (sent, strip) => {
+    reading.without_lingering(Reading(scrolling.merge([], sent), strip))
+  })
+}
+
+test "saved readers come to linger with no post, whatever fails partway" with scenarios {
+  set_time_limit(5m)
+  with_strip(touching_panels(8), (ann, comic, app) => {
+    post_three_paces(app, comic)
+    expected = get_report(ann, comic)
+    save_without_lingering()
+
+    simulate(() => {
+      start([])
+      wait(1s)
+    })
+
+    expect becomes_true(2m, () => get_report(ann, comic) == expected)
+    expect lingerers_in(expected) == [0, 0, 2, 1, 0, 0, 0, 0]
+  })
+}
+
+test "one who posts before the recount reaches them lingers once, though it's then killed"
+    with scenarios {
+  with_strip(touching_panels(8), (ann, comic, app) => {
+    // The recount is kept busy by episode 0, which it does first.
+    prologue = Comic { ..comic, edition: "{comic.series}/episodes/0/editions/ko" }
+    expect ann.put(prologue.edition, json.encode(touching_panels(8))).status() == 201
+    for n in 0..20 {
+      expect post_events(app, prologue, "r{n}", quick_reader()).status() == 204
+    }
+
+    post_three_paces(app, comic)
+    expected = get_report(ann, comic)
+    save_without_lingering()
+
+    scenarios.set_disk_fault(:slow(100ms))
+    start([])
+    expect lingerers_in(get_report(ann, comic)) == [0, 0, 0, 0, 0, 0, 0, 0]
+    expect post_events(app, comic, "a", [hidden(86_400_000, 7000)]).status() == 204
+    expect lingerers_in(get_report(ann, comic)) == [0, 0, 1, 0, 0, 0, 0, 0]
+
+    kill()
+    since = checkpoint()
+    start([])
+    expect becomes_true(1m, () => since.was_logged("every reading follows today's rules"))
+    expect get_report(ann, comic) == expected
   })
 }
 

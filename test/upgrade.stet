@@ -1,10 +1,14 @@
-// Starts the built server on a data folder that earlier versions wrote, and posts nothing.
+// Starts the built server on data folders that earlier versions wrote, and posts nothing.
 //
 // In older_data/, Ann has one series, whose episode 1 has two editions of five touching panels:
 // - "ko" is from the version before there were moves. It took in a page that twitched for an hour,
 //   and a finisher who closed late. It reported 3,602,000 ms, and that both had left.
 // - "en" is from the very first version, which put a millisecond's events in another order. Its one
 //   reader had two devices report at once, and it gave their two seconds to panel 3, and not 4.
+//
+// before_lingering/ is from the last version that had no lingering, and its own recount is done.
+// Its one edition has eight touching panels, and the readers of `post_three_paces` in main.tests.
+import error
 import exec
 import io
 import json { Json }
@@ -13,8 +17,10 @@ import tasks
 import web
 
 const older_data = embed "older_data/"
-const data_folder: Path = "data"
 const episode: Url = "/series/066484794c30e86a7ecabc2bc75b4cf0/episodes/1"
+
+const before_lingering = embed "before_lingering/"
+const paced_report: Url = "/series/06648537eb3b98d29b27daff50768653/episodes/1/editions/ko/report"
 
 data Session is Json { token: Text }
 data PanelReport { view_ms: Int }
@@ -29,23 +35,32 @@ data Report is Json {
 
 fn panels(times: [Int]) -> List<PanelReport> { times.map(view_ms => PanelReport { view_ms }) }
 
-fn await_report(artist: web.Client, edition: Str, expected: Report) {
+fn await_recount(is_done: fn() -> Bool fails error.Error) {
   for _ in 0..200 {
-    if artist.get_json<Report>("{episode}/editions/{edition}/report") == expected { return }
+    if is_done() { return }
     _ = tasks.sleep(100ms)
   }
 
   panic("a report still has an earlier version's figures")
 }
 
-fn main() {
-  io.make_folders("data/store")
-  for (name, bytes) in older_data {
-    io.save(data_folder.inside(name) else panic("a bad name"), bytes)
-  }
+fn await_report(artist: web.Client, edition: Str, expected: Report) {
+  await_recount(() => artist.get_json<Report>("{episode}/editions/{edition}/report") == expected)
+}
+
+// Starts the server on a copy of these files, and logs in as Ann.
+fn start_on(folder: Path, files: [(Str, [u8])]) -> (exec.Child, web.Client) {
+  io.make_folders("{folder}/store")
+  for (name, bytes) in files { io.save(folder.inside(name) else panic("a bad name"), bytes) }
 
   program = settings.program("PROGRAM") else panic("PROGRAM isn't set")
-  options = exec.Start { output: :pipe, error: :inherit, overrides: exec.any_environment() }
+  options = exec.Start {
+    output: :pipe,
+    error: :inherit,
+    env: [exec.Variable { name: "DATA", value: "{folder}" }],
+    overrides: exec.any_environment(),
+  }
+
   :started(server) = exec.start(program, options) else panic("the server didn't start")
   if Exec.stream(server, :output)?.next() is none { panic("the server didn't start") }
 
@@ -53,7 +68,11 @@ fn main() {
   var artist = web.Client { site: web.site(url) }
   token = artist.post_json<Session>("/login", `{"name":"ann","password":"a long password"}`).token
   artist.auth = web.bearer_from_secret(copy token, url)
+  (server, artist)
+}
 
+fn check_older_data() {
+  (server, artist) = start_on("older_data", older_data)
   await_report(artist, "ko", Report {
     readers: 2,
     finished: 1,
@@ -71,4 +90,30 @@ fn main() {
   })
 
   _ = exec.stop(server, :kill, 0s)
+}
+
+data PacedPanel { reach: Int, view_ms: Int, lingerers: Int, rereads: Int, left_after: Int }
+data PacedReport is Json { readers: Int, finished: Int, active_ms: Int, panels: List<PacedPanel> }
+
+fn check_data_before_lingering() {
+  (server, artist) = start_on("before_lingering", before_lingering)
+  await_recount(() => {
+    so_far = artist.get_json<PacedReport>(paced_report)
+    so_far.panels.map(panel => panel.lingerers) == [0, 0, 2, 1, 0, 0, 0, 0]
+  })
+
+  // These are the figures that the version which wrote it reported.
+  report = artist.get_json<PacedReport>(paced_report)
+  times = [14_000, 14_000, 27_999, 24_000, 14_000, 14_000, 14_000, 21_000]
+  is_unchanged = (report.readers, report.finished, report.active_ms) == (3, 3, 142_999)
+    and report.panels.map(panel => panel.view_ms) == times
+    and report.panels.all(panel => panel is PacedPanel { reach: 3, rereads: 0, left_after: 0, .. })
+  if not is_unchanged { panic("the recount changed an older figure") }
+
+  _ = exec.stop(server, :kill, 0s)
+}
+
+fn main() {
+  check_older_data()
+  check_data_before_lingering()
 }

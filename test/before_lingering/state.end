@@ -1,0 +1,2 @@
+
+2794859217 12202 21 2 8145
