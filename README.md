@@ -30,6 +30,7 @@ api $app $edition/events --json '{"reader": "r-17", "events": [
   {"at_ms": 1767225605000, "scroll_y": 1400, "screen_width": 400, "screen_height": 600, "hidden": true}]}'
 
 api $ann $edition/report
+api $ann $edition/map > map.svg
 ```
 
 That reader jumped to the end, so the three panels have a `reach` of 1, 0 and 1, and a `view_ms` of
@@ -50,7 +51,8 @@ a number and the edition is a name of your choosing. Someone else's series gets 
 | `PUT`, `GET EDITION` | the artist, editors | `{width, panels}`, in the artwork's pixels, from top to bottom without overlaps. They can't be changed, so register a recut as another edition |
 | `GET /series/:series/editions?from=&limit=` | the artist, editors | A page of editions. Pass its `next` as `from` |
 | `POST EDITION/events` | an app's key | `{reader, events}` is saved whole or not at all |
-| `GET EDITION/report` | the artist | The depth map |
+| `GET EDITION/report` | the artist | The depth map's figures |
+| `GET EDITION/map` | the artist | A picture of them, as an SVG file that explains itself |
 
 ## What a reader app sends
 

@@ -1,14 +1,16 @@
-// The route that shows an artist how an edition was read.
+// The routes that show an artist how an edition was read.
 import error
-import server/http { Request, SignedIn }
+import server/http { Request, Response, SignedIn }
 import server/verbs { Verbs }
 import ./access
+import ./picture
 import ./report { Report }
 import ./scrolling { gone_after_ms }
 import ./state { database, EditionKey, EditionName, Episode, State }
 
 pub fn add_routes(edit router: http.Router<Text>) {
   router.read("GET /series/:series/episodes/:episode/editions/:edition/report", show)
+  router.read("GET /series/:series/episodes/:episode/editions/:edition/map", draw)
 }
 
 fn show(
@@ -20,6 +22,22 @@ fn show(
 ) -> Report {
   now = Clock.now()
   database.read(request, state => report_for(state, caller.id, (series, episode, edition), now))
+}
+
+fn draw(
+  caller: SignedIn<Text>,
+  request: Request,
+  series: Str,
+  episode: Episode,
+  edition: EditionName,
+) -> Response {
+  now = Clock.now()
+  file = database.read(request, state => {
+    figures = report_for(state, caller.id, (series, episode, edition), now)
+    picture.draw(state.title_of(series), episode, edition, figures)
+  })
+
+  http.bytes(200, "image/svg+xml", file.into_bytes())
 }
 
 fn report_for(state: State, member: Str, edition: EditionKey, now: Moment) -> Report {

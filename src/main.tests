@@ -11,6 +11,7 @@ import server/scenarios {
 }
 import server/store
 import server/two_worlds
+import ./drawn { Drawn }
 import ./model
 import ./reading { Reading }
 import ./report { DropOff, Report }
@@ -80,6 +81,12 @@ fn with_comic(scene: fn(TestClient, Comic, TestClient)) {
 
 fn get_report(artist: TestClient, comic: Comic) -> Report {
   json.decode<Report>(artist.get("{comic.edition}/report").body) catch e { panic("no report: {e}") }
+}
+
+fn get_map(artist: TestClient, comic: Comic) -> Drawn {
+  reply = artist.get("{comic.edition}/map")
+  expect reply.status() == 200 and reply.header("content-type") == "image/svg+xml; charset=utf-8"
+  drawn.read(reply.body)
 }
 
 test "a member starts a series, which needs a title" with scenarios {
@@ -255,6 +262,7 @@ test "no words that a caller chose, and no secret, reach the log or the metrics"
     app = as_user("app").with_header("authorization", "Bearer {key}")
     expect post_events(app, comic, "a-pseudonym", sitting(0, [0])).status() == 204
     expect get_report(ann, comic).readers == 1
+    expect get_map(ann, comic).says("unannounced-sequel")
 
     marked: List<(Str, Str)> = [
       ("a member's name or password", "ann-the-artist"),
@@ -502,6 +510,42 @@ test "a tall panel, or one with long gutters, takes more time to linger on" with
       + [(5000, 7200), (10_000, 7999), (11_401, 4800), (12_401, 2000)]
     expect post_events(app, comic, "r", staying(0, stays)).status() == 204
     expect lingerers_in(get_report(ann, comic)) == [0, 0, 0, 0, 1, 0, 1, 0]
+  })
+}
+
+test "an artist's map shows the title as it's written, and the report's figures" with scenarios {
+  with_server(() => {
+    (ann, title) = (sign_up("ann"), `달의 탑 <b> & "Co"`)
+    id = ann.post("/series", json.object().put("title", title).finish()).text_at("id")
+    comic = Comic { series: "/series/{id}", edition: "/series/{id}/episodes/3/editions/ko" }
+    expect ann.put(comic.edition, json.encode(touching_panels(14))).status() == 201
+    expect get_map(ann, comic).says("No readers yet: 0 finished, 0 still reading, 0 left")
+
+    post_leavers(add_app(ann, comic).0, comic, dull_scene)
+    map = get_map(ann, comic)
+    expect map.says(title) and map.says("Episode 3, edition ko")
+    expect map.says("16 readers: 0 finished, 0 still reading, 16 left")
+    expect map.under("Left after").map(line => line.words) == dull_scene.map(left => "{left}")
+    map.expect_figures_of(get_report(ann, comic))
+  })
+}
+
+test "the map refuses others just as the report does" with scenarios {
+  with_comic((ann, comic, app) => {
+    (ed, bo) = (sign_up("eddie"), sign_up("bo"))
+    _ = (add_editor(ann, comic, ed), publish(bo))
+    for (caller, suffix, status) in [
+      (ed, "", 403),
+      (ed, "-unregistered", 403),
+      (bo, "", 404),
+      (app, "", 401),
+      (anonymous(), "", 401),
+      (ann, "-unregistered", 404),
+    ] {
+      refusal = caller.get("{comic.edition}{suffix}/map")
+      expect refusal.status() == status
+      expect refusal.body == caller.get("{comic.edition}{suffix}/report").body
+    }
   })
 }
 
@@ -922,6 +966,7 @@ fn set_up_customer(name: Str) -> Customer {
       (editor, "/series/:series/editors/*"),
       (editor, "/series/:series/keys/*"),
       (editor, "/series/:series/episodes/:episode/editions/:edition/report"),
+      (editor, "/series/:series/episodes/:episode/editions/:edition/map"),
     ],
   }
 }

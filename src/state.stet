@@ -89,6 +89,8 @@ pub fn State.series_of(self, member: Str) -> List<(Text, Series)> {
 
 pub fn State.artist_of(self, series: Str) -> Text { error.found(@series.get(series)).artist }
 
+pub fn State.title_of(self, series: Str) -> Text { error.found(@series.get(series)).title }
+
 pub fn State.editors_of(self, series: Str) -> List<Text> {
   error.found(@series.get(series)).editors
 }
