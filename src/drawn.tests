@@ -114,6 +114,15 @@ fn Drawn.expect_column(self, label: Str, figures: [Int]) {
   }
 }
 
+// The numbers of the panels whose rows have these words.
+pub fn Drawn.marked(self, words: Str) -> List<Int> {
+  marks = @lines.filter(line => line.words == words)
+  rows = @under("Panel").filter(number => marks.any(mark => mark.y == number.y))
+  rows.filter_map(number => number.words.to_int())
+}
+
+fn spanning(from: Int, to: Int) -> List<Int> { List.filled_by(to - from + 1, i => from + i) }
+
 pub fn Drawn.expect_figures_of(self, report: Report) {
   panels = report.panels
   expect @under("Panel").map(line => line.words) == List.filled_by(panels.size, i => "{i + 1}")
@@ -122,6 +131,12 @@ pub fn Drawn.expect_figures_of(self, report: Report) {
   @expect_column("Lingerers", panels.map(panel => panel.lingerers))
   @expect_column("Rereaders", panels.map(panel => panel.rereaders))
   @expect_column("Left after", panels.map(panel => panel.left_after))
+
+  expect @marked("Lingered on") == report.lingered_on.flat_map(run => spanning(run.from, run.to))
+  for i in 0..3 {
+    expected: List<Int> = report.slumps.get(i).map(slump => spanning(slump.from, slump.to)) else []
+    expect @marked("Slump {i + 1}") == expected
+  }
 }
 
 // This allows each character the width of a digit in a wide font.

@@ -486,6 +486,7 @@ test "panels stand out while a third of their readers linger on them" with scena
     ] {
       expect post_events(app, comic, "r{n}", sent).status() == 204
       expect ann.get("{comic.edition}/report").json_at("lingered_on") == expected
+      get_map(ann, comic).expect_figures_of(get_report(ann, comic))
     }
   })
 }
@@ -526,6 +527,9 @@ test "an artist's map shows the title as it's written, and the report's figures"
     expect map.says(title) and map.says("Episode 3, edition ko")
     expect map.says("16 readers: 0 finished, 0 still reading, 16 left")
     expect map.under("Left after").map(line => line.words) == dull_scene.map(left => "{left}")
+    expect map.says("Slump 1: panels 7–11 lost 10 readers")
+    expect map.says("Slump 2: panel 1 lost 5 readers")
+    expect map.says("Slump 3: panel 13 lost 1 reader")
     map.expect_figures_of(get_report(ann, comic))
   })
 }

@@ -1,7 +1,7 @@
 import ./drawn { Drawn }
 import ./samples { touching_panels }
 import ./state { EditionName, Title }
-import ./totals { Totals }
+import ./totals { PanelTotals, Totals }
 
 type Count = Int where 0 <= it <= 10_000_000
 
@@ -17,6 +17,9 @@ fn report_of(rows: [[Count; 5]]) -> Report {
     panel = PanelReport { ..panel, reach, skipped, lingerers, rereaders, left_after }
   }
 
+  counted = made_up.panels.map(it => PanelTotals { reach: it.reach, lingerers: it.lingerers })
+  made_up.lingered_on = standing_out.runs(counted)
+  made_up.slumps = slumps.find(made_up.panels.map(panel => panel.left_after))
   made_up
 }
 
@@ -59,6 +62,23 @@ test "the heading says what was read, and what became of its readers" {
 
   expect picture_of(Report { ..unread(1), readers: 1, left: 1, left_before_reading: 1 })
     .says("No row has the 1 who left before reading any panel.")
+}
+
+test "the runs are named at the top, and a panel may be in both kinds" {
+  picture =
+    picture_of(report_of([[6, 0, 2, 0, 0], [6, 0, 2, 0, 3], [3, 0, 0, 0, 0], [3, 0, 2, 0, 0]]))
+  expect picture.says("Lingered on: panels 1–2, 4")
+    and picture.says("Slump 1: panel 2 lost 3 readers")
+  expect picture.marked("Lingered on") == [1, 2, 4] and picture.marked("Slump 1") == [2]
+}
+
+test "if there are too many runs to name, they're all still marked" {
+  lingered = List.filled_by(400, i => [Count(if i % 3 == 0 { 0 } else { 10_000_000 }); 5])
+  shown = report_of(List.filled(100, [Count(0); 5]) + lingered)
+  picture = picture_of(shown)
+  picture.expect_figures_of(shown)
+  picture.expect_legible()
+  expect picture.lines.any(line => line.words.ends_with("126–127, 129–130 and more"))
 }
 
 test "markup in a title or a name shows as it's written" {

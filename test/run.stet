@@ -120,6 +120,9 @@ fn main() {
     panic("the times don't add up")
   }
 
+  map = comic.artist.get("/series/{comic.series}/episodes/1/editions/ko/map")
+  if not map.body.contains(">{max_panels}</text>") { panic("the map doesn't reach the last panel") }
+
   // On Windows, :term is a kill.
   stopped = exec.stop(server, :term, 10s)
   if stopped is not :exited(0) and Process.system() is not :windows {
