@@ -54,6 +54,7 @@ fn report_for(state: State, member: Str, edition: EditionKey, now: Moment) -> Re
       and result.panels.size == totals.panels.size
       and every i, panel in result.panels {
         panel.reach == totals.panels[i].reach
+          and panel.skipped == totals.skipped(i)
           and panel.view_ms == totals.panels[i].view_ms
           and panel.lingerers == totals.panels[i].lingerers
           and panel.rereaders == totals.panels[i].rereaders

@@ -17,10 +17,18 @@ fn Pace.is_at_least(self, other: Pace, times: Int = 1) -> Bool {
 // Returns whether a reader lingered on each panel, given their time on it and their reads of it.
 pub fn find(strip: Strip, view_ms: [Size], reads: [Size]) -> List<Bool> {
   require view_ms.size == strip.panels.size and reads.size == strip.panels.size
+  claim result.size == reads.size
+  claim every i, has_lingered in result {
+    if has_lingered {
+      reads[i] > 0 and i < reads.size - 1 and reads.count(n => n > 0) >= 5
+    }
+  }
 
   paces = List.filled_by(reads.size, i => Pace { ms: view_ms[i], length: strip.length_of(i) })
   var paces_read = List<Pace>()
   for i, pace in paces {
+    invariant paces_read.size == reads[..i].count(n => n > 0)
+
     if reads[i] > 0 { paces_read.push(pace) }
   }
 

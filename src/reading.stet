@@ -61,6 +61,13 @@ pub fn Reading.new(events: [Event], strip: Strip) -> Reading {
     }
   }
 
+  // Nobody lingers on the last panel, or until they've read five.
+  claim every i, panel in result.panels {
+    if panel.has_lingered {
+      i < strip.panels.size - 1 and result.panels.count(it => it.reads > 0) >= 5
+    }
+  }
+
   // No moment counts twice, or while the app is hidden.
   claim result.active_ms <= events[events.size - 1].at_ms - events[0].at_ms
   claim result.active_ms <= total_shown_ms(timeline(events))

@@ -92,6 +92,10 @@ pub fn Report.new(bounds: [Panel], totals: Totals, recent: [Int]) -> Report {
       or result.drop_offs.all(drop => drop.left_after >= panel.left_after)
   }
 
+  // The runs are found from these same figures.
+  claim result.slumps == slumps.find(result.panels.map(panel => panel.left_after))
+  claim result.lingered_on == standing_out.runs(totals.panels)
+
   left = List.filled_by(bounds.size, n => totals.by_furthest[n] - recent[n])
   panels = List.filled_by(bounds.size, i => PanelReport {
     panel: i + 1,

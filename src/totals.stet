@@ -148,3 +148,57 @@ pub proof fn stays_a_tally(before: Totals, after: Totals, readings: [Reading], l
     }
   }
 }
+
+// In a true tally, each reader has read a panel, skipped it or not got that far, and just one of
+// those.
+pub proof fn counts_each_reader_one_way(totals: Totals, readings: [Reading], i: Size) {
+  require totals.is_tally_of(readings) and i < totals.panels.size
+  require every reading in readings { reading.panels.size == totals.panels.size }
+  claim totals.skipped(i) == readings.count(it => has_skipped(it, i))
+  claim totals.panels[i].reach + totals.skipped(i) + readings.count(it => not has_read_from(it, i))
+    == readings.size
+
+  stops_add_up(totals, readings, i + 1)
+  furthest_tells_skips(readings, i)
+}
+
+proof fn stops_add_up(totals: Totals, readings: [Reading], from: Size) {
+  require from <= totals.by_furthest.size
+  require every n, count in totals.by_furthest { count == readings.count(it => it.furthest() == n) }
+  require every reading in readings { reading.furthest() < totals.by_furthest.size }
+  decreases totals.by_furthest.size - from
+  claim totals.by_furthest[from..].sum() == readings.count(it => it.furthest() >= from)
+
+  if from < totals.by_furthest.size {
+    stops_add_up(totals, readings, from + 1)
+    stopped_or_went_on(readings, from)
+  }
+}
+
+proof fn stopped_or_went_on(readings: [Reading], n: Size) {
+  claim readings.count(it => it.furthest() >= n)
+    == readings.count(it => it.furthest() == n) + readings.count(it => it.furthest() >= n + 1)
+}
+
+proof fn furthest_tells_skips(readings: [Reading], i: Size) {
+  spec that_far = readings.count(it => it.furthest() >= i + 1)
+  claim that_far
+    == readings.count(it => attention_to(it, i).reads > 0)
+      + readings.count(it => has_skipped(it, i))
+  claim that_far + readings.count(it => not has_read_from(it, i)) == readings.size
+}
+
+spec fn has_skipped(reading: Reading, panel: Int) -> Bool {
+  attention_to(reading, panel).reads == 0 and has_read_from(reading, panel + 1)
+}
+
+// Whether they've read this panel or a later one.
+spec fn has_read_from(reading: Reading, panel: Int) -> Bool {
+  any i, attention in reading.panels { i >= panel and attention.reads > 0 }
+}
+
+// Lingerers are different people who read the panel, so one reader can't make two.
+pub proof fn lingerers_have_read(totals: Totals, readings: [Reading], i: Size) {
+  require totals.is_tally_of(readings) and i < totals.panels.size
+  claim 0 <= totals.panels[i].lingerers <= totals.panels[i].reach <= readings.size
+}
