@@ -44,7 +44,36 @@ pub fn find(strip: Strip, view_ms: [Size], reads: [Size]) -> List<Bool> {
 // Of an even number of paces, it's the larger of the middle two.
 fn median(take paces: List<Pace>) -> Pace {
   require not paces.is_empty()
+  claim (old paces).has(result)
+  claim 2 * (old paces).count(it => is_below(it, result)) <= (old paces).size
+  claim 2 * (old paces).count(it => is_below(result, it)) < (old paces).size
 
+  proof can_be_sorted(paces)
   paces.sort_with((a, b) => not a.is_at_least(b))
+  proof counts_around(paces, paces.size / 2)
   paces[paces.size / 2]
+}
+
+spec fn is_below(a: Pace, b: Pace) -> Bool { a.ms * b.length < b.ms * a.length }
+
+proof fn can_be_sorted(paces: [Pace]) {
+  claim every a in paces {
+    every b in paces {
+      every c in paces { not is_below(a, c) or is_below(a, b) or is_below(b, c) }
+    }
+  } by {
+    is_transitive(a, b, c)
+  }
+}
+
+proof fn counts_around(paces: [Pace], at: Size) {
+  require at < paces.size and paces.sorted((a, b) => is_below(a, b))
+  claim paces.count(it => is_below(it, paces[at])) <= at
+  claim paces.count(it => is_below(paces[at], it)) < paces.size - at
+
+  prove paces == paces[..at] + [paces[at]] + paces[at + 1..]
+}
+
+proof fn is_transitive(a: Pace, b: Pace, c: Pace) {
+  claim not is_below(a, c) or is_below(a, b) or is_below(b, c)
 }
