@@ -61,8 +61,6 @@ proof fn can_be_sorted(paces: [Pace]) {
     every b in paces {
       every c in paces { not is_below(a, c) or is_below(a, b) or is_below(b, c) }
     }
-  } by {
-    is_transitive(a, b, c)
   }
 }
 
@@ -70,10 +68,4 @@ proof fn counts_around(paces: [Pace], at: Size) {
   require at < paces.size and paces.sorted((a, b) => is_below(a, b))
   claim paces.count(it => is_below(it, paces[at])) <= at
   claim paces.count(it => is_below(paces[at], it)) < paces.size - at
-
-  prove paces == paces[..at] + [paces[at]] + paces[at + 1..]
-}
-
-proof fn is_transitive(a: Pace, b: Pace, c: Pace) {
-  claim not is_below(a, c) or is_below(a, b) or is_below(b, c)
 }

@@ -33,12 +33,6 @@ fn worst_beside(taken: [Slump], left_after: [Int]) -> Slump? {
 
   var worst: Slump? = none
   for length in 1..max_length + 1 {
-    invariant if worst is some(slump) { slump.to - slump.from + 1 < length }
-    invariant if worst is some(slump) { is_candidate(slump, taken, left_after) }
-    invariant every shorter in 1..length {
-      every end in shorter..left_after.size + 1 { outranks(worst, shorter, end, taken, left_after) }
-    }
-
     for to in length..left_after.size + 1 {
       invariant if worst is some(slump) { is_candidate(slump, taken, left_after) }
       invariant every shorter in 1..length {

@@ -32,8 +32,6 @@ pub fn runs(panels: [PanelTotals]) -> List<Run> {
       run.to + 1 < from or (from == i + 1 and (i == panels.size or not stands_out(panels[i])))
     }
 
-    invariant every k in 1..found.size { found[k - 1].to + 1 < found[k].from }
-
     number = i + 1
     if not stands_out(panel) {
       from = number + 1

@@ -159,7 +159,6 @@ pub proof fn counts_each_reader_one_way(totals: Totals, readings: [Reading], i: 
     == readings.size
 
   stops_add_up(totals, readings, i + 1)
-  furthest_tells_skips(readings, i)
 }
 
 proof fn stops_add_up(totals: Totals, readings: [Reading], from: Size) {
@@ -169,23 +168,7 @@ proof fn stops_add_up(totals: Totals, readings: [Reading], from: Size) {
   decreases totals.by_furthest.size - from
   claim totals.by_furthest[from..].sum() == readings.count(it => it.furthest() >= from)
 
-  if from < totals.by_furthest.size {
-    stops_add_up(totals, readings, from + 1)
-    stopped_or_went_on(readings, from)
-  }
-}
-
-proof fn stopped_or_went_on(readings: [Reading], n: Size) {
-  claim readings.count(it => it.furthest() >= n)
-    == readings.count(it => it.furthest() == n) + readings.count(it => it.furthest() >= n + 1)
-}
-
-proof fn furthest_tells_skips(readings: [Reading], i: Size) {
-  spec that_far = readings.count(it => it.furthest() >= i + 1)
-  claim that_far
-    == readings.count(it => attention_to(it, i).reads > 0)
-      + readings.count(it => has_skipped(it, i))
-  claim that_far + readings.count(it => not has_read_from(it, i)) == readings.size
+  if from < totals.by_furthest.size { stops_add_up(totals, readings, from + 1) }
 }
 
 spec fn has_skipped(reading: Reading, panel: Int) -> Bool {
