@@ -132,6 +132,11 @@ pub fn Report.new(bounds: [Panel], totals: Totals, recent: [Int]) -> Report {
 // These go by the number of readers lost and not by their share, which would put a lone reader
 // deep in the strip above hundreds near its top. Of two that tie, the earlier comes first.
 fn sharpest(panels: [PanelReport]) -> List<PanelReport> {
+  proved require every i, panel in panels { panel.panel == i + 1 }
+  claim every i in 1..result.size {
+    result[i - 1].left_after > result[i].left_after or result[i - 1].panel < result[i].panel
+  }
+
   var losing = panels.filter(panel => panel.left_after > 0)
   losing.sort_by(panel => -panel.left_after)
   losing.truncate(max_drop_offs)

@@ -66,7 +66,12 @@ pub fn Totals.replace(edit self, earlier: Reading?, latest: Reading) {
   }
 
   if earlier is some(it) { @add(it, times: -1) }
+
+  // Proving each half by itself saves a long search.
+  prove @follows(old self, earlier, none)
+  spec without_reader = self
   @add(latest, times: 1)
+  prove @follows(without_reader, none, latest)
 }
 
 fn Totals.add(edit self, reading: Reading, times: Int) {
