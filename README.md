@@ -2,7 +2,7 @@
 
 An HTTP service that turns scrolling events into panel-by-panel attention for vertical comics.
 Editors register an edition's panel boundaries, reader apps post timed scroll positions, and the
-artist sees where readers linger, look back or leave.
+artist sees where readers linger, skip, look back or leave, as figures or as a picture.
 
 ## Run it
 
@@ -109,6 +109,13 @@ a number and the edition is a name of your choosing. Someone else's series gets 
   earlier. Each of the others is the worst that shares no panel with those before it, if it lost
   anyone.
 
+## The picture
+
+It has a row for each panel, with bars and numbers for reach, skipped, lingerers, rereaders and left
+after. The labels are repeated every 25 rows. Each row in `lingered_on` or a slump is marked in words
+and color, and the top names the slumps and the first ten runs that were lingered on. A long title
+or name is shortened. It has no script and loads nothing, so it uses the viewer's own fonts.
+
 ## Limits
 
 The limits are 100 series for an artist; 100 editors, 100 keys and 10,000 editions for a series; 500
@@ -122,6 +129,7 @@ one edition. A reader who hasn't finished by then counts as having left.
 - **A new width with the same `scroll_y`** is measured on the artwork, which is then drawn at another
   scale. Far enough down the strip, that shifts the top by a tenth of a screen, and is a move. So a
   page whose width keeps changing can pass for attention, unless its app keeps the reader's place.
+- **A phone that's put down** still gets its 30 seconds, which can make its reader a lingerer there.
 - **An app that's killed in mid-flick** leaves a view that nobody looked at. If it's reopened within
   30 minutes, that view can get up to 30 seconds and a read, and if it shows the last panel, a
   finish. Otherwise it gets nothing.
@@ -140,10 +148,13 @@ When the server starts on data that was saved under other rules, it works out ea
 again from their saved events. This *recount* runs in the background. Posts and reports work
 meanwhile, and a report mixes old figures with new until the log says `recount: every reading
 follows today's rules`. After a crash it goes on from near where it was, and once it's done, later
-starts skip it. On a fast disk, 40,000 short readings took about five seconds, and one at the limits
-takes about half a second.
+starts skip it. On a fast disk, 43,000 readings that nearly all changed took about 23 seconds, and
+one at the limits takes about half a second.
 
-Take a backup first, since versions from before the recount refuse the data that this one saves.
+On data from the last version without lingering, `lingerers` may be too low until the recount ends,
+so `lingered_on` may lack panels. Every other figure is right from the start.
+
+Take a backup first, since versions without lingering refuse the data that this one saves.
 
 ### Changing the numbers
 
@@ -159,6 +170,10 @@ Take a backup first, since versions from before the recount refuse the data that
    it here and in NOTES.md too.
 4. Run `stet prove --thorough` and `stet test --thorough --scripts`, and deploy. There's no
    migration to write. Going back to the earlier numbers starts a recount too.
+
+The numbers in src/standing_out.stet and src/slumps.stet are applied as each report is made, so they
+need no recount. Those files and src/lingering.stet repeat their numbers in their claims, and the
+words in src/picture.stet give some of them too.
 
 ## What's proved, and what's tested
 
@@ -191,10 +206,20 @@ The numbers are those of the rules in NOTES.md.
    reply to a change that has all of its events. This trusts the store to reply once that's on disk.
    Reading the events from the request is only tested.
 6. A report is only made for the series' artist, and anyone else's refusal is the same whatever has
-   been read. This trusts sign-in to say who's asking, and covers no other route.
+   been read. The picture is drawn from that report. This trusts sign-in to say who's asking, and
+   covers no other route.
+7. See the next section.
+8. A reader counts at most once among a panel's lingerers, and only if they read it. A panel is in
+   `lingered_on` just if it has two lingerers or more, who are at least a third of its reach, and
+   the runs are whole and in order. Nobody lingers on the last panel, or until they've read five.
+   The median of a list of paces is exact. Measuring lengths and paces, and comparing each with
+   twice the usual one, are only tested.
+9. `skipped` is the number of readers who haven't read the panel and have read a later one. With its
+   reach, and those who haven't got that far, it adds up to all of the readers.
 
-A report's readers, finished, reach, viewing time and rereads are those in its own edition's totals.
-Its drop-offs are the three worst, in order.
+A report's readers, finished, reach, skipped, viewing time, lingerers and rereads come from its own
+edition's totals. Its drop-offs are the three worst, in order. Its slumps are chosen just as
+described above, ties included, and no two share a panel.
 
 ### Proved of every route, including any that's added
 
@@ -223,23 +248,31 @@ events are merged and saved.
 
 - The whole report agrees with a plain model (src/model.tests), on five kinds of screen that change
   partway, and through the server with late events, waits and crashes.
+- The picture's numbers, bars and marks are the report's (rule 10). Tests read them back from the
+  SVG, and check that any title or name gives a valid one. They check for overlaps with estimated
+  widths, and not with a real font.
 - Nothing that a reader does afterward takes back a read or a finish. That's tried on 4,096 short
   readings of the first and last panels, and on generated ones.
 - An editor, an app and another artist are each sent the same by every route, whether or not a comic
   was read. That leaves out how long a reply takes, and the refusals at the limits (above).
 - Valid requests are accepted, sign-in works, and an app's key is matched to its series.
 - After a recount, each report is the model's, whatever readings were saved before, and despite
-  posts, crashes and disk faults. A later start doesn't do it over. One test starts on data that two
+  posts, crashes and disk faults. A later start doesn't do it over. One test starts on data that three
   earlier versions really wrote.
 - Acknowledged events survive races, crashes and disk faults.
 - A post that waits ten seconds for its turn gets 503, and counts once when it's sent again.
 - An artist's posts get one share of the server, and the longest reading doesn't hold up another's.
 - The limit on an edition's readers is tested at 2, and not at 10 million.
 
+Rule 11 was only measured by hand. Both routes read just the totals and the last 30 minutes'
+unfinished readers. With 71 panels, each took under a millisecond, for no readers and for 40,000.
+With 500 panels, each took under 3 ms.
+
 ## The code
 
 In src/, the calculation runs from strip.stet (geometry) through scrolling.stet (events to looks),
-reading.stet (one reader) and totals.stet (all readers) to report.stet. state.stet has the stored
-data, draft.stet holds a reading until it's saved, recount.stet brings old readings up to date,
-access.stet says who may do what, and attention_rules.stet has the terms for the claims about
-flicks, moves and idle time. The rest are routes.
+reading.stet and lingering.stet (one reader) and totals.stet (all readers) to report.stet, which gets
+its runs from standing_out.stet and slumps.stet. picture.stet draws a report, with the shapes in
+svg.stet. state.stet has the stored data, draft.stet holds a reading until it's saved, recount.stet
+brings old readings up to date, access.stet says who may do what, and attention_rules.stet has the
+terms for the claims about flicks, moves and idle time. The rest are routes.
