@@ -68,7 +68,7 @@ pub fn Totals.replace(edit self, earlier: Reading?, latest: Reading) {
   if earlier is some(it) { @add(it, times: -1) }
 
   // Proving each half by itself saves a long search.
-  prove @follows(old self, earlier, none)
+  prove @follows(old self, earlier, none) by { cases earlier }
   spec without_reader = self
   @add(latest, times: 1)
   prove @follows(without_reader, none, latest)
