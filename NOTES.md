@@ -1,9 +1,7 @@
 # Notes
 
 ## Open questions
-- **Does a reader whose usual pace is zero linger everywhere?** Here they do, on each panel that they
-  read but the last, since any pace is at least twice zero. It takes panels a few pixels tall, so
-  that over half of those that they read got under a millisecond.
+None.
 
 ## Rules that must always hold
 1. Jumping to the end never marks the skipped panels as read.
@@ -19,7 +17,9 @@
    make a panel stand out alone.
 9. At every panel, each reader is exactly one of these: read it, skipped it, or hasn't got that far.
 10. The picture's figures are the report's.
-11. Neither the report nor the picture slows down as an edition gathers past readers.
+11. The report, the picture and the list of editions don't slow down as editions gather past readers.
+12. The numbers that I see for an edition in the list are those that its report would give at that
+    moment.
 
 ## Other rules
 The owner has decided these, and README.md gives the limits that follow from them:
@@ -34,6 +34,8 @@ The owner has decided these, and README.md gives the limits that follow from the
 - Events don't name their device, and a reader's limit is 100,000. The rest get 409.
 - A new width is measured on the artwork like any other event, so it can be a move.
 - Lingering goes by a reader's own usual pace, so reading on can take it back.
+- A reader whose usual pace is zero lingers on each panel that they read but the last, once they've
+  read five.
 - Readers who were saved before there was lingering need no post. Until the recount ends,
   `lingerers` may be too low.
 
@@ -54,6 +56,7 @@ And these are the program's own:
 - In the picture, each column's bars have their own scale, and only a zero has no bar.
 - In a title or a name there, a control character or a mark that turns the text's direction shows as
   a space.
+- An editor's list of editions leaves out the four numbers, by rule 6. They aren't zeros or nulls.
 - Registering the same boundaries again gets 200, and different ones get 409.
 - A write that would pass a quota gets 409, and saves nothing.
 - A reader's posts are saved one at a time, and an artist's eight at a time. One that waits ten

@@ -130,6 +130,9 @@ one edition. A reader who hasn't finished by then counts as having left.
   scale. Far enough down the strip, that shifts the top by a tenth of a screen, and is a move. So a
   page whose width keeps changing can pass for attention, unless its app keeps the reader's place.
 - **A phone that's put down** still gets its 30 seconds, which can make its reader a lingerer there.
+- **A comic that's mostly panels a few pixels tall** can give a reader a usual pace of zero, if over
+  half of the panels that they read got under a millisecond. Any pace is at least twice that, so once
+  they've read five, they linger on each panel that they read but the last.
 - **An app that's killed in mid-flick** leaves a view that nobody looked at. If it's reopened within
   30 minutes, that view can get up to 30 seconds and a read, and if it shows the last panel, a
   finish. Otherwise it gets nothing.
