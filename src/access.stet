@@ -19,6 +19,10 @@ table may(role: Role, action: Action) -> Bool {
   :editor | _                => false
 }
 
+pub fn allows(state: State, member: Str, series: Str, action: Action) -> Bool {
+  state.role(member, series) is some(role) and may(role, action)
+}
+
 // Permission to read the rows of one series.
 pub check Viewer { reader: Reader }
 

@@ -1,12 +1,15 @@
 // The routes that show an artist how an edition was read.
 import error
 import server/http { Request, Response, SignedIn }
+import server/private_rows { Private }
+import server/store
 import server/verbs { Verbs }
 import ./access
 import ./picture
-import ./report { Report }
+import ./reading { Reading }
+import ./report { Headcount, Report }
 import ./scrolling { gone_after_ms }
-import ./state { database, EditionKey, EditionName, Episode, State }
+import ./state { database, EditionKey, EditionName, Episode, ReaderKey, State }
 
 pub fn add_routes(edit router: http.Router<Text>) {
   router.read("GET /series/:series/episodes/:episode/editions/:edition/report", show)
@@ -62,17 +65,30 @@ fn report_for(state: State, member: Str, edition: EditionKey, now: Moment) -> Re
       }
   }
 
-  (series, episode, name) = edition
-  viewer = access.admit_member(state, member, series, :see_reports)
+  viewer = access.admit_member(state, member, edition.0, :see_reports)
   strip = access.edition(state, viewer, edition)
 
   var recent = List.filled(strip.panels.size, 0)
-  unfinished = state.readings.all_by(it => it.unfinished).under(edition)
-  for row in unfinished.after((series, episode, name, now.ms() - gone_after_ms)) {
-    recent[viewer.open(row.value()).furthest()] += 1
-  }
+  for row in still_reading(state, edition, now) { recent[viewer.open(row.value()).furthest()] += 1 }
 
   Report(strip.panels, access.edition_totals(state, viewer, edition), recent)
+}
+
+// A page of editions needs many of these, so recent readers are counted without being visited.
+pub fn headcount_for(state: State, member: Str, edition: EditionKey, now: Moment) -> Headcount {
+  viewer = access.admit_member(state, member, edition.0, :see_reports)
+  totals = access.edition_totals(state, viewer, edition)
+  Headcount(totals, still_reading(state, edition, now).count())
+}
+
+type Readings =
+  store.Iter<ReaderKey, Private<Reading>, store.OnDisk, store.ByIndex<(Text, Int, Text, Int)>>
+
+// The unfinished readings whose last event is too recent to say that their readers have left.
+fn still_reading(state: State, edition: EditionKey, now: Moment) -> Readings {
+  (series, episode, name) = edition
+  unfinished = state.readings.all_by(it => it.unfinished).under(edition)
+  unfinished.after((series, episode, name, now.ms() - gone_after_ms))
 }
 
 type Outcome = replied(Report) | refused(error.Error)

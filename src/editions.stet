@@ -5,7 +5,9 @@ import server/http { Request, Response, SignedIn }
 import server/private_rows { Private }
 import server/verbs { Verbs }
 import ./access
-import ./state { database, EditionKey, EditionName, Episode }
+import ./depth_map
+import ./report { Headcount }
+import ./state { database, EditionKey, EditionName, Episode, State }
 import ./strip { Strip }
 import ./totals { Totals }
 
@@ -54,18 +56,49 @@ fn show(
 type PageSize = Int where 1 <= it <= 200
 data Wanted is http.Query { from: Text = "", limit: PageSize = 50 }
 
-data ListedEdition { episode: Int, edition: Text, panel_count: Int }
+data ListedEdition {
+  episode: Int,
+  edition: Text,
+  panel_count: Int,
+  readers: Int?,
+  finished: Int?,
+  still_reading: Int?,
+  left: Int?,
+}
+
+ListedEdition is Json  // With a line of its own, a figure that's none is left out, and isn't null.
+
 data EditionList { editions: List<ListedEdition>, next: Text? }
 EditionList is Json { writes_null = true }
 
 fn list(caller: SignedIn<Text>, request: Request, series: Str, wanted: Wanted) -> EditionList {
-  database.read(request, state => {
-    viewer = access.admit_member(state, caller.id, series, :manage_editions)
-    rows = state.editions.all().under(series)
-    page = rows.page(wanted.from, wanted.limit, ((_, episode, edition), stored) => {
-      ListedEdition { episode, edition, panel_count: viewer.open(stored).panels.size }
-    })
+  now = Clock.now()
+  database.read(request, state => list_for(state, caller.id, series, wanted, now))
+}
 
-    EditionList { editions: page.items, next: page.next }
+// Editors may list the editions too, but they see no figures.
+fn list_for(state: State, member: Str, series: Str, wanted: Wanted, now: Moment) -> EditionList {
+  viewer = access.admit_member(state, member, series, :manage_editions)
+  sees_figures = access.allows(state, member, series, :see_reports)
+  rows = state.editions.all().under(series)
+  page = rows.page(wanted.from, wanted.limit, (key, stored) => {
+    (_, episode, edition) = key
+    headcount: Headcount? = if sees_figures {
+      depth_map.headcount_for(state, member, key, now)
+    } else {
+      none
+    }
+
+    ListedEdition {
+      episode,
+      edition,
+      panel_count: viewer.open(stored).panels.size,
+      readers: headcount?.readers,
+      finished: headcount?.finished,
+      still_reading: headcount?.still_reading,
+      left: headcount?.left,
+    }
   })
+
+  EditionList { editions: page.items, next: page.next }
 }

@@ -14,7 +14,7 @@ import server/two_worlds
 import ./drawn { Drawn }
 import ./model
 import ./reading { Reading }
-import ./report { DropOff, Report }
+import ./report { DropOff, Headcount, Report }
 import ./samples {
   Move, closing_late, events_of, five_panels, hidden, seen, sitting, spending, staying,
   touching_panels, twitching, uneven_panels, with_toolbar,
@@ -83,6 +83,21 @@ fn get_report(artist: TestClient, comic: Comic) -> Report {
   json.decode<Report>(artist.get("{comic.edition}/report").body) catch e { panic("no report: {e}") }
 }
 
+data Listed is json.Json { editions: List<Headcount> }
+
+// Readers, finished, still reading and left.
+type Numbers = (Int, Int, Int, Int)
+
+fn get_listed(artist: TestClient, comic: Comic, query: Str = "") -> List<Numbers> {
+  reply = artist.get("{comic.series}/editions{query}")
+  listed = json.decode<Listed>(reply.body) catch e { panic("no list: {e}") }
+  listed.editions.map(it => (it.readers, it.finished, it.still_reading, it.left))
+}
+
+fn numbers_in(report: Report) -> Numbers {
+  (report.readers, report.finished, report.still_reading, report.left)
+}
+
 fn get_map(artist: TestClient, comic: Comic) -> Drawn {
   reply = artist.get("{comic.edition}/map")
   expect reply.status() == 200 and reply.header("content-type") == "image/svg+xml; charset=utf-8"
@@ -110,9 +125,10 @@ test "an edition keeps its boundaries, and another edition may have its own" wit
     expect ann.put("{comic.series}/episodes/1/editions/en", recut).status() == 201
 
     page = ann.get("{comic.series}/editions?limit=1")
-    expect page.json_at("editions") == `[{"episode":1,"edition":"en","panel_count":1}]`
+    unread = `"readers":0,"finished":0,"still_reading":0,"left":0}]`
+    expect page.json_at("editions") == `[{"episode":1,"edition":"en","panel_count":1,` + unread
     rest = ann.get("{comic.series}/editions?from={page.text_at("next")}")
-    expect rest.json_at("editions") == `[{"episode":1,"edition":"ko","panel_count":5}]`
+    expect rest.json_at("editions") == `[{"episode":1,"edition":"ko","panel_count":5,` + unread
   })
 }
 
@@ -597,6 +613,73 @@ test "each edition counts its own readers" with scenarios {
     _ = post_events(app, recut, "r", sitting(Clock.now().ms(), [1000]))
     expect get_report(ann, comic) is Report { readers: 1, still_reading: 0, left: 1, .. }
     expect get_report(ann, recut) is Report { readers: 1, still_reading: 1, left: 0, .. }
+  })
+}
+
+// Registers an edition of three touching panels, in the series at this path.
+fn add_edition(artist: TestClient, series_path: Str, episode: Int, name: Str) -> Comic {
+  edition = "{series_path}/episodes/{episode}/editions/{name}"
+  expect artist.put(edition, json.encode(touching_panels(3))).status() == 201
+  Comic { series: series_path, edition }
+}
+
+test "an artist compares episodes in the list, as readers come, resume and leave" with scenarios {
+  with_server(() => {
+    ann = sign_up("ann")
+    tower = "/series/" + ann.post("/series", `{"title":"Tower"}`).text_at("id")
+    expect ann.get("{tower}/editions").body == `{"editions":[],"next":null}`
+    first = add_edition(ann, tower, 1, "ko")
+    expect ann.get("{tower}/editions").json_at("editions")
+      == `[{"episode":1,"edition":"ko","panel_count":3,`
+        + `"readers":0,"finished":0,"still_reading":0,"left":0}]`
+
+    (app, _) = add_app(ann, first)
+    posts: List<(Str, List<Event>)> = [
+      ("a", sitting(0, [0, 1000, 2000])),
+      ("b", sitting(0, [0])),
+      ("c", [seen(0, 0)]),
+      ("d", sitting((Clock.now() - 64s).ms(), [0, 1000])),
+    ]
+
+    for (reader, sent) in posts { expect post_events(app, first, reader, sent).status() == 204 }
+    expect get_listed(ann, first) == [(4, 1, 1, 2)]
+    for _ in 0..2 {
+      expect post_events(app, first, "b", sitting(86_400_000, [1000, 2000])).status() == 204
+      expect get_listed(ann, first) == [(4, 2, 1, 1)]
+    }
+
+    _ = add_edition(ann, tower, 1, "en")
+    expect post_events(app, add_edition(ann, tower, 2, "ko"), "a", sitting(0, [0])).status() == 204
+    expect get_listed(ann, first) == [(0, 0, 0, 0), (4, 2, 1, 1), (1, 0, 0, 1)]
+    expect get_listed(ann, first, "?limit=2") == [(0, 0, 0, 0), (4, 2, 1, 1)]
+    next = ann.get("{tower}/editions?limit=2").text_at("next")
+    expect get_listed(ann, first, "?limit=2&from={next}") == [(1, 0, 0, 1)]
+
+    wait(30m)
+    expect get_listed(ann, first) == [(0, 0, 0, 0), (4, 2, 0, 2), (1, 0, 0, 1)]
+    expect numbers_in(get_report(ann, first)) == (4, 2, 0, 2)
+
+    before = ann.get("{tower}/editions").body
+    kill()
+    start([])
+    expect ann.get("{tower}/editions").body == before
+  })
+}
+
+test "an editor's list has no figures, though their own series' does, and others get no list"
+    with scenarios {
+  with_comic((ann, comic, app) => {
+    ed = sign_up("eddie")
+    own = publish(ed)
+    expect post_events(app, comic, "r", sitting(Clock.now().ms(), [0])).status() == 204
+    for (caller, status) in [(ed, 404), (app, 401), (anonymous(), 401)] {
+      expect caller.get("{comic.series}/editions").status() == status
+    }
+
+    _ = add_editor(ann, comic, ed)
+    expect ed.get("{comic.series}/editions").body
+      == `{"editions":[{"episode":1,"edition":"ko","panel_count":5}],"next":null}`
+    expect get_listed(ed, own) == [(0, 0, 0, 0)]
   })
 }
 

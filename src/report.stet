@@ -37,6 +37,16 @@ pub data Report {
 
 pub Report is Json
 
+// A report's first four figures, by which an artist compares editions.
+pub data Headcount { readers: Int, finished: Int, still_reading: Int, left: Int }
+
+pub fn Headcount.new(totals: Totals, still_reading: Size) -> Headcount {
+  require still_reading <= totals.readers() - totals.finished()
+
+  (readers, finished) = (totals.readers(), totals.finished())
+  Headcount { readers, finished, still_reading, left: readers - finished - still_reading }
+}
+
 // `recent[n]` counts the readers whose furthest panel is number n, and who were seen too recently
 // to say that they've left. It has no entry for the last panel, since those readers have finished.
 pub fn Report.new(bounds: [Panel], totals: Totals, recent: [Int]) -> Report {
