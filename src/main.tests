@@ -683,6 +683,22 @@ test "an editor's list has no figures, though their own series' does, and others
   })
 }
 
+test "a list that's made while readers arrive never shows one as having left" with scenarios {
+  with_comic((ann, comic, app) => {
+    lists = tasks.map(List.filled_by(12, n => n), n => {
+      _ = tasks.sleep(1ms * n)
+      _ = post_events(app, comic, "r{n}", sitting(Clock.now().ms(), [0]))
+      get_listed(ann, comic)
+    })
+
+    for listed in lists {
+      expect listed is [(readers, 0, recent, 0)] and readers == recent
+    }
+
+    expect get_listed(ann, comic) == [(12, 0, 12, 0)]
+  })
+}
+
 test "a reader's posts that arrive together are all saved" with scenarios {
   with_comic((ann, comic, app) => {
     sent = sitting(0, [0, 1000, 2000, 1000, 3000, 6000])
@@ -790,6 +806,8 @@ test "the server agrees with a plain model after each post, wait and crash" (ste
         expect get_report(ann, comics[i])
           == model.report(strips[i], arrived[i].values(), Clock.now().ms())
       }
+
+      expect get_listed(ann, comic) == comics.map(it => numbers_in(get_report(ann, it)))
     }
   })
 }
@@ -808,6 +826,7 @@ test "whatever fails as batches race, what's acknowledged is kept, and retries c
     replies =
       simulate(() => tasks.map(batches, ((reader, sent)) => post_events(app, comic, reader, sent)))
     saved = get_report(ann, comic)
+    expect get_listed(ann, comic) == [numbers_in(saved)]
     for i, panel in [0, 4, 2] {
       if replies[i].end is :status(204) { expect saved.panels[panel].reach == 1 }
     }
@@ -1029,6 +1048,7 @@ test "whatever an older version made of its readers, each report comes to be the
     for i in 0..2 {
       expected = model.report(strips[i], arrived[i], Clock.now().ms())
       expect becomes_true(10s, () => get_report(ann, comics[i]) == expected)
+      expect get_listed(ann, comic)[i] == numbers_in(expected)
     }
   })
 }

@@ -21,6 +21,7 @@ const episode: Url = "/series/066484794c30e86a7ecabc2bc75b4cf0/episodes/1"
 
 const before_lingering = embed "before_lingering/"
 const paced_report: Url = "/series/06648537eb3b98d29b27daff50768653/episodes/1/editions/ko/report"
+const paced_list: Url = "/series/06648537eb3b98d29b27daff50768653/editions"
 
 data Session is Json { token: Text }
 data PanelReport { view_ms: Int }
@@ -94,9 +95,16 @@ fn check_older_data() {
 
 data PacedPanel { reach: Int, view_ms: Int, lingerers: Int, rereads: Int, left_after: Int }
 data PacedReport is Json { readers: Int, finished: Int, active_ms: Int, panels: List<PacedPanel> }
+data Headcount { readers: Int, finished: Int, still_reading: Int, left: Int }
+data EditionList is Json { editions: List<Headcount> }
 
 fn check_data_before_lingering() {
   (server, artist) = start_on("before_lingering", before_lingering)
+  listed = artist.get_json<EditionList>(paced_list).editions
+  if listed != [Headcount { readers: 3, finished: 3, still_reading: 0, left: 0 }] {
+    panic("the list lacks a saved edition's numbers")
+  }
+
   await_recount(() => {
     so_far = artist.get_json<PacedReport>(paced_report)
     so_far.panels.map(panel => panel.lingerers) == [0, 0, 2, 1, 0, 0, 0, 0]
