@@ -76,6 +76,8 @@ fn report_for(state: State, member: Str, edition: EditionKey, now: Moment) -> Re
 
 // A page of editions needs many of these, so recent readers are counted without being visited.
 pub fn headcount_for(state: State, member: Str, edition: EditionKey, now: Moment) -> Headcount {
+  claim if succeeds { state.role(member, edition.0) == :artist }
+
   viewer = access.admit_member(state, member, edition.0, :see_reports)
   totals = access.edition_totals(state, viewer, edition)
   Headcount(totals, still_reading(state, edition, now).count())

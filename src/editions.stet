@@ -73,32 +73,55 @@ EditionList is Json { writes_null = true }
 
 fn list(caller: SignedIn<Text>, request: Request, series: Str, wanted: Wanted) -> EditionList {
   now = Clock.now()
-  database.read(request, state => list_for(state, caller.id, series, wanted, now))
+  database.read(request, state => {
+    viewer = access.admit_member(state, caller.id, series, :manage_editions)
+    rows = state.editions.all().under(series)
+    page = rows.page(wanted.from, wanted.limit, (key, stored) => {
+      entry_for(state, caller.id, key, viewer.open(stored).panels.size, now)
+    })
+
+    EditionList { editions: page.items, next: page.next }
+  })
 }
 
-// Editors may list the editions too, but they see no figures.
-fn list_for(state: State, member: Str, series: Str, wanted: Wanted, now: Moment) -> EditionList {
-  viewer = access.admit_member(state, member, series, :manage_editions)
-  sees_figures = access.allows(state, member, series, :see_reports)
-  rows = state.editions.all().under(series)
-  page = rows.page(wanted.from, wanted.limit, (key, stored) => {
-    (_, episode, edition) = key
-    headcount: Headcount? = if sees_figures {
-      depth_map.headcount_for(state, member, key, now)
-    } else {
-      none
-    }
+fn entry_for(
+  state: State,
+  member: Str,
+  key: EditionKey,
+  panel_count: Int,
+  now: Moment,
+) -> ListedEdition {
+  // Editors may list the editions too, but they see no figures.
+  claim if state.role(member, key.0) != :artist {
+    succeeds
+      and result
+        is ListedEdition { readers: none, finished: none, still_reading: none, left: none, .. }
+  }
 
-    ListedEdition {
-      episode,
-      edition,
-      panel_count: viewer.open(stored).panels.size,
-      readers: headcount?.readers,
-      finished: headcount?.finished,
-      still_reading: headcount?.still_reading,
-      left: headcount?.left,
-    }
-  })
+  // The artist gets this edition's own figures, in which each reader is counted in one way.
+  claim if succeeds and state.role(member, key.0) == :artist {
+    state.saved_totals(key) is some(totals)
+      and (result.readers, result.finished) is (some(readers), some(finished))
+      and (result.still_reading, result.left) is (some(recent), some(left))
+      and readers == totals.by_furthest.sum()
+      and finished == totals.by_furthest[totals.panels.size]
+      and finished + recent + left == readers
+  }
 
-  EditionList { editions: page.items, next: page.next }
+  (series, episode, edition) = key
+  headcount: Headcount? = if access.allows(state, member, series, :see_reports) {
+    depth_map.headcount_for(state, member, key, now)
+  } else {
+    none
+  }
+
+  ListedEdition {
+    episode,
+    edition,
+    panel_count,
+    readers: headcount?.readers,
+    finished: headcount?.finished,
+    still_reading: headcount?.still_reading,
+    left: headcount?.left,
+  }
 }

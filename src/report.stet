@@ -41,10 +41,23 @@ pub Report is Json
 pub data Headcount { readers: Int, finished: Int, still_reading: Int, left: Int }
 
 pub fn Headcount.new(totals: Totals, still_reading: Size) -> Headcount {
-  require still_reading <= totals.readers() - totals.finished()
+  require still_reading <= totals.by_furthest[..totals.panels.size].sum()
 
   (readers, finished) = (totals.readers(), totals.finished())
   Headcount { readers, finished, still_reading, left: readers - finished - still_reading }
+}
+
+// Given the same totals and recent readers, a headcount and a report agree.
+pub proof fn headcount_matches_report(bounds: [Panel], totals: Totals, recent: [Int], count: Size) {
+  require bounds.size > 0 and bounds.size == totals.panels.size and bounds.size == recent.size
+  require every n, here in recent { 0 <= here <= totals.by_furthest[n] }
+  require count == recent.sum()
+  claim Headcount(totals, count).matches(Report(bounds, totals, recent))
+}
+
+spec fn Headcount.matches(self, report: Report) -> Bool {
+  (@readers, @finished, @still_reading, @left)
+    == (report.readers, report.finished, report.still_reading, report.left)
 }
 
 // `recent[n]` counts the readers whose furthest panel is number n, and who were seen too recently
