@@ -36,6 +36,35 @@ api $ann $edition/map > map.svg
 That reader jumped to the end, so the three panels have a `reach` of 1, 0 and 1, and a `view_ms` of
 3000, 0 and 2000.
 
+## Compare episodes
+
+In the artist's list of editions, each entry has the `readers`, `finished`, `still_reading` and
+`left` that its report would give at that moment. Going on from above:
+
+```sh
+api $ann "$series/editions?limit=200"
+```
+
+```json
+{"editions": [{"episode": 1, "edition": "ko", "panel_count": 3,
+               "readers": 1, "finished": 1, "still_reading": 0, "left": 0}], "next": null}
+```
+
+A page has 50 editions, or up to 200 with `limit`. If `next` isn't null, pass it as `from` for more.
+This prints how well each edition held its readers. It leaves out those who are still reading, who
+would make a new episode look worse:
+
+```sh
+api $ann "$series/editions?limit=200" | python3 -c '
+import json, sys
+for e in json.load(sys.stdin)["editions"]:
+    done = e["finished"] + e["left"]
+    if done: print(e["episode"], e["edition"], format(e["finished"] / done, ".0%"), "of", done, "finished")'
+```
+
+An edition that nobody has opened has four zeros. Someone who opened two editions counts in each, so
+there's no total for the series. Editors see no figures, so their list leaves out those four fields.
+
 ## Routes
 
 `EDITION` stands for `/series/:series/episodes/:episode/editions/:edition`, in which the episode is
@@ -49,7 +78,7 @@ a number and the edition is a name of your choosing. Someone else's series gets 
 | `POST`, `GET /series/:series/editors`, `DELETE …/:id` | the artist | `{name}` makes a member an editor |
 | `POST`, `GET /series/:series/keys`, `DELETE …/:id` | the artist | `{label}` makes an app's `key`. Ten minutes after logging in, add `password` |
 | `PUT`, `GET EDITION` | the artist, editors | `{width, panels}`, in the artwork's pixels, from top to bottom without overlaps. They can't be changed, so register a recut as another edition |
-| `GET /series/:series/editions?from=&limit=` | the artist, editors | A page of editions. Pass its `next` as `from` |
+| `GET /series/:series/editions?from=&limit=` | the artist, editors | A page of editions, with four of each report's figures for the artist alone. Pass its `next` as `from` |
 | `POST EDITION/events` | an app's key | `{reader, events}` is saved whole or not at all |
 | `GET EDITION/report` | the artist | The depth map's figures |
 | `GET EDITION/map` | the artist | A picture of them, as an SVG file that explains itself |
@@ -159,6 +188,8 @@ so `lingered_on` may lack panels. Every other figure is right from the start.
 
 Take a backup first, since versions without lingering refuse the data that this one saves.
 
+The list's four numbers come from what was already saved, so they need no post or recount.
+
 ### Changing the numbers
 
 1. Change the constant. `read_after_ms` is in src/reading.stet, lingering's two and five are in
@@ -209,8 +240,9 @@ The numbers are those of the rules in NOTES.md.
    reply to a change that has all of its events. This trusts the store to reply once that's on disk.
    Reading the events from the request is only tested.
 6. A report is only made for the series' artist, and anyone else's refusal is the same whatever has
-   been read. The picture is drawn from that report. This trusts sign-in to say who's asking, and
-   covers no other route.
+   been read. The picture is drawn from that report. An entry for the list of editions has no figures
+   unless it's made for the artist. This trusts sign-in to say who's asking, and covers no other
+   route.
 7. See the next section.
 8. A reader counts at most once among a panel's lingerers, and only if they read it. A panel is in
    `lingered_on` just if it has two lingerers or more, who are at least a third of its reach, and
@@ -223,6 +255,11 @@ The numbers are those of the rules in NOTES.md.
 A report's readers, finished, reach, skipped, viewing time, lingerers and rereads come from its own
 edition's totals. Its drop-offs are the three worst, in order. Its slumps are chosen just as
 described above, ties included, and no two share a panel.
+
+In an entry that's made for the artist's list, `readers` and `finished` come from that edition's own
+totals, and finished, still reading and left add up to its readers. Given the same totals and recent
+readers, its four numbers are the report's. That both find the same recent readers is only tested,
+as is putting the entries on a page.
 
 ### Proved of every route, including any that's added
 
@@ -246,11 +283,14 @@ events are merged and saved.
 - Only a series' own apps add to its events, and its quotas hold.
 - No report is sent that has more recent readers at a panel than the totals have there. Given that
   check, it's proved that `left`, `left_before_reading` and `left_after` are never negative.
+- No list is sent in which an edition has more readers still reading than haven't finished.
 
 ### Only tested
 
 - The whole report agrees with a plain model (src/model.tests), on five kinds of screen that change
   partway, and through the server with late events, waits and crashes.
+- The list's numbers are the reports' (rule 12) after posts, waits, crashes and recounts, and a
+  reader leaves in the same millisecond in both.
 - The picture's numbers, bars and marks are the report's (rule 10). Tests read them back from the
   SVG, and check that any title or name gives a valid one. They check for overlaps with estimated
   widths, and not with a real font.
@@ -267,9 +307,14 @@ events are merged and saved.
 - An artist's posts get one share of the server, and the longest reading doesn't hold up another's.
 - The limit on an edition's readers is tested at 2, and not at 10 million.
 
-Rule 11 was only measured by hand. Both routes read just the totals and the last 30 minutes'
-unfinished readers. With 71 panels, each took under a millisecond, for no readers and for 40,000.
-With 500 panels, each took under 3 ms.
+Rule 11 was only measured by hand. The report and the picture read just the totals and the last 30
+minutes' unfinished readers. With 71 panels, each took under a millisecond, for no past readers and
+for 40,000. With 500 panels, each took under 3 ms.
+
+The list reads each edition's totals, and counts its recent readers without visiting them. A page of
+200 editions of 71 panels took about 1 ms with no readers, and 2 to 3 ms with anything from 40,000
+to 160,000 past readers, or with 40,000 current ones as well. With 500 panels, those took about 4 ms
+and 8 to 11 ms.
 
 ## The code
 
