@@ -211,69 +211,70 @@ words in src/picture.stet give some of them too.
 
 ## What's proved, and what's tested
 
-The numbers are those of the rules in NOTES.md.
+The numbers are those of the rules in NOTES.md. All of the proofs share these gaps:
 
-### Proved, for every input
+- They trust the store to work as documented, and sign-in to say who's asking.
+- They don't say that a valid request is accepted. That's only tested.
+- So is the work at each end of a route: reading the request, passing on who asked and for which
+  edition, and putting the figures in the reply or the picture.
+- Readers who were saved under earlier rules are covered once the recount has reached them. That it
+  starts when the rules change, and reaches everyone, is only tested.
 
-1. A panel that none of a reader's events had on screen gets no time from them and isn't read, at
-   any screen size. Nor is a panel read if less than half of it ever showed, and it never filled
-   half of the screen. A reader counts exactly once in the reach of each panel that they read, and
-   in no other.
-2. The panels' times add up exactly to the active time: in a reading, in an edition's totals and in
-   the report. Each share of a look is within a millisecond of its exact proportion. Measuring
-   the visible heights that it goes by is only tested.
-3. A reader who resumes is still one reader, and counts only at their furthest panel, so once they
-   finish they no longer count where they had stopped. The report's finished, still reading and left
-   add up to its readers, and `left_before_reading` and the panels' `left_after` add up to `left`.
-   Finding who was seen recently is only tested.
-4. A reader's active time never exceeds the time that passed within 30 seconds of a move, less
-   hidden time and the silences that get none. So it's at most 30 seconds for each move, and 30
-   seconds in all for a screen that's opened and then only twitches or resizes. A panel gets nothing
-   if each view of it was flicked away by the very next event. One that shows in full, or fills the
-   screen, is read if that view began within 29 seconds of the last move, and the next event comes
-   after a second or more, and either comes within 30 minutes or is a hidden one near that move.
-   Between those bounds, the exact time and reads are only tested, as are rereads and a flick that
-   reports one position twice.
-5. The same events merge into the same list, whatever their order, batches and repeats. One event
-   holds in each millisecond: a hidden one, or else one that's furthest down. A post saves its
-   events under its own reader and edition, and adds no others. A post only gets 204 as the store's
-   reply to a change that has all of its events. This trusts the store to reply once that's on disk.
-   Reading the events from the request is only tested.
-6. A report is only made for the series' artist, and anyone else's refusal is the same whatever has
-   been read. The picture is drawn from that report. An entry for the list of editions has no figures
-   unless it's made for the artist. This trusts sign-in to say who's asking, and covers no other
-   route.
-7. See the next section.
-8. A reader counts at most once among a panel's lingerers, and only if they read it. A panel is in
-   `lingered_on` just if it has two lingerers or more, who are at least a third of its reach, and
-   the runs are whole and in order. Nobody lingers on the last panel, or until they've read five.
-   The median of a list of paces is exact. Measuring lengths and paces, and comparing each with
-   twice the usual one, are only tested.
-9. `skipped` is the number of readers who haven't read the panel and have read a later one. With its
-   reach, and those who haven't got that far, it adds up to all of the readers.
+### Proved of the figures
+
+1. **Skipped panels stay unread.** A panel that was never on a reader's screen gets no time from them
+   and isn't read, at any screen size. Nor is it read if it never showed half of itself or filled
+   half of the screen. A reader counts once in the reach of each panel that they read, and in no
+   other.
+2. **The panels' times add up exactly to the active time,** for each reader and in the report. That
+   each panel gets its share by visible height is only tested. The rounding of a share is proved to
+   be under a millisecond for each view, but it can add up over many views.
+3. **A reader who resumes is still one reader.** They count only at their furthest panel, so once
+   they finish, they no longer count where they had stopped. Finished, still reading and left add up
+   to the readers. `left_before_reading` and the panels' `left_after` add up to `left`. Telling who's
+   still reading from who has left is only tested.
+4. **Flicks and idle screens don't pass for attention,** within these bounds. The exact times and
+   reads are only tested, as are rereads and a flick that reports one position twice.
+   - A reader gets at most the 30 seconds after each move, less hidden time and the silences that get
+     none. So a screen that's opened and makes no other move gets 30 seconds at most. A new width can
+     be a move, and so can a second device (see Limits).
+   - A panel gets nothing if each view of it was flicked away by the very next event.
+   - A panel that shows in full, or fills the screen, is read if the screen rests there for a second
+     between two events. The view has to begin within 29 seconds of the last move. A silence of 30
+     minutes only counts if it ends with a hidden event near that move.
+5. **Order, batches and repeats make no difference** to the events that are saved for a reader. One
+   event holds in each millisecond: a hidden one, or else one that's furthest down. A post saves its
+   events under its own reader and edition, and adds no others. It only gets 204 once the store has
+   saved them all.
+6. **A report is only made for the series' artist,** and so are the figures in an entry of the list.
+   Anyone else's refusal of a report is the same whatever has been read. That no route gives the
+   figures away by other means is only tested.
+7. **A reading depends only on its events.** See the next section.
+8. **Nobody makes a panel stand out alone.** A reader counts at most once among its lingerers, and
+   only if they read it. Nobody lingers on the last panel, or until they've read five. `lingered_on`
+   has just the panels that stand out, in whole runs and in order. Who lingers is otherwise only
+   tested, apart from taking the median of their paces.
+9. **Each reader has read a panel, skipped it or not got that far,** and just one of those. `skipped`
+   is the number who haven't read it and have read a later one.
 
 A report's readers, finished, reach, skipped, viewing time, lingerers and rereads come from its own
 edition's totals. Its drop-offs are the three worst, in order. Its slumps are chosen just as
 described above, ties included, and no two share a panel.
 
-In an entry that's made for the artist's list, `readers` and `finished` come from that edition's own
-totals, and finished, still reading and left add up to its readers. Given the same totals and recent
-readers, its four numbers are the report's. That both find the same recent readers is only tested,
-as is putting the entries on a page.
+In the artist's list, an edition's `readers` and `finished` are its report's, and finished, still
+reading and left add up to its readers. That `still_reading` and `left` are the report's too
+(rule 12) is only tested, as is paging.
 
-### Proved of every route, including any that's added
+### Proved of the saved data
 
-- No saved event is ever lost, and each reading that's saved is the one that all of its reader's
-  events give.
-- A reading is only saved along with a mark of the rules that gave it, so a server with other rules
-  can't take its own recount to be done.
+These hold for the recount and for every route, including any that's added.
+
+- No saved event is ever lost. Whenever a reading is saved, it's the one that all of its reader's
+  events give, and the data is marked with today's `rulebook`.
 - An edition's totals start empty, and each figure in them moves just as its readings do.
-- Only its artist changes a series, only its artist and editors register editions, and registered
-  boundaries never move.
-
-All but the first are also checked on each change. These proofs assume that the store works as
-documented, and say nothing of whether a request is accepted. They cover the recount's changes
-too, but that it reaches every reader is only tested.
+- Only its artist changes a series' title or editors. Only its artist and editors register editions,
+  and registered boundaries never move. That only its artist makes or revokes its keys is only
+  tested.
 
 It's also proved that no reading is worked out while other writers wait. They do wait while its
 events are merged and saved.
