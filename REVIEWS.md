@@ -62,3 +62,64 @@ corrected it.
 - An editor may make an app's key.
 - A recount that was done under other rules is taken as done.
 - A view's time is split evenly among the panels on screen, whatever their visible heights.
+
+## 2027-01-08, of b4f940b
+
+**One bug found.** I looked where the review above didn't.
+
+### Bug: a member who joined under an email address can't be made an editor
+- **Input.** Ann has a series. Bora sends `POST /join` with
+  `{"name": "bora@example.com", "password": "a long password"}`, gets 200, and can log in. Ann then
+  sends `POST /series/:series/editors` with `{"name": "bora@example.com"}`.
+- **Right answer.** 200, and Bora can register editions. NOTES.md says that an artist may make any
+  member an editor, and nothing that the owner has written rules out such a name.
+- **What it did.** 404 `not_found`, just as for a name that nobody has, and the same after a restart.
+  Bora's `PUT` of an edition gets 404. Yet her name is taken, and such a member can be an artist. No
+  route confirms or changes a name, so her only way in is a second account. `bora@studio` and
+  `보라@달빛.kr` fail too, while `bora.kim` and `@bora` work.
+
+### What I tried
+All of it was on the built server, over HTTP. Apart from what's listed here, nothing went wrong.
+- Members' names in other cases, widths and Unicode forms, logging out, and wrong passwords and keys.
+- 16 callers posting while the disk's calls were made to fail as full, to fail to sync, or to stall
+  for 35 seconds. It recovered by itself, kept every acknowledged post, and counted retries once.
+- The data folder reached through a link, copied under load, and replaced while in use. Once it was
+  replaced, posts got 503.
+- 1,000 readers who each posted five minutes of scrolling in 60 batches. Also 32 of the longest
+  readings at once, while another artist's posts took at most 0.16 s.
+- A million current readers of one edition, 1.2 million posts with idempotency keys, and the largest
+  bodies with indented JSON.
+- Odd ways of scrolling, resuming and closing, and the preflight that a browser would send.
+
+I didn't reach 10 million readers. The picture still hasn't been seen in a browser, since I had none.
+
+### For the owner to decide
+Unless stated, panels touch and are 800 by 1,000, as screens are.
+
+1. **Should a web page be able to post events?** README.md's sample key is for a "web reader". But a
+   preflight from another origin gets 405 with no CORS headers, so a browser would never send the
+   post. Such a page needs a proxy, which README.md doesn't say.
+2. **Should posts that have an `idempotency-key` be limited?** After 100,000 of them, an app's key
+   gets 429 for each new one, and is told to wait for about a day. A restart doesn't help. At a post
+   every five seconds, that's under 1,700 five-minute readings. It's the server library's limit, and
+   posts without the header still work, but README.md gives neither the limit nor a retry for 429.
+3. **Should a new height interrupt a flick?** A reader flicks past five panels of 2,000 at four
+   screens a second, with a new position every 250 ms. If each position is repeated 200 ms later,
+   they read nothing. If the repeat's screen is one pixel taller, they read all five and finish. That
+   fits README.md's words for a flick, but not the intent of rule 4. It takes a height that keeps
+   changing between reports of the position.
+4. **Should resuming count as looking back?** A reader stops at panel 5. The next day their app opens
+   at the top, and takes a second to restore their place. Panels 1 and 5 each get a reread.
+5. **Should finishing go by the last panel alone?** Someone reads the whole story, and flicks past a
+   last panel of 200 pixels, such as a logo, into the comments. They've left, and the story's end is
+   the top drop-off. Someone who sees only the first 500 pixels of a last panel of 10,000, for
+   400 ms, has finished.
+6. **Should a hidden event need a screen's size?** If an app's closed view reports 0 by 0, the whole
+   post gets 400, and the reading that came with it isn't saved. README.md doesn't rule out zero.
+7. **May a report be slow while very many are reading?** With 500 panels, it took 1 s for 50,000
+   current readers, and 12 s for a million. Of eight such reports at once, four got 500, 503 or 504.
+   The list still took 1 ms, and another artist's posts weren't held up.
+
+One rule in NOTES.md can lose a finish, too. An app that's hidden and back within one millisecond
+stays hidden until its next event. Its reader got nothing for their next six seconds on the last
+panel, and counted as having left.
