@@ -17,7 +17,7 @@ import ./reading { Reading }
 import ./report { DropOff, Headcount, Report }
 import ./samples {
   Move, closing_late, events_of, five_panels, hidden, seen, sitting, spending, staying,
-  touching_panels, twitching, uneven_panels, with_toolbar,
+  touching_panels, twitching, uneven_panels, with_height, with_toolbar,
 }
 import ./scrolling { Event }
 import ./slumps { Slump }
@@ -346,12 +346,12 @@ test "a reader who finishes, and closes the episode an hour later, hasn't left" 
   })
 }
 
-// Returns the report on a fresh edition of touching panels, whose one reader sent these events.
-fn report_on(sent: [Event]) -> Report {
+// Returns the report on a fresh edition, whose one reader sent these events.
+fn report_on(sent: [Event], strip: Strip = touching_panels()) -> Report {
   var reports = List<Report>()
   with_comic((ann, comic, app) => {
     touching = Comic { ..comic, edition: "{comic.edition}-touching" }
-    expect ann.put(touching.edition, json.encode(touching_panels())).status() == 201
+    expect ann.put(touching.edition, json.encode(strip)).status() == 201
     expect post_events(app, touching, "r", sent).status() == 204
     reports.push(get_report(ann, touching))
   })
@@ -408,6 +408,42 @@ test "an app that repeats its position after a second keeps its last read, thoug
   report = report_on([seen(0, 0), seen(2000, 4000), seen(3000, 4000)])
   expect report.finished == 1
   expect times_in(report) == (3000, [2000, 0, 0, 0, 1000])
+}
+
+fn reach_in(report: Report) -> List<Int> { report.panels.map(panel => panel.reach) }
+
+test "a flick gets nothing, though its screen's height changes at each position" with scenarios {
+  flick = List.filled_by(10, i => i).flat_map(i => {
+    [seen(250 * i, 1000 * i)] + [with_height(seen(250 * i + 200, 1000 * i), 1001)]
+  })
+
+  sent = flick + [seen(2500, 10_000), hidden(3000, 10_000)]
+  report = report_on(sent, touching_panels(height: 2000))
+  expect times_in(report) == (0, [0, 0, 0, 0, 0]) and reach_in(report) == [0, 0, 0, 0, 0]
+  expect (report.finished, report.left_before_reading) == (0, 1)
+}
+
+test "a position is judged by its whole time and first height, and each height has its own view"
+    with scenarios {
+  (taller_at, left_at, times, reach) =
+    each((800, 1200, [1000, 200, 0], [1, 1, 0]), (400, 800, [0, 0, 0], [0, 0, 0]))
+  sent = [
+    seen(0, 0),
+    with_height(seen(taller_at, 0), 2000),
+    seen(left_at, 3000),
+    hidden(2000, 3000),
+  ]
+  report = report_on(sent, touching_panels(3))
+  expect times_in(report).1 == times and reach_in(report) == reach
+}
+
+test "a position that's still on screen counts once it has lasted a second, at any heights"
+    with scenarios {
+  so_far = [seen(0, 2000), with_height(seen(400, 2000), 1001)]
+  (next, ms, finished): (List<Event>, Int, Int) =
+    each(([], 0, 0), ([with_height(seen(1000, 2000), 1001)], 1000, 1), ([seen(500, 0)], 0, 0))
+  report = report_on(so_far + next, touching_panels(3))
+  expect times_in(report) == (ms, [0, 0, ms]) and report.finished == finished
 }
 
 // Runs a scene with an artist, a fresh edition of this strip and its reader app.

@@ -9,8 +9,8 @@ pub fn five_panels() -> Strip {
 }
 
 // Panels of the same size, with no gutters. So the last of five is at 4,000.
-pub fn touching_panels(count: Int = 5) -> Strip {
-  panels = List.filled_by(count, i => Panel { top: i * 1000, bottom: (i + 1) * 1000 })
+pub fn touching_panels(count: Int = 5, height: Int = 1000) -> Strip {
+  panels = List.filled_by(count, i => Panel { top: i * height, bottom: (i + 1) * height })
   Strip { width: 800, panels }
 }
 
@@ -21,9 +21,11 @@ pub fn seen(at_ms: Int, top: Int) -> Event {
 
 pub fn hidden(at_ms: Int, top: Int) -> Event { Event { ..seen(at_ms, top), is_hidden: true } }
 
-pub fn with_toolbar(event: Event) -> Event {
-  Event { ..event, screen: Screen { ..event.screen, height: 944 } }
+pub fn with_height(event: Event, height: Int) -> Event {
+  Event { ..event, screen: Screen { ..event.screen, height } }
 }
+
+pub fn with_toolbar(event: Event) -> Event { with_height(event, 944) }
 
 // The events of a page that twitches by a pixel every 20 seconds, for an hour.
 pub fn twitching() -> List<Event> { List.filled_by(181, i => seen(i * 20_000, i % 2)) }
