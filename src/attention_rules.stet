@@ -58,12 +58,18 @@ pub spec fn awake_ms(events: [Event], i: Int) -> Int {
   min(shown_ms(events, i), time_left_ms(events, i))
 }
 
-// Whether event `i` only says that the screen is still where it was.
-pub spec fn is_still(events: [Event], i: Int) -> Bool {
+// Whether event `i` keeps the position of the one before it, at any height.
+pub spec fn keeps_position(events: [Event], i: Int) -> Bool {
   0 < i < events.size
     and shown_ms(events, i - 1) > 0
     and not events[i].is_hidden
-    and events[i].screen == events[i - 1].screen
+    and events[i].screen.top == events[i - 1].screen.top
+    and events[i].screen.width == events[i - 1].screen.width
+}
+
+// Whether event `i` only says that the screen is still as it was.
+pub spec fn is_still(events: [Event], i: Int) -> Bool {
+  keeps_position(events, i) and events[i].screen.height == events[i - 1].screen.height
 }
 
 // How long after the last move the screen came to be as event `i` has it.
@@ -79,14 +85,37 @@ pub spec fn is_rest(events: [Event], i: Int) -> Bool {
   0 <= i < events.size and shown_ms(events, i) >= 1_000 and settled_after_ms(events, i) <= 29_000
 }
 
-// Whether event `i` brought a view that was left within a second, at over two screens a second.
-pub spec fn is_flicked_past(events: [Event], i: Int, strip_width: Pixels) -> Bool {
-  if not (0 <= i < events.size - 1) { return false }
-  (view, next) = (events[i].screen.view(strip_width), events[i + 1].screen.view(strip_width))
-  ms = events[i + 1].at_ms - events[i].at_ms
-  not is_still(events, i)
-    and ms < 1_000
-    and (next.top - view.top).abs() * 1_000 > 2 * (view.bottom - view.top) * ms
+// The event that brought the screen to event `i`'s position.
+pub spec fn arrival(events: [Event], i: Int) -> Event {
+  require 0 <= i < events.size
+
+  if keeps_position(events, i) { arrival(events, i - 1) } else { events[i] }
+}
+
+// The event that ended that position, unless it's still on screen.
+pub spec fn departure(events: [Event], i: Int) -> Event? {
+  require 0 <= i < events.size
+
+  if keeps_position(events, i + 1) { departure(events, i + 1) } else { events.get(i + 1) }
+}
+
+// Whether event `i`'s position was held for under a second in all, and left at over two screens a
+// second, by its first height.
+spec fn is_flicked_past(events: [Event], i: Int, strip_width: Pixels) -> Bool {
+  if not (0 <= i < events.size) { return false }
+  first = arrival(events, i)
+  next = departure(events, i) else return false
+  view = first.screen.view(strip_width)
+  distance = (next.screen.view(strip_width).top - view.top).abs()
+  ms = next.at_ms - first.at_ms
+  ms < 1_000 and distance * 1_000 > 2 * (view.bottom - view.top) * ms
+}
+
+// Whether it was flicked past, or is still on screen and hasn't lasted a second.
+pub spec fn is_fleeting(events: [Event], i: Int, strip_width: Pixels) -> Bool {
+  if not (0 <= i < events.size) { return false }
+  so_far_ms = events[events.size - 1].at_ms - arrival(events, i).at_ms
+  is_flicked_past(events, i, strip_width) or (departure(events, i) is none and so_far_ms < 1_000)
 }
 
 pub spec fn total_shown_ms(events: [Event]) -> Int {
@@ -109,12 +138,12 @@ pub spec fn lay_on_a_table(events: [Event]) -> Bool {
   }
 }
 
-// Whether a view was ever on screen, other than in a flick.
+// Whether a view was ever on screen, other than in what was or may yet be a flick.
 pub spec fn was_held(view: View, events: [Event], strip_width: Pixels) -> Bool {
   any i, event in events {
     not event.is_hidden
       and event.screen.view(strip_width) == view
-      and not is_flicked_past(events, i, strip_width)
+      and not is_fleeting(events, i, strip_width)
   }
 }
 

@@ -49,34 +49,43 @@ fn looks(arrived: [Event], strip: Strip) -> List<Look> {
   events = timeline(arrived)
   var found = List<Look>(), first = 0
   while first < events.size {
-    start = events[first]
     var last = first
-    while events.get(last + 1) is some(next) and is_same_view(events[last], next) { last += 1 }
+    while events.get(last + 1) is some(next) and is_same_position(events[last], next) { last += 1 }
+    position = events[first..=last]
     first = last + 1
+    start = position[0]
     if start.is_hidden { continue }
 
     moved = last_move(events[..=last])
     top = scaled(start, 0, strip)
-    bottom = scaled(start, start.screen.height, strip)
+    height = scaled(start, start.screen.height, strip) - top
     var ms = events[last].at_ms - start.at_ms
     if events.get(last + 1) is some(next) {
       if next.at_ms - events[last].at_ms < gone_ms or (next.is_hidden and not is_far(next, moved)) {
         ms = next.at_ms - start.at_ms
-        if ms < 1000 and (scaled(next, 0, strip) - top).abs() * 500 > (bottom - top) * ms { ms = 0 }
+        if ms < 1000 and (scaled(next, 0, strip) - top).abs() * 500 > height * ms { ms = 0 }
       }
     } else if ms < 1000 {
       ms = 0
     }
 
     end_ms = min(start.at_ms + ms, moved.at_ms + 30_000)
-    if end_ms > start.at_ms { found.push(Look { top, bottom, ms: end_ms - start.at_ms }) }
+    views = position.chunks_by(event => event.screen.height).map(repeats => repeats[0])
+    for i, view in views {
+      view_ms = min(views.get(i + 1)?.at_ms else end_ms, end_ms) - view.at_ms
+      bottom = scaled(view, view.screen.height, strip)
+      if view_ms > 0 { found.push(Look { top, bottom, ms: view_ms }) }
+    }
   }
 
   found
 }
 
-fn is_same_view(a: Event, b: Event) -> Bool {
-  not a.is_hidden and not b.is_hidden and a.screen == b.screen and b.at_ms - a.at_ms < gone_ms
+fn is_same_position(a: Event, b: Event) -> Bool {
+  not a.is_hidden
+    and not b.is_hidden
+    and (a.screen.top, a.screen.width) == (b.screen.top, b.screen.width)
+    and b.at_ms - a.at_ms < gone_ms
 }
 
 // The row of the artwork that's `y` below the top of an event's screen.

@@ -1,7 +1,7 @@
 // One reader's attention to each panel of an edition, over all of their sittings.
 import server/store
 import ./attention_rules {
-  is_flicked_past, is_rest, lay_on_a_table, moves, total_awake_ms, total_shown_ms,
+  is_fleeting, is_rest, lay_on_a_table, moves, total_awake_ms, total_shown_ms,
 }
 import ./lingering
 import ./scrolling { Event, EventTime, Look, LookTime, timeline }
@@ -42,7 +42,7 @@ pub fn Reading.new(events: [Event], strip: Strip) -> Reading {
     }
   }
 
-  // Nor does one that was only ever flicked past.
+  // Nor does one that was only ever flicked past, whatever the screen's height did meanwhile.
   claim every i in 0..strip.panels.size {
     if was_only_flicked_past(strip.panels[i], timeline(events), strip) {
       result.panels[i].reads == 0 and result.panels[i].view_ms == 0
@@ -125,7 +125,7 @@ spec fn was_only_flicked_past(panel: Panel, events: [Event], strip: Strip) -> Bo
   every i, event in events {
     event.is_hidden
       or not event.screen.overlaps(panel, strip.width)
-      or is_flicked_past(events, i, strip.width)
+      or is_fleeting(events, i, strip.width)
   }
 }
 

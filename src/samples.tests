@@ -101,9 +101,24 @@ pub table Nudge  | rows: Int {
   tenth          | 100
 }
 
+// How much taller than its device's usual height a screen is.
+pub table Resize | pixels: Int {
+  usual          | 0
+  pixel          | 1
+  toolbar        | -56
+  stretched      | 1000
+}
+
 // A generated reader's next event. There are few pauses and places, so that they often coincide.
 // Without a place, a nudge or a device, it keeps the last one.
-pub data Move { pause: Pause, place: Place?, nudge: Nudge?, device: Device?, is_hidden: Bool }
+pub data Move {
+  pause: Pause,
+  place: Place?,
+  nudge: Nudge?,
+  device: Device?,
+  resize: Resize = :usual,
+  is_hidden: Bool,
+}
 
 pub fn events_of(moves: [Move]) -> List<Event> {
   var events = List<Event>()
@@ -117,7 +132,8 @@ pub fn events_of(moves: [Move]) -> List<Event> {
     nudge = move.nudge else nudge
     device = move.device else device
     event = seen_on(device, at_ms, place * 333 + nudge.rows)
-    events.push(Event { ..event, is_hidden: move.is_hidden })
+    resized = with_height(event, device.height + move.resize.pixels)
+    events.push(Event { ..resized, is_hidden: move.is_hidden })
   }
 
   events
@@ -132,7 +148,13 @@ pub fn short_readings() -> List<List<Event>> {
     for events in readings {
       for pause_ms in [0, 299, 701, 1_800_000] {
         at_ms = events[events.size - 1].at_ms + pause_ms
-        for next in [seen(at_ms, 0), seen(at_ms, 5900), seen(at_ms, 6000), hidden(at_ms, 6000)] {
+        for next in [
+          seen(at_ms, 0),
+          seen(at_ms, 5900),
+          seen(at_ms, 6000),
+          with_toolbar(seen(at_ms, 6000)),
+          hidden(at_ms, 6000),
+        ] {
           longer.push(events + [next])
         }
       }

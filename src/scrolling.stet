@@ -1,6 +1,6 @@
 // Turns one reader's scrolling events into the views that they really looked at.
 import ./attention_rules {
-  awake_ms, is_flicked_past, is_near, is_rest, is_still, settled_after_ms, total_awake_ms, was_held,
+  awake_ms, is_fleeting, is_near, is_rest, is_still, settled_after_ms, total_awake_ms, was_held,
 }
 import ./strip { Pixels, Screen, View }
 
@@ -197,9 +197,7 @@ fn stays(events: [Event], strip_width: Pixels) -> List<Stay> {
       view = event.screen.view(strip_width)
       moved_by = if has_gone { 0 } else { (next.screen.view(strip_width).top - view.top).abs() }
       stay = Stay { view, since_move_ms, held_ms, moved_by }
-      prove if is_flicked_past(events, i - 1, strip_width) {
-        held_ms == silence_ms and stay.is_flick()
-      }
+      prove if is_fleeting(events, i - 1, strip_width) { held_ms == silence_ms and stay.is_flick() }
 
       prove stay.is_flick() or was_held(view, events, strip_width)
       found.push(stay)

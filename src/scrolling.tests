@@ -1,5 +1,5 @@
 import random
-import ./samples { Device, Move, events_of, hidden, seen, seen_on }
+import ./samples { Device, Move, Place, events_of, hidden, seen, seen_on, with_height }
 
 // The top of each view that was looked at, with its time.
 fn looked_at(events: [Event]) -> List<(Int, Int)> {
@@ -32,6 +32,33 @@ test "a flick's speed is in screens of the device that it's on" {
     moved = Event { at_ms: 250, screen: Screen { ..start.screen, top: scroll_y } }
     expect looked_at([start, moved]).size == if is_look { 1 } else { 0 }
   }
+}
+
+type Gap = Int where 1 <= it <= 500
+
+// A position that's reported three times, with the pause before each report.
+data Stop { place: Place, gaps: [Gap; 3], later_heights: [Pixels; 2] }
+
+test "a change of height alone neither gives a position time nor takes it away" (
+  stops: List<Stop>,
+) {
+  var steady = List<Event>(), resized = List<Event>(), at_ms = 0
+  for stop in stops {
+    for i, gap in stop.gaps {
+      at_ms += gap
+      event = seen(at_ms, stop.place * 333)
+      steady.push(event)
+      resized.push(if i == 0 { event } else { with_height(event, stop.later_heights[i - 1]) })
+    }
+  }
+
+  expect time_by_top(resized) == time_by_top(steady)
+}
+
+fn time_by_top(events: [Event]) -> Map<Int, Int> {
+  var times = Map<Int, Int>()
+  for (top, ms) in looked_at(events) { times.get_or_insert(top, 0) += ms }
+  times
 }
 
 test "a still screen gets 30 seconds at most, however often it's reported" {
