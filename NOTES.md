@@ -8,7 +8,8 @@ None.
 2. The time shared among visible panels adds up exactly to the active reading time.
 3. A reader who resumes and finishes is no longer counted as having left.
 4. A fast flick, or a phone left on the table, doesn't pass for attention. However a screen twitches
-   or resizes, it gets 30 seconds at most from one move to the next.
+   or resizes, it gets 30 seconds at most from one move to the next. A change of height alone never
+   makes a flick pass for attention.
 5. Events that arrive twice, late or out of order give the same figures, and none that was
    acknowledged is lost. A post that gets 204 has been saved.
 6. Nobody else sees my series' figures, and only the editors and apps that I let in can add to it.
@@ -44,10 +45,9 @@ And these are the program's own:
 - Of a reader's events in the same millisecond, a hidden one holds, or else the one furthest down
   the artwork, and then the one with the widest and tallest screen. The others change nothing.
 - A move's tenth of a screen is measured exactly, without rounding to the artwork's pixels.
-- A view is judged a flick or not by all the time that it was held, even if the screen went idle.
+- A position is judged a flick or not by all the time that it was held, even if the screen went idle.
 - A reader who has finished stays finished, whatever they do afterward, even if they start again and
   stop partway. Nothing that they do afterward takes back a read.
-- So a view that's still on screen counts only once it has lasted a second, and can't be a flick.
 - A recount takes back a read or a finish if today's rules don't give it.
 - Readings aren't joined across editions, since their panels differ.
 - Drop-offs go by the number of readers lost, and a tie goes to the earlier panel.

@@ -101,14 +101,16 @@ a number and the edition is a name of your choosing. Someone else's series gets 
 
 ## What the report means
 
-- **A flick** gets no time. It's a view that's held for under a second, and left at over two screens
-  a second.
+- **A position** is one `scroll_y` and `screen_width`, through any changes of height. One that's
+  still on screen counts only once it has lasted a second.
+- **A flick** gets no time. It's a position that's held for under a second in all, and left at over
+  two screens a second, measured by its first height.
 - **A move** is an event whose screen's top is a tenth of a screen or more, up or down, from the top
   at the last move. Both are measured on the artwork, with the screen's height at that last move.
   Opening the episode is a move too, as is coming back from hidden, or from a silence of 30 minutes.
   A change of height alone isn't.
 - **An idle screen** gets nothing: only the 30 seconds after the last move count. Within them, each
-  event's own view gets its time and its reads.
+  height's view of a position that's no flick gets its own time and reads.
 - **A hidden app** gets no time, and nor does a silence of 30 minutes or more, unless it ends with
   a hidden event that's less than that tenth from the last move.
 - **`active_ms`** is the rest of the time in which some panel was on screen. It's shared out as each
@@ -234,11 +236,12 @@ The numbers are those of the rules in NOTES.md. All of the proofs share these ga
    to the readers. `left_before_reading` and the panels' `left_after` add up to `left`. Telling who's
    still reading from who has left is only tested.
 4. **Flicks and idle screens don't pass for attention,** within these bounds. The exact times and
-   reads are only tested, as are rereads and a flick that reports one position twice.
+   reads are only tested, as are rereads.
    - A reader gets at most the 30 seconds after each move, less hidden time and the silences that get
      none. So a screen that's opened and makes no other move gets 30 seconds at most. A new width can
      be a move, and so can a second device (see Limits).
-   - A panel gets nothing if each view of it was flicked away by the very next event.
+   - A panel gets nothing if it only showed in flicks, or at a position that's still on screen and
+     hasn't lasted a second. That's however often each was reported, and at whatever heights.
    - A panel that shows in full, or fills the screen, is read if the screen rests there for a second
      between two events. The view has to begin within 29 seconds of the last move. A silence of 30
      minutes only counts if it ends with a hidden event near that move.
@@ -301,7 +304,7 @@ events are merged and saved.
   was read. That leaves out how long a reply takes, and the refusals at the limits (above).
 - Valid requests are accepted, sign-in works, and an app's key is matched to its series.
 - After a recount, each report is the model's, whatever readings were saved before, and despite
-  posts, crashes and disk faults. A later start doesn't do it over. One test starts on data that three
+  posts, crashes and disk faults. A later start doesn't do it over. One test starts on data that four
   earlier versions really wrote.
 - Acknowledged events survive races, crashes and disk faults.
 - A post that waits ten seconds for its turn gets 503, and counts once when it's sent again.

@@ -86,8 +86,9 @@ pub spec fn is_rest(events: [Event], i: Int) -> Bool {
 }
 
 // The event that brought the screen to event `i`'s position.
-pub spec fn arrival(events: [Event], i: Int) -> Event {
+spec fn arrival(events: [Event], i: Int) -> Event {
   require 0 <= i < events.size
+  claim any j in 0..=i { events[j] == result }
 
   if keeps_position(events, i) { arrival(events, i - 1) } else { events[i] }
 }
@@ -95,6 +96,9 @@ pub spec fn arrival(events: [Event], i: Int) -> Event {
 // The event that ended that position, unless it's still on screen.
 pub spec fn departure(events: [Event], i: Int) -> Event? {
   require 0 <= i < events.size
+  claim if result is some(next) {
+    any j in i + 1..events.size { events[j] == next }
+  }
 
   if keeps_position(events, i + 1) { departure(events, i + 1) } else { events.get(i + 1) }
 }

@@ -11,7 +11,7 @@ import ./strip { Depth, Panel, Strip }
 const read_after_ms = 300
 
 // Add 1 whenever a change to the code, other than to a threshold, gives any events another reading.
-const revision = 2
+const revision = 3
 
 // What tells today's rules from others. Data that was saved under others is recounted.
 pub const rulebook: List<Int> =

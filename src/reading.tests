@@ -1,7 +1,7 @@
 import crc
 import random
 import ./samples {
-  Device, Move, Nudge, Pause, events_of, five_panels, hidden, seen, seen_on, sitting,
+  Device, Move, Nudge, Pause, Resize, events_of, five_panels, hidden, seen, seen_on, sitting,
 }
 import ./strip { Pixels, Screen }
 
@@ -188,6 +188,7 @@ fn fingerprint() -> u32 {
       place: if rng.below(2) == 0 { none } else { rng.below(29) - 3 },
       nudge: Nudge.all[rng.below(Nudge.all.size)],
       device: if rng.below(4) == 0 { Device.all[rng.below(Device.all.size)] } else { none },
+      resize: Resize.all[rng.below(Resize.all.size)],
       is_hidden: rng.below(5) == 0,
     })
 
@@ -213,6 +214,6 @@ fn lingering_fingerprint() -> u32 {
 // If the code now gives other readings, and the rulebook is the same, the saved ones would never be
 // recounted. So add 1 to `revision` before you copy the new values here.
 test "readings change only along with the rulebook" {
-  expect rulebook == [2, 300, 30_000, 10, 1_800_000, 2, 1000, 2, 5]
-  expect (fingerprint(), lingering_fingerprint()) == (3_311_362_879, 1_513_098_445)
+  expect rulebook == [3, 300, 30_000, 10, 1_800_000, 2, 1000, 2, 5]
+  expect (fingerprint(), lingering_fingerprint()) == (726_403_109, 1_513_098_445)
 }

@@ -1,6 +1,7 @@
 // Turns one reader's scrolling events into the views that they really looked at.
 import ./attention_rules {
-  awake_ms, is_fleeting, is_near, is_rest, is_still, settled_after_ms, total_awake_ms, was_held,
+  awake_ms, departure, is_fleeting, is_near, is_rest, is_still, keeps_position, settled_after_ms,
+  total_awake_ms, was_held,
 }
 import ./strip { Pixels, Screen, View }
 
@@ -13,7 +14,7 @@ const moves_per_screen = 10
 // After this long without an event, the reader has gone, though they may come back.
 pub const gone_after_ms = 30 * 60_000
 
-// A view is part of a flick if it's held for less than `rest_ms` and left faster than this speed.
+// A position is part of a flick if it's held for under `rest_ms` and left faster than this speed.
 const flick_screens_per_second = 2
 const rest_ms = 1_000
 
@@ -129,17 +130,49 @@ fn has_moved(screen: Screen, start: Screen) -> Bool {
   distance * moves_per_screen >= start.height * screen.width
 }
 
-// A time for which the screen stood still, how long after the last move it began, and how far the
-// screen then went.
-data Stay { view: View, since_move_ms: Size, held_ms: Size, moved_by: Size }
+// Whether the screen is still showing at `earlier`'s position, though its height may have changed.
+fn Event.is_at(self, earlier: Event) -> Bool {
+  not @is_hidden and @screen.top == earlier.screen.top and @screen.width == earlier.screen.width
+}
+
+// Whether the position that begins at event `first` is known to be no flick. One that's still on
+// screen isn't until it's too long to be one. Otherwise the reader's next move could take back a
+// read, and with it their finish.
+fn is_no_flick(events: [Event], first: Size, strip_width: Pixels) -> Bool {
+  require first < events.size
+  proved require events.strictly_sorted((a, b) => a.at_ms < b.at_ms)
+  proved require not events[first].is_hidden and not keeps_position(events, first)
+  claim result == not is_fleeting(events, first, strip_width)
+
+  start = events[first]
+  for i in first + 1..events.size {
+    invariant events[i - 1].is_at(start) and events[i - 1].at_ms - start.at_ms < 1_000
+    invariant departure(events, i - 1) == departure(events, first)
+
+    held_ms = events[i].at_ms - start.at_ms
+    if held_ms >= rest_ms { return true }
+    if not events[i].is_at(start) {
+      view = start.screen.view(strip_width)
+      moved_by = (events[i].screen.view(strip_width).top - view.top).abs()
+      return moved_by * 1_000 <= flick_screens_per_second * (view.bottom - view.top) * held_ms
+    }
+  }
+
+  false
+}
+
+// A time for which the screen kept its position and height, and how long after the last move it
+// began.
+data Stay { view: View, since_move_ms: Size, held_ms: Size }
 
 // The screen is taken to stay where an event put it until the next one. Nothing is assumed about
-// the positions in between, which is why a jump shows none of the panels that it passes.
+// the positions in between, which is why a jump shows none of the panels that it passes. Flicks are
+// left out.
 fn stays(events: [Event], strip_width: Pixels) -> List<Stay> {
   proved require events.strictly_sorted((a, b) => a.at_ms < b.at_ms)
   claim result.sum(stay => stay.awake_ms()) <= total_awake_ms(events)
   claim every stay in result { was_on_screen(stay.view, events, strip_width) }
-  claim every stay in result { stay.is_flick() or was_held(stay.view, events, strip_width) }
+  claim every stay in result { was_held(stay.view, events, strip_width) }
 
   claim every i in 0..events.size {
     if is_rest(events, i) {
@@ -151,11 +184,14 @@ fn stays(events: [Event], strip_width: Pixels) -> List<Stay> {
 
   var last_move = events.first() else return []
   var found = List<Stay>(), since_move_ms = 0, held_ms = 0
+  var is_new_position = true, counts = false
   for i in 1..events.size {
     invariant held_ms >= 0 and since_move_ms >= 0
     invariant last_move == attention_rules.last_move(events, i - 1)
     invariant last_move.at_ms <= events[i - 1].at_ms
     invariant i == events.size or (held_ms > 0) == is_still(events, i - 1)
+    invariant i == events.size or is_new_position == not keeps_position(events, i - 1)
+    invariant is_new_position or counts == not is_fleeting(events, i - 1, strip_width)
     invariant if held_ms > 0 {
       since_move_ms == settled_after_ms(events, i - 1)
         and since_move_ms + held_ms == events[i - 1].at_ms - last_move.at_ms
@@ -166,6 +202,7 @@ fn stays(events: [Event], strip_width: Pixels) -> List<Stay> {
     invariant every j in 0..i - 1 {
       if is_rest(events, j) {
         (i < events.size
+            and counts
             and held_ms >= 1_000
             and since_move_ms <= 29_000
             and events[j].screen == events[i - 1].screen)
@@ -181,6 +218,7 @@ fn stays(events: [Event], strip_width: Pixels) -> List<Stay> {
       continue
     }
 
+    if is_new_position { counts = is_no_flick(events, i - 1, strip_width) }
     if held_ms == 0 { since_move_ms = event.at_ms - last_move.at_ms }
 
     // A long silence may mean that the app was killed, but not if it's then closed without a move.
@@ -190,17 +228,12 @@ fn stays(events: [Event], strip_width: Pixels) -> List<Stay> {
     if not has_gone { held_ms += silence_ms }
     if is_far or silence_ms >= gone_after_ms { last_move = next }
 
-    // A stay that's still going on is left out until it's too long to be a flick. Otherwise the
-    // reader's next move could take back a read, and with it their finish.
-    has_ended = has_gone or next.is_hidden or next.screen != event.screen
-    if has_ended or (i == events.size - 1 and held_ms >= rest_ms) {
-      view = event.screen.view(strip_width)
-      moved_by = if has_gone { 0 } else { (next.screen.view(strip_width).top - view.top).abs() }
-      stay = Stay { view, since_move_ms, held_ms, moved_by }
-      prove if is_fleeting(events, i - 1, strip_width) { held_ms == silence_ms and stay.is_flick() }
+    is_new_position = has_gone or not next.is_at(event)
+    if is_new_position or next.screen.height != event.screen.height or i == events.size - 1 {
+      if counts {
+        found.push(Stay { view: event.screen.view(strip_width), since_move_ms, held_ms })
+      }
 
-      prove stay.is_flick() or was_held(view, events, strip_width)
-      found.push(stay)
       held_ms = 0
     }
   }
@@ -212,11 +245,6 @@ pub spec fn was_on_screen(view: View, events: [Event], strip_width: Pixels) -> B
   any event in events {
     not event.is_hidden and event.screen.view(strip_width) == view
   }
-}
-
-fn Stay.is_flick(self) -> Bool {
-  screen_height = @view.bottom - @view.top
-  @held_ms < rest_ms and @moved_by * 1_000 > flick_screens_per_second * screen_height * @held_ms
 }
 
 // The part of a stay that came before the screen was idle.
@@ -242,6 +270,6 @@ pub fn looks(events: [Event], strip_width: Pixels) -> List<Look> {
   }
 
   stays(timeline(events), strip_width)
-    .filter(stay => stay.awake_ms() > 0 and not stay.is_flick())
+    .filter(stay => stay.awake_ms() > 0)
     .map(stay => Look { view: stay.view, ms: stay.awake_ms() })
 }

@@ -8,6 +8,10 @@
 //
 // before_lingering/ is from the last version that had no lingering, and its own recount is done.
 // Its one edition has eight touching panels, and the readers of `post_three_paces` in main.tests.
+//
+// before_positions/ is from the last version that judged each height of a flick by itself, and its
+// own recount is done. Its edition "flicked" has a reader whose screen changed height as they
+// flicked past five panels. It gave them 400 ms and a read on each.
 import error
 import exec
 import io
@@ -22,6 +26,9 @@ const episode: Url = "/series/066484794c30e86a7ecabc2bc75b4cf0/episodes/1"
 const before_lingering = embed "before_lingering/"
 const paced_report: Url = "/series/06648537eb3b98d29b27daff50768653/episodes/1/editions/ko/report"
 const paced_list: Url = "/series/06648537eb3b98d29b27daff50768653/editions"
+
+const before_positions = embed "before_positions/"
+const tower: Url = "/series/06648822562df844679b4dc381b91b0f"
 
 data Session is Json { token: Text }
 data PanelReport { view_ms: Int }
@@ -45,8 +52,8 @@ fn await_recount(is_done: fn() -> Bool fails error.Error) {
   panic("a report still has an earlier version's figures")
 }
 
-fn await_report(artist: web.Client, edition: Str, expected: Report) {
-  await_recount(() => artist.get_json<Report>("{episode}/editions/{edition}/report") == expected)
+fn await_report(artist: web.Client, edition: Url, expected: Report) {
+  await_recount(() => artist.get_json<Report>("{edition}/report") == expected)
 }
 
 // Starts the server on a copy of these files, and logs in as Ann.
@@ -74,7 +81,7 @@ fn start_on(folder: Path, files: [(Str, [u8])]) -> (exec.Child, web.Client) {
 
 fn check_older_data() {
   (server, artist) = start_on("older_data", older_data)
-  await_report(artist, "ko", Report {
+  await_report(artist, "{episode}/editions/ko", Report {
     readers: 2,
     finished: 1,
     left: 1,
@@ -82,7 +89,7 @@ fn check_older_data() {
     panels: panels([31_990, 10, 0, 0, 30_000]),
   })
 
-  await_report(artist, "en", Report {
+  await_report(artist, "{episode}/editions/en", Report {
     readers: 1,
     finished: 0,
     left: 1,
@@ -121,7 +128,21 @@ fn check_data_before_lingering() {
   _ = exec.stop(server, :kill, 0s)
 }
 
+fn check_data_before_positions() {
+  (server, artist) = start_on("before_positions", before_positions)
+  await_report(artist, "{tower}/episodes/1/editions/flicked", Report {
+    readers: 1,
+    finished: 0,
+    left: 1,
+    active_ms: 0,
+    panels: panels([0, 0, 0, 0, 0]),
+  })
+
+  _ = exec.stop(server, :kill, 0s)
+}
+
 fn main() {
   check_older_data()
   check_data_before_lingering()
+  check_data_before_positions()
 }

@@ -1,0 +1,2 @@
+
+1617951886 13058 22 2 8392

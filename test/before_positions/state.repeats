@@ -1,0 +1,1 @@
+—¦Ђ·уёzёЧ†З"мЋвч2°c«—Z©ЖUЏ!‰кYМWї_;
