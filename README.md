@@ -235,13 +235,15 @@ The numbers are those of the rules in NOTES.md. All of the proofs share these ga
    they finish, they no longer count where they had stopped. Finished, still reading and left add up
    to the readers. `left_before_reading` and the panels' `left_after` add up to `left`. Telling who's
    still reading from who has left is only tested.
-4. **Flicks and idle screens don't pass for attention,** within these bounds. The exact times and
+4. **Flicks and idle screens don't pass for attention,** within these bounds. Each panel's exact time and
    reads are only tested, as are rereads.
    - A reader gets at most the 30 seconds after each move, less hidden time and the silences that get
      none. So a screen that's opened and makes no other move gets 30 seconds at most. A new width can
      be a move, and so can a second device (see Limits).
    - A panel gets nothing if it only showed in flicks, or at a position that's still on screen and
      hasn't lasted a second. That's however often each was reported, and at whatever heights.
+   - The other positions lose none of their time until the screen is idle. That all of it is active
+     time whenever a panel shows is only tested.
    - A panel that shows in full, or fills the screen, is read if the screen rests there for a second
      between two events. The view has to begin within 29 seconds of the last move. A silence of 30
      minutes only counts if it ends with a hidden event near that move.

@@ -122,6 +122,15 @@ pub spec fn is_fleeting(events: [Event], i: Int, strip_width: Pixels) -> Bool {
   is_flicked_past(events, i, strip_width) or (departure(events, i) is none and so_far_ms < 1_000)
 }
 
+// The time that event `i`'s view gets.
+pub spec fn looked_ms(events: [Event], i: Int, strip_width: Pixels) -> Int {
+  if is_fleeting(events, i, strip_width) { 0 } else { awake_ms(events, i) }
+}
+
+pub spec fn total_looked_ms(events: [Event], strip_width: Pixels) -> Int {
+  range_list(0, events.size).sum(i => looked_ms(events, i, strip_width))
+}
+
 pub spec fn total_shown_ms(events: [Event]) -> Int {
   range_list(0, events.size).sum(i => shown_ms(events, i))
 }

@@ -1,7 +1,7 @@
 // Turns one reader's scrolling events into the views that they really looked at.
 import ./attention_rules {
-  awake_ms, departure, is_fleeting, is_near, is_rest, is_still, keeps_position, settled_after_ms,
-  total_awake_ms, was_held,
+  awake_ms, departure, is_fleeting, is_near, is_rest, is_still, keeps_position, looked_ms,
+  settled_after_ms, total_awake_ms, total_looked_ms, was_held,
 }
 import ./strip { Pixels, Screen, View }
 
@@ -171,6 +171,7 @@ data Stay { view: View, since_move_ms: Size, held_ms: Size }
 fn stays(events: [Event], strip_width: Pixels) -> List<Stay> {
   proved require events.strictly_sorted((a, b) => a.at_ms < b.at_ms)
   claim result.sum(stay => stay.awake_ms()) <= total_awake_ms(events)
+  claim result.sum(stay => stay.awake_ms()) == total_looked_ms(events, strip_width)
   claim every stay in result { was_on_screen(stay.view, events, strip_width) }
   claim every stay in result { was_held(stay.view, events, strip_width) }
 
@@ -199,6 +200,10 @@ fn stays(events: [Event], strip_width: Pixels) -> List<Stay> {
 
     invariant found.sum(stay => stay.awake_ms()) + min(held_ms, max(30_000 - since_move_ms, 0))
       <= range_list(0, i - 1).sum(j => awake_ms(events, j))
+    invariant i < events.size or held_ms == 0
+    invariant range_list(0, i - 1).sum(j => looked_ms(events, j, strip_width))
+      == found.sum(stay => stay.awake_ms())
+        + if counts { min(held_ms, max(30_000 - since_move_ms, 0)) } else { 0 }
     invariant every j in 0..i - 1 {
       if is_rest(events, j) {
         (i < events.size
@@ -259,6 +264,7 @@ pub data Look { view: View, ms: LookTime }
 pub fn looks(events: [Event], strip_width: Pixels) -> List<Look> {
   proved require is_merged(events)
   claim result.sum(look => look.ms) <= total_awake_ms(timeline(events))
+  claim result.sum(look => look.ms) == total_looked_ms(timeline(events), strip_width)
   claim every look in result { was_on_screen(look.view, events, strip_width) }
   claim every look in result { was_held(look.view, timeline(events), strip_width) }
   claim every i, event in timeline(events) {
