@@ -641,6 +641,35 @@ test "events that come backward, one at a time and twice give the same report" w
   })
 }
 
+test "a post of events is taken alike whether or not its idempotency key was used before"
+    with scenarios {
+  with_comic((ann, comic, app) => {
+    keyed = app.with_header("idempotency-key", "once")
+    for reader in ["a", "a", "b"] {
+      expect post_events(keyed, comic, reader, [seen(0, 0)]).status() == 204
+    }
+
+    expect get_report(ann, comic).readers == 2
+  })
+}
+
+test "nor does a blank idempotency key stop it" with scenarios {
+  with_comic((_, comic, app) => {
+    keyed = app.with_header("idempotency-key", " ")
+    expect post_events(keyed, comic, "r", [seen(0, 0)]).status() == 204
+  })
+}
+
+test "other writes are still done once for each idempotency key" with scenarios {
+  with_server(() => {
+    ann = sign_up("ann").with_header("idempotency-key", "once")
+    first = ann.post("/series", `{"title":"Tower"}`)
+    expect ann.post("/series", `{"title":"Tower"}`).body == first.body
+    expect ann.post("/series", `{"title":"Moon"}`).status() == 409
+    expect ann.get("/series").int_at("series.size") == 1
+  })
+}
+
 test "each edition counts its own readers" with scenarios {
   with_comic((ann, comic, app) => {
     recut = Comic { ..comic, edition: "{comic.edition}-recut" }
