@@ -13,7 +13,8 @@ None.
 5. Events that arrive twice, late or out of order give the same figures, and none that was
    acknowledged is lost. A post that gets 204 has been saved.
 6. Nobody else sees my series' figures, and only the editors and apps that I let in can add to it.
-7. A reader's figures depend on their events, and not on which version took them in.
+7. A reader's figures depend only on their accepted events, whatever the order, the repeats, the
+   idempotency keys or the version that took them in.
 8. A reader counts at most once among a panel's lingerers, and only if they read it, so nobody can
    make a panel stand out alone.
 9. At every panel, each reader is exactly one of these: read it, skipped it, or hasn't got that far.

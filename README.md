@@ -97,7 +97,8 @@ a number and the edition is a name of your choosing. Someone else's series gets 
   at which the strip is drawn. They and `screen_height` are whole numbers of the device's pixels.
 - `at_ms` is milliseconds since 1970, at most five minutes ahead of the server's clock. Events may
   be late, out of order or repeated.
-- A post that gets 503, or no answer, should be sent again.
+- A post that gets 503, or no answer, should be sent again. Repeated events count once, so this
+  route ignores the `idempotency-key` header.
 
 ## What the report means
 

@@ -3,6 +3,7 @@ import error
 import json { Json }
 import server/http { Request, Response, SignedIn }
 import server/private_rows { Private }
+import server/rules
 import server/saved_state
 import server/slots
 import server/verbs { Verbs }
@@ -76,7 +77,9 @@ fn post(
       Frozen.of(draft_for(state, viewer, key, batch.reader, posted))
     })
 
-    database.write(request, caller, (state, _) => {
+    // Repeated events count once anyway, and the store would only remember so many of an app's
+    // keys.
+    database.write(request, rules.caller(caller).ignore_idempotency_key(), (state, _) => {
       claim if succeeds {
         every event in posted { state.saved_events(reader_key(key, batch.reader)).has(event) }
       }

@@ -839,7 +839,7 @@ table Age | ms: Int {
 }
 
 type ReaderName = min_ji | seo_yun | ha_eun
-data Post { reader: ReaderName, is_recut: Bool, age: Age, moves: [Move; 4] }
+data Post { reader: ReaderName, is_recut: Bool, age: Age, moves: [Move; 4], is_keyed: Bool }
 type Step = post(Post) | wait | crash
 type Steps = List<Step> where it.size <= 12
 
@@ -853,11 +853,12 @@ test "the server agrees with a plain model after each post, wait and crash" (ste
     var arrived = List.filled(2, Map<ReaderName, List<Event>>())
     for step in steps {
       match step {
-        :post(Post { reader, is_recut, age, moves }) => {
+        :post(Post { reader, is_recut, age, moves, is_keyed }) => {
           start_ms = Clock.now().ms() - age.ms - moves.sum(move => move.pause.ms)
           sent = events_of(moves).map(event => Event { ..event, at_ms: start_ms + event.at_ms })
           i = if is_recut { 1 } else { 0 }
-          expect post_events(app, comics[i], reader.name, sent).status() == 204
+          sender = if is_keyed { app.with_header("idempotency-key", "reused") } else { app }
+          expect post_events(sender, comics[i], reader.name, sent).status() == 204
           arrived[i].get_or_insert(reader, []).extend(sent)
         }
         :wait => wait(20m)
