@@ -58,16 +58,26 @@ fn add_app(artist: TestClient, comic: Comic) -> (TestClient, Text) {
   (as_user(name).with_header("authorization", "Bearer {made.text_at("key")}"), made.text_at("id"))
 }
 
-fn post_events(app: TestClient, comic: Comic, reader: Str, posted: [Event]) -> Reply {
-  sent = posted.map(event => events.SentEvent {
+// An event as an app sends it, which may be one that the server refuses.
+data Sent { at_ms: Int, scroll_y: Int, screen_width: Int, screen_height: Int, hidden: Bool }
+data SentBatch is json.Json { reader: Text, events: List<Sent> }
+
+fn as_sent(posted: [Event]) -> List<Sent> {
+  posted.map(event => Sent {
     at_ms: event.at_ms,
     scroll_y: event.screen.top,
     screen_width: event.screen.width,
     screen_height: event.screen.height,
     hidden: event.is_hidden,
   })
+}
 
-  app.post("{comic.edition}/events", json.encode(events.Batch { reader, events: sent }))
+fn post_sent(app: TestClient, comic: Comic, reader: Str, sent: [Sent]) -> Reply {
+  app.post("{comic.edition}/events", json.encode(SentBatch { reader, events: sent }))
+}
+
+fn post_events(app: TestClient, comic: Comic, reader: Str, posted: [Event]) -> Reply {
+  post_sent(app, comic, reader, as_sent(posted))
 }
 
 // Runs a scene with an artist, their comic and its reader app.
@@ -452,6 +462,69 @@ fn with_strip(strip: Strip, scene: fn(TestClient, Comic, TestClient)) {
     fresh = Comic { ..comic, edition: "{comic.edition}-fresh" }
     expect ann.put(fresh.edition, json.encode(strip)).status() == 201
     scene(ann, fresh, app)
+  })
+}
+
+fn closing(at_ms: Int, screen_width: Int = 0, screen_height: Int = 0) -> Sent {
+  Sent { at_ms, scroll_y: 0, screen_width, screen_height, hidden: true }
+}
+
+// This reader comes to the last of three touching panels at 4,000 ms.
+fn to_the_end() -> List<Sent> { as_sent([seen(0, 0), seen(2000, 1000), seen(4000, 2000)]) }
+
+test "a reader who closes with no size closes where they were, in any order and after a restart"
+    with scenarios {
+  (width, height) = each((0, 0), (800, 0), (0, 1000))
+  (at_ms, last_ms) = each((4600, 600), (3_604_000, 30_000))
+  batch_size = each(4, 1)
+  with_strip(touching_panels(3), (ann, comic, app) => {
+    sent = (to_the_end() + [closing(at_ms, width, height)]).reversed()
+    for batch in sent.chunks(batch_size) {
+      expect post_sent(app, comic, "r", batch).status() == 204
+    }
+
+    report = get_report(ann, comic)
+    expect times_in(report).1 == [2000, 2000, last_ms] and report.finished == 1
+
+    // Another event makes the server work the reading out again, from what it saved.
+    kill()
+    start([])
+    expect get_report(ann, comic) == report
+    expect post_sent(app, comic, "r", [closing(86_400_000)]).status() == 204
+    expect get_report(ann, comic) == report
+  })
+}
+
+test "in one millisecond, a hidden event with a size holds over one with no size" with scenarios {
+  (sized, sizeless) = (closing(4600, 800, 1000), closing(4600))
+  (first, second) = each((sized, sizeless), (sizeless, sized))
+  with_strip(touching_panels(3), (ann, comic, app) => {
+    expect post_sent(app, comic, "r", to_the_end() + [first]).status() == 204
+    expect post_sent(app, comic, "r", [second]).status() == 204
+    report = get_report(ann, comic)
+    expect times_in(report).1 == [2000, 2000, 0] and report.finished == 0
+  })
+}
+
+test "someone who only closes, with no size, left before reading" with scenarios {
+  with_comic((ann, comic, app) => {
+    expect post_sent(app, comic, "r", [closing(0)]).status() == 204
+    expect get_report(ann, comic) is Report { readers: 1, left_before_reading: 1, .. }
+  })
+}
+
+test "a screen that shows with no size is refused, as is a negative size" with scenarios {
+  with_comic((ann, comic, app) => {
+    for bad in [
+      Sent { ..closing(4600, 800, 0), hidden: false },
+      Sent { ..closing(4600, 0, 1000), hidden: false },
+      closing(4600, -1, 0),
+      closing(4600, 0, -1),
+    ] {
+      expect post_sent(app, comic, "r", to_the_end() + [bad]).status() == 400
+    }
+
+    expect get_report(ann, comic).readers == 0
   })
 }
 
