@@ -1,6 +1,7 @@
 // These tests run the real server on a simulated network, disk and clock.
 import error
 import json
+import random
 import tasks
 import server/access_test { Customer }
 import server/private_rows { Private }
@@ -16,13 +17,13 @@ import ./model
 import ./reading { Reading }
 import ./report { DropOff, Headcount, Report }
 import ./samples {
-  Move, closing_late, events_of, five_panels, hidden, seen, sitting, spending, staying,
+  Move, Pause, closing_late, events_of, five_panels, hidden, seen, sitting, spending, staying,
   touching_panels, twitching, uneven_panels, with_height, with_toolbar,
 }
 import ./scrolling { Event }
 import ./slumps { Slump }
 import ./state { edition_of, Progress, Recount }
-import ./strip { Screen, Strip }
+import ./strip { Pixels, Screen, ScrollPosition, Strip }
 
 fn with_server(scenario: fn()) { scenarios.run(main, scenario) }
 
@@ -492,6 +493,43 @@ test "a reader who closes with no size closes where they were, in any order and 
     expect get_report(ann, comic) == report
     expect post_sent(app, comic, "r", [closing(86_400_000)]).status() == 204
     expect get_report(ann, comic) == report
+  })
+}
+
+// What an app reports of a view that it has closed.
+type Collapsed = no_width(Pixels) | no_height(Pixels) | neither
+data Sitting { moves: [Move; 3], closed_after: Pause, closed_at: ScrollPosition, size: Collapsed }
+
+test "whatever a close with no size reports, and whenever it arrives, it's a close in place" (
+  sittings: [Sitting; 2],
+  seed: u64,
+) with scenarios {
+  set_time_limit(5m)
+  var sent = List<Sent>(), in_place = List<Event>(), at_ms = 0
+  for Sitting { moves, closed_after, closed_at, size } in sittings {
+    var last = seen(0, 0)
+    for i, event in events_of(moves) {
+      last = Event { ..event, at_ms: at_ms + event.at_ms + i + 1 }
+      in_place.push(last)
+      sent.extend(as_sent([last]))
+    }
+
+    at_ms = last.at_ms + closed_after.ms + 1
+    in_place.push(Event { ..last, at_ms, is_hidden: true })
+    close = match size {
+      :no_width(height) => closing(at_ms, 0, height)
+      :no_height(width) => closing(at_ms, width, 0)
+      :neither => closing(at_ms)
+    }
+
+    sent.push(Sent { ..close, scroll_y: closed_at })
+  }
+
+  var rng = random.new(seed)
+  rng.shuffle(edit sent)
+  with_comic((ann, comic, app) => {
+    for batch in sent.chunks(3) { expect post_sent(app, comic, "r", batch).status() == 204 }
+    expect get_report(ann, comic) == model.report(five_panels(), [in_place], Clock.now().ms())
   })
 }
 
