@@ -43,8 +43,11 @@ The owner has decided these, and README.md gives the limits that follow from the
 
 And these are the program's own:
 - A reader's events from several devices make one timeline, so no moment is counted twice.
-- Of a reader's events in the same millisecond, a hidden one holds, or else the one furthest down
-  the artwork, and then the one with the widest and tallest screen. The others change nothing.
+- Of a reader's events in the same millisecond, a hidden one holds, then one with a size, then the
+  one furthest down the artwork, and then the one with the widest and tallest screen. The others
+  change nothing, so a hidden one with no size takes its place from an earlier millisecond.
+- Hidden events with no size in one millisecond are repeats of one event, whatever else they report.
+  Their numbers still have to be within the usual bounds.
 - A move's tenth of a screen is measured exactly, without rounding to the artwork's pixels.
 - A position is judged a flick or not by all the time that it was held, even if the screen went idle.
 - A reader who has finished stays finished, whatever they do afterward, even if they start again and

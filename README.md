@@ -95,6 +95,9 @@ a number and the edition is a name of your choosing. Someone else's series gets 
   scrolling, and at 120 a second for under 14 minutes. Past it, their reading goes no further.
 - `scroll_y` is how far the screen's top is below the strip's top, and `screen_width` is the width
   at which the strip is drawn. They and `screen_height` are whole numbers of the device's pixels.
+- A hidden event may have a width or height of zero. Its position and size are then ignored, and it
+  takes those of the event that holds before it in time, whenever that arrives. Zero on any other
+  event gets 400, as does a negative size.
 - `at_ms` is milliseconds since 1970, at most five minutes ahead of the server's clock. Events may
   be late, out of order or repeated.
 - A post that gets 503, or no answer, should be sent again. Repeated events count once, so this
@@ -189,7 +192,7 @@ one at the limits takes about half a second.
 On data from the last version without lingering, `lingerers` may be too low until the recount ends,
 so `lingered_on` may lack panels. Every other figure is right from the start.
 
-Take a backup first, since versions without lingering refuse the data that this one saves.
+Take a backup first, since earlier versions may refuse the data that this one saves.
 
 The list's four numbers come from what was already saved, so they need no post or recount.
 
@@ -249,9 +252,10 @@ The numbers are those of the rules in NOTES.md. All of the proofs share these ga
      between two events. The view has to begin within 29 seconds of the last move. A silence of 30
      minutes only counts if it ends with a hidden event near that move.
 5. **Order, batches and repeats make no difference** to the events that are saved for a reader. One
-   event holds in each millisecond: a hidden one, or else one that's furthest down. A post saves its
-   events under its own reader and edition, and adds no others. It only gets 204 once the store has
-   saved them all.
+   event holds in each millisecond: a hidden one, then one with a size, then one that's furthest
+   down. One with no size takes the screen of the one that holds before it. A post saves its events
+   under its own reader and edition, and adds no others. It only gets 204 once the store has saved
+   them all.
 6. **A report is only made for the series' artist,** and so are the figures in an entry of the list.
    Anyone else's refusal of a report is the same whatever has been read. That no route gives the
    figures away by other means is only tested.

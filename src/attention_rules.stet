@@ -1,6 +1,6 @@
 // What does and doesn't pass for attention, in the terms that claims use. These all take a reader's
 // timeline, and spell out README.md's numbers, so that a slip in a constant can't change them too.
-import ./scrolling { Event }
+import ./scrolling { Event, PlacedEvent, timeline }
 import ./strip { Pixels, Screen, View }
 
 // Whether the top of `screen` is less than a tenth of `start`'s height from its top. On the artwork
@@ -12,14 +12,14 @@ pub spec fn is_near(screen: Screen, start: Screen) -> Bool {
 }
 
 // Whether event `i` opened the episode, or came back to it.
-pub spec fn is_return(events: [Event], i: Int) -> Bool {
+pub spec fn is_return(events: [PlacedEvent], i: Int) -> Bool {
   not (0 < i < events.size)
     or events[i - 1].is_hidden
     or events[i].at_ms - events[i - 1].at_ms >= 1_800_000
 }
 
 // The last move as of event `i`, which may be that event itself.
-pub spec fn last_move(events: [Event], i: Int) -> Event {
+pub spec fn last_move(events: [PlacedEvent], i: Int) -> PlacedEvent {
   require 0 <= i < events.size
 
   if is_return(events, i) { return events[i] }
@@ -27,7 +27,7 @@ pub spec fn last_move(events: [Event], i: Int) -> Event {
   if is_near(events[i].screen, earlier.screen) { earlier } else { events[i] }
 }
 
-pub spec fn is_move(events: [Event], i: Int) -> Bool {
+pub spec fn is_move(events: [PlacedEvent], i: Int) -> Bool {
   0 <= i < events.size
     and not events[i].is_hidden
     and (is_return(events, i) or not is_near(events[i].screen, last_move(events, i - 1).screen))
@@ -35,7 +35,7 @@ pub spec fn is_move(events: [Event], i: Int) -> Bool {
 
 // The time from event `i` to the next, unless the app was hidden or the reader had gone. A screen
 // that's closed near its last move was there all along.
-pub spec fn shown_ms(events: [Event], i: Int) -> Int {
+pub spec fn shown_ms(events: [PlacedEvent], i: Int) -> Int {
   event = events.get(i) else return 0
   next = events.get(i + 1) else return 0
   ms = next.at_ms - event.at_ms
@@ -45,7 +45,7 @@ pub spec fn shown_ms(events: [Event], i: Int) -> Int {
 }
 
 // How long the screen has at event `i` until it's idle.
-spec fn time_left_ms(events: [Event], i: Int) -> Int {
+spec fn time_left_ms(events: [PlacedEvent], i: Int) -> Int {
   require 0 <= i < events.size
 
   if events[i].is_hidden { return 0 }
@@ -53,13 +53,13 @@ spec fn time_left_ms(events: [Event], i: Int) -> Int {
 }
 
 // How much of the time that event `i` was shown is within 30 seconds of the last move.
-pub spec fn awake_ms(events: [Event], i: Int) -> Int {
+pub spec fn awake_ms(events: [PlacedEvent], i: Int) -> Int {
   if not (0 <= i < events.size) { return 0 }
   min(shown_ms(events, i), time_left_ms(events, i))
 }
 
 // Whether event `i` keeps the position of the one before it, at any height.
-pub spec fn keeps_position(events: [Event], i: Int) -> Bool {
+pub spec fn keeps_position(events: [PlacedEvent], i: Int) -> Bool {
   0 < i < events.size
     and shown_ms(events, i - 1) > 0
     and not events[i].is_hidden
@@ -68,12 +68,12 @@ pub spec fn keeps_position(events: [Event], i: Int) -> Bool {
 }
 
 // Whether event `i` only says that the screen is still as it was.
-pub spec fn is_still(events: [Event], i: Int) -> Bool {
+pub spec fn is_still(events: [PlacedEvent], i: Int) -> Bool {
   keeps_position(events, i) and events[i].screen.height == events[i - 1].screen.height
 }
 
 // How long after the last move the screen came to be as event `i` has it.
-pub spec fn settled_after_ms(events: [Event], i: Int) -> Int {
+pub spec fn settled_after_ms(events: [PlacedEvent], i: Int) -> Int {
   require 0 <= i < events.size
 
   if is_still(events, i) { return settled_after_ms(events, i - 1) }
@@ -81,12 +81,12 @@ pub spec fn settled_after_ms(events: [Event], i: Int) -> Int {
 }
 
 // Whether event `i` was shown for a second, on a screen that had at least that long until it idled.
-pub spec fn is_rest(events: [Event], i: Int) -> Bool {
+pub spec fn is_rest(events: [PlacedEvent], i: Int) -> Bool {
   0 <= i < events.size and shown_ms(events, i) >= 1_000 and settled_after_ms(events, i) <= 29_000
 }
 
 // The event that brought the screen to event `i`'s position.
-spec fn arrival(events: [Event], i: Int) -> Event {
+spec fn arrival(events: [PlacedEvent], i: Int) -> PlacedEvent {
   require 0 <= i < events.size
   claim any j in 0..=i { events[j] == result }
 
@@ -94,7 +94,7 @@ spec fn arrival(events: [Event], i: Int) -> Event {
 }
 
 // The event that ended that position, unless it's still on screen.
-pub spec fn departure(events: [Event], i: Int) -> Event? {
+pub spec fn departure(events: [PlacedEvent], i: Int) -> PlacedEvent? {
   require 0 <= i < events.size
   claim if result is some(next) {
     any j in i + 1..events.size { events[j] == next }
@@ -105,7 +105,7 @@ pub spec fn departure(events: [Event], i: Int) -> Event? {
 
 // Whether event `i`'s position was held for under a second in all, and left at over two screens a
 // second, by its first height.
-spec fn is_flicked_past(events: [Event], i: Int, strip_width: Pixels) -> Bool {
+spec fn is_flicked_past(events: [PlacedEvent], i: Int, strip_width: Pixels) -> Bool {
   if not (0 <= i < events.size) { return false }
   first = arrival(events, i)
   next = departure(events, i) else return false
@@ -116,35 +116,35 @@ spec fn is_flicked_past(events: [Event], i: Int, strip_width: Pixels) -> Bool {
 }
 
 // Whether it was flicked past, or is still on screen and hasn't lasted a second.
-pub spec fn is_fleeting(events: [Event], i: Int, strip_width: Pixels) -> Bool {
+pub spec fn is_fleeting(events: [PlacedEvent], i: Int, strip_width: Pixels) -> Bool {
   if not (0 <= i < events.size) { return false }
   so_far_ms = events[events.size - 1].at_ms - arrival(events, i).at_ms
   is_flicked_past(events, i, strip_width) or (departure(events, i) is none and so_far_ms < 1_000)
 }
 
 // The time that event `i`'s view gets.
-pub spec fn looked_ms(events: [Event], i: Int, strip_width: Pixels) -> Int {
+pub spec fn looked_ms(events: [PlacedEvent], i: Int, strip_width: Pixels) -> Int {
   if is_fleeting(events, i, strip_width) { 0 } else { awake_ms(events, i) }
 }
 
-pub spec fn total_looked_ms(events: [Event], strip_width: Pixels) -> Int {
+pub spec fn total_looked_ms(events: [PlacedEvent], strip_width: Pixels) -> Int {
   range_list(0, events.size).sum(i => looked_ms(events, i, strip_width))
 }
 
-pub spec fn total_shown_ms(events: [Event]) -> Int {
+pub spec fn total_shown_ms(events: [PlacedEvent]) -> Int {
   range_list(0, events.size).sum(i => shown_ms(events, i))
 }
 
-pub spec fn total_awake_ms(events: [Event]) -> Int {
+pub spec fn total_awake_ms(events: [PlacedEvent]) -> Int {
   range_list(0, events.size).sum(i => awake_ms(events, i))
 }
 
-pub spec fn moves(events: [Event]) -> Int {
+pub spec fn moves(events: [PlacedEvent]) -> Int {
   range_list(0, events.size).count(i => is_move(events, i))
 }
 
 // Whether the screen was opened once, and then only twitched or changed its size.
-pub spec fn lay_on_a_table(events: [Event]) -> Bool {
+pub spec fn lay_on_a_table(events: [PlacedEvent]) -> Bool {
   every i in 1..events.size {
     events[i].is_hidden
       or (not is_return(events, i) and is_near(events[i].screen, events[0].screen))
@@ -152,7 +152,7 @@ pub spec fn lay_on_a_table(events: [Event]) -> Bool {
 }
 
 // Whether a view was ever on screen, other than in what was or may yet be a flick.
-pub spec fn was_held(view: View, events: [Event], strip_width: Pixels) -> Bool {
+pub spec fn was_held(view: View, events: [PlacedEvent], strip_width: Pixels) -> Bool {
   any i, event in events {
     not event.is_hidden
       and event.screen.view(strip_width) == view
@@ -160,9 +160,14 @@ pub spec fn was_held(view: View, events: [Event], strip_width: Pixels) -> Bool {
   }
 }
 
-pub proof fn shown_within_span(events: [Event]) {
-  require events.size > 0 and events.strictly_sorted((a, b) => a.at_ms < b.at_ms)
-  claim total_shown_ms(events) <= events[events.size - 1].at_ms - events[0].at_ms
+pub proof fn shown_within_span(merged: [Event]) {
+  require merged.size > 0 and scrolling.is_merged(merged)
+  claim total_shown_ms(timeline(merged)) <= merged[merged.size - 1].at_ms - merged[0].at_ms
+
+  events = timeline(merged)
+  prove every event in events {
+    merged[0].at_ms <= event.at_ms <= merged[merged.size - 1].at_ms
+  }
 
   prove every n in 0..events.size {
     range_list(0, n).sum(i => shown_ms(events, i)) <= events[n].at_ms - events[0].at_ms
@@ -170,7 +175,7 @@ pub proof fn shown_within_span(events: [Event]) {
 }
 
 // From one move to the next, a screen gets 30 seconds at most.
-pub proof fn awake_within_moves(events: [Event]) {
+pub proof fn awake_within_moves(events: [PlacedEvent]) {
   require events.strictly_sorted((a, b) => a.at_ms < b.at_ms)
   claim total_awake_ms(events) <= total_shown_ms(events)
   claim total_awake_ms(events) <= 30_000 * moves(events)

@@ -12,7 +12,7 @@ import ./draft { Draft }
 import ./reading { Reading }
 import ./scrolling { Event, EventTime }
 import ./state { database, EditionKey, EditionName, Episode, ReaderId, ReaderKey, State }
-import ./strip { Pixels, Screen, ScrollPosition }
+import ./strip { max_pixels, Pixels, Screen, ScrollPosition }
 
 const max_readers_per_edition = 10_000_000
 
@@ -35,21 +35,33 @@ pub fn add_routes(edit router: http.Router<Text>) {
   })
 }
 
-pub data SentEvent {
+// An app may report that a view which it has closed has no width or no height.
+type SentPixels = Int where 0 <= it <= max_pixels
+
+data SentEvent {
   at_ms: EventTime,
   scroll_y: ScrollPosition,
-  screen_width: Pixels,
-  screen_height: Pixels,
+  screen_width: SentPixels,
+  screen_height: SentPixels,
   hidden: Bool = false,
+}
+  where hidden or (screen_width > 0 and screen_height > 0),
+    "must be hidden if its screen's width or height is 0"
+
+fn SentEvent.screen(self) -> Screen? {
+  Screen {
+    top: @scroll_y,
+    width: try Pixels.of(@screen_width),
+    height: try Pixels.of(@screen_height),
+  }
 }
 
 fn SentEvent.to_event(self) -> Event {
-  screen = Screen { top: @scroll_y, width: @screen_width, height: @screen_height }
-  Event { at_ms: @at_ms, screen, is_hidden: @hidden }
+  Event { at_ms: @at_ms, screen: @screen(), is_hidden: @hidden }
 }
 
-pub type SentEvents = List<SentEvent> where 1 <= it.size <= 1_000
-pub data Batch is Json { reader: ReaderId, events: SentEvents }
+type SentEvents = List<SentEvent> where 1 <= it.size <= 1_000
+data Batch is Json { reader: ReaderId, events: SentEvents }
 
 fn post(
   caller: SignedIn<Text>,

@@ -66,9 +66,9 @@ data SentBatch is json.Json { reader: Text, events: List<Sent> }
 fn as_sent(posted: [Event]) -> List<Sent> {
   posted.map(event => Sent {
     at_ms: event.at_ms,
-    scroll_y: event.screen.top,
-    screen_width: event.screen.width,
-    screen_height: event.screen.height,
+    scroll_y: event.screen?.top else 0,
+    screen_width: event.screen?.width else 0,
+    screen_height: event.screen?.height else 0,
     hidden: event.is_hidden,
   })
 }
@@ -1057,10 +1057,8 @@ fn opened<T: Copy + Owned>(row: Private<T>) -> T {
 // Makes a move of each one-pixel twitch, as the version before there were moves did.
 fn exaggerated(sent: List<Event>) -> List<Event> {
   sent.map(event => {
-    Event {
-      ..event,
-      screen: Screen { ..event.screen, top: event.screen.top + event.screen.top % 2 * 99 },
-    }
+    screen = samples.screen_of(event)
+    Event { ..event, screen: Screen { ..screen, top: screen.top + screen.top % 2 * 99 } }
   })
 }
 

@@ -4,35 +4,46 @@ import ./report { DropOff, PanelReport, Report }
 import ./scrolling { Event }
 import ./slumps { Slump }
 import ./standing_out { Run }
-import ./strip { Panel, Strip }
+import ./strip { Panel, Screen, Strip }
 
 const gone_ms = 1_800_000
 
 fn beats(a: Event, b: Event) -> Bool {
-  (x, y) = (a.screen, b.screen)
-  (a.is_hidden, x.top * y.width, x.width, x.height)
-    > (b.is_hidden, y.top * x.width, y.width, y.height)
+  if a.is_hidden != b.is_hidden { return a.is_hidden }
+  x = a.screen else return false
+  y = b.screen else return true
+  (x.top * y.width, x.width, x.height) > (y.top * x.width, y.width, y.height)
 }
 
-fn timeline(events: [Event]) -> List<Event> {
+// An event that holds, with its own screen or else the latest before it.
+data Holder { at_ms: Int, screen: Screen, is_hidden: Bool }
+
+fn timeline(events: [Event]) -> List<Holder> {
   var holding = Map<Int, Event>()
   for event in events {
     if holding.get(event.at_ms) is some(other) and beats(other, event) { continue }
     holding[event.at_ms] = event
   }
 
-  holding.values().sorted_by(event => event.at_ms)
+  // A first event with no size is like any hidden first event, such as one on this screen.
+  var screen = Screen { top: 1234, width: 567, height: 890 }, found = List<Holder>()
+  for event in holding.values().sorted_by(it => it.at_ms) {
+    screen = event.screen else screen
+    found.push(Holder { at_ms: event.at_ms, screen, is_hidden: event.is_hidden })
+  }
+
+  found
 }
 
 // Whether `event` is a tenth of `start`'s screen or more from it. The artwork's width cancels out.
-fn is_far(event: Event, start: Event) -> Bool {
+fn is_far(event: Holder, start: Holder) -> Bool {
   (a, b) = (start.screen, event.screen)
   max(a.top * b.width, b.top * a.width) - min(a.top * b.width, b.top * a.width)
     >= (a.height * b.width).ceil_div(10)
 }
 
 // The last move, up to and including the last of these events.
-fn last_move(events: [Event]) -> Event {
+fn last_move(events: [Holder]) -> Holder {
   var found = events[0]
   for i in 1..events.size {
     is_back = events[i - 1].is_hidden or events[i].at_ms - events[i - 1].at_ms >= gone_ms
@@ -81,7 +92,7 @@ fn looks(arrived: [Event], strip: Strip) -> List<Look> {
   found
 }
 
-fn is_same_position(a: Event, b: Event) -> Bool {
+fn is_same_position(a: Holder, b: Holder) -> Bool {
   not a.is_hidden
     and not b.is_hidden
     and (a.screen.top, a.screen.width) == (b.screen.top, b.screen.width)
@@ -89,7 +100,7 @@ fn is_same_position(a: Event, b: Event) -> Bool {
 }
 
 // The row of the artwork that's `y` below the top of an event's screen.
-fn scaled(event: Event, y: Int, strip: Strip) -> Int {
+fn scaled(event: Holder, y: Int, strip: Strip) -> Int {
   ((event.screen.top + y) * strip.width).floor_div(event.screen.width)
 }
 

@@ -4,7 +4,7 @@ import ./attention_rules {
   is_fleeting, is_rest, lay_on_a_table, moves, total_awake_ms, total_shown_ms,
 }
 import ./lingering
-import ./scrolling { Event, EventTime, Look, LookTime, timeline }
+import ./scrolling { Event, EventTime, Look, LookTime, PlacedEvent, timeline }
 import ./strip { Depth, Panel, Strip }
 
 // A panel has been read once enough of it has shown for this long in one visit.
@@ -80,7 +80,7 @@ pub fn Reading.new(events: [Event], strip: Strip) -> Reading {
   claim every event in events { event.at_ms <= result.last_event_ms }
   claim any event in events { event.at_ms == result.last_event_ms }
 
-  proof attention_rules.shown_within_span(timeline(events))
+  proof attention_rules.shown_within_span(events)
   proof attention_rules.awake_within_moves(timeline(events))
   looks = scrolling.looks(events, strip.width)
   prove every panel in strip.panels {
@@ -117,11 +117,11 @@ pub fn Reading.is_finished(self) -> Bool { @panels.last() is some(panel) and pan
 
 spec fn was_skipped(panel: Panel, events: [Event], strip: Strip) -> Bool {
   every event in events {
-    event.is_hidden or not event.screen.overlaps(panel, strip.width)
+    event.is_hidden or (event.screen is some(screen) and not screen.overlaps(panel, strip.width))
   }
 }
 
-spec fn was_only_flicked_past(panel: Panel, events: [Event], strip: Strip) -> Bool {
+spec fn was_only_flicked_past(panel: Panel, events: [PlacedEvent], strip: Strip) -> Bool {
   every i, event in events {
     event.is_hidden
       or not event.screen.overlaps(panel, strip.width)
@@ -131,11 +131,12 @@ spec fn was_only_flicked_past(panel: Panel, events: [Event], strip: Strip) -> Bo
 
 spec fn was_only_a_sliver(panel: Panel, events: [Event], strip: Strip) -> Bool {
   every event in events {
-    event.is_hidden or event.screen.view(strip.width).shows_only_a_sliver_of(panel)
+    event.is_hidden
+      or (event.screen is some(screen) and screen.view(strip.width).shows_only_a_sliver_of(panel))
   }
 }
 
-spec fn was_rested_on(panel: Panel, events: [Event], strip: Strip) -> Bool {
+spec fn was_rested_on(panel: Panel, events: [PlacedEvent], strip: Strip) -> Bool {
   any i, event in events {
     is_rest(events, i) and event.screen.view(strip.width).shows_enough_of(panel)
   }

@@ -1,7 +1,8 @@
 import crc
 import random
 import ./samples {
-  Device, Move, Nudge, Pause, Resize, events_of, five_panels, hidden, seen, seen_on, sitting,
+  Device, Move, Nudge, Pause, Resize, events_of, five_panels, hidden, screen_of, seen, seen_on,
+  sitting,
 }
 import ./strip { Pixels, Screen }
 
@@ -64,7 +65,7 @@ test "a screen of the same shape gives the same reading at any scale" {
   device = each(Device.phone, Device.tablet)
   on_desktop = sitting(0, [0, 250, 1500, 0, 6000])
   events = on_desktop.map(event => {
-    Event { ..seen_on(device, event.at_ms, event.screen.top), is_hidden: event.is_hidden }
+    Event { ..seen_on(device, event.at_ms, screen_of(event).top), is_hidden: event.is_hidden }
   })
 
   expect times_in(events) == [5500, 1500, 1000, 0, 2000]

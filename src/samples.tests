@@ -21,8 +21,12 @@ pub fn seen(at_ms: Int, top: Int) -> Event {
 
 pub fn hidden(at_ms: Int, top: Int) -> Event { Event { ..seen(at_ms, top), is_hidden: true } }
 
+pub fn sizeless(at_ms: Int) -> Event { Event { at_ms, screen: none, is_hidden: true } }
+
+pub fn screen_of(event: Event) -> Screen { event.screen else panic("this event has no screen") }
+
 pub fn with_height(event: Event, height: Int) -> Event {
-  Event { ..event, screen: Screen { ..event.screen, height } }
+  Event { ..event, screen: Screen { ..screen_of(event), height } }
 }
 
 pub fn with_toolbar(event: Event) -> Event { with_height(event, 944) }
@@ -118,6 +122,7 @@ pub data Move {
   device: Device?,
   resize: Resize = :usual,
   is_hidden: Bool,
+  hides_its_size: Bool = false,
 }
 
 pub fn events_of(moves: [Move]) -> List<Event> {
@@ -131,6 +136,11 @@ pub fn events_of(moves: [Move]) -> List<Event> {
     place = move.place else place
     nudge = move.nudge else nudge
     device = move.device else device
+    if move.is_hidden and move.hides_its_size {
+      events.push(sizeless(at_ms))
+      continue
+    }
+
     event = seen_on(device, at_ms, place * 333 + nudge.rows)
     resized = with_height(event, device.height + move.resize.pixels)
     events.push(Event { ..resized, is_hidden: move.is_hidden })
@@ -154,6 +164,7 @@ pub fn short_readings() -> List<List<Event>> {
           seen(at_ms, 6000),
           with_toolbar(seen(at_ms, 6000)),
           hidden(at_ms, 6000),
+          sizeless(at_ms),
         ] {
           longer.push(events + [next])
         }

@@ -30,12 +30,15 @@ pub const thresholds: List<Int> = [
 // Milliseconds since 1970, by the device's clock.
 pub type EventTime = Int where 0 <= it <= 1 << 48
 
-// A hidden event says that the reader closed the episode, or put the app in the background.
-pub data Event { at_ms: EventTime, screen: Screen, is_hidden: Bool = false }
+// A hidden event says that the reader closed the episode, or put the app in the background. It has
+// no screen if the app reported one with no size.
+pub data Event { at_ms: EventTime, screen: Screen?, is_hidden: Bool = false }
+  where is_hidden or screen is not none
 
 // Events go by time. Ties are ranked too, so that the order of arrival never matters.
-fn Event.rank(self) -> (Int, Bool, Int, Int, Int, Int) {
-  (@at_ms, @is_hidden, @screen.progress(), @screen.width, @screen.height, @screen.top)
+fn Event.rank(self) -> (Int, Bool, Bool, Int, Int, Int, Int) {
+  screen = @screen else return (@at_ms, @is_hidden, false, 0, 0, 0, 0)
+  (@at_ms, @is_hidden, true, screen.progress(), screen.width, screen.height, screen.top)
 }
 
 // Joins a reader's new events to their earlier ones, in order and without repeats.
@@ -75,7 +78,7 @@ pub proof fn merging_again_changes_nothing(events: [Event]) {
 }
 
 // The event that holds in each millisecond, which is the last in rank. The others change nothing.
-pub fn timeline(events: [Event]) -> List<Event> {
+fn holders(events: [Event]) -> List<Event> {
   proved require is_merged(events)
   claim every event in result { events.has(event) }
   claim result.strictly_sorted((a, b) => a.at_ms < b.at_ms)
@@ -109,16 +112,57 @@ pub fn timeline(events: [Event]) -> List<Event> {
       if b.rank() <= a.rank() and a.at_ms == b.at_ms { outranks(a, b) }
     }
   } by {
-    strip.progress_is_exact(b.screen, a.screen)
+    if a.screen is some(lower) and b.screen is some(upper) { strip.progress_is_exact(upper, lower) }
   }
 
   holding
 }
 
-// A hidden event wins a tie, or else the one that's further down the artwork.
+// A hidden event wins a tie, or else one with a screen, or else the one further down the artwork.
 spec fn outranks(a: Event, b: Event) -> Bool {
   if a.is_hidden != b.is_hidden { return a.is_hidden }
-  a.screen.top * b.screen.width >= b.screen.top * a.screen.width
+  upper = b.screen else return true
+  lower = a.screen else return false
+  lower.top * upper.width >= upper.top * lower.width
+}
+
+// An event that holds, and where the screen was.
+pub data PlacedEvent { at_ms: EventTime, screen: Screen, is_hidden: Bool }
+
+// The events that hold. One with no screen is placed where the one before it was. That isn't saved,
+// since a late event may yet come between them. With none before it, it has nothing to close.
+pub fn timeline(events: [Event]) -> List<PlacedEvent> {
+  proved require is_merged(events)
+  claim result.strictly_sorted((a, b) => a.at_ms < b.at_ms)
+  claim every i in 0..result.size {
+    any holder in holders(events) { is_placed_at(holder, result, i) }
+  }
+
+  claim every holder in holders(events) {
+    if holder.screen is not none or (result.size > 0 and result[0].at_ms < holder.at_ms) {
+      any placed in result { placed.at_ms == holder.at_ms }
+    }
+  }
+
+  var placed = List<PlacedEvent>()
+  for event in holders(events) {
+    screen = event.screen else placed.last()?.screen else continue
+    placed.push(PlacedEvent { at_ms: event.at_ms, screen, is_hidden: event.is_hidden })
+  }
+
+  placed
+}
+
+spec fn is_placed_at(event: Event, placed: [PlacedEvent], i: Int) -> Bool {
+  require 0 <= i < placed.size
+
+  has_its_screen = if event.screen is some(own) {
+    placed[i].screen == own
+  } else {
+    i > 0 and placed[i].screen == placed[i - 1].screen
+  }
+
+  placed[i].at_ms == event.at_ms and placed[i].is_hidden == event.is_hidden and has_its_screen
 }
 
 // Whether a screen's top is far enough from `start`'s, on the artwork, to make a move. It doesn't
@@ -131,14 +175,14 @@ fn has_moved(screen: Screen, start: Screen) -> Bool {
 }
 
 // Whether the screen is still showing at `earlier`'s position, though its height may have changed.
-fn Event.is_at(self, earlier: Event) -> Bool {
+fn PlacedEvent.is_at(self, earlier: PlacedEvent) -> Bool {
   not @is_hidden and @screen.top == earlier.screen.top and @screen.width == earlier.screen.width
 }
 
 // Whether the position that begins at event `first` is known to be no flick. One that's still on
 // screen isn't until it's too long to be one. Otherwise the reader's next move could take back a
 // read, and with it their finish.
-fn is_no_flick(events: [Event], first: Size, strip_width: Pixels) -> Bool {
+fn is_no_flick(events: [PlacedEvent], first: Size, strip_width: Pixels) -> Bool {
   require first < events.size
   proved require events.strictly_sorted((a, b) => a.at_ms < b.at_ms)
   proved require not events[first].is_hidden and not keeps_position(events, first)
@@ -168,11 +212,10 @@ data Stay { view: View, since_move_ms: Size, held_ms: Size }
 // The screen is taken to stay where an event put it until the next one. Nothing is assumed about
 // the positions in between, which is why a jump shows none of the panels that it passes. Flicks are
 // left out.
-fn stays(events: [Event], strip_width: Pixels) -> List<Stay> {
+fn stays(events: [PlacedEvent], strip_width: Pixels) -> List<Stay> {
   proved require events.strictly_sorted((a, b) => a.at_ms < b.at_ms)
   claim result.sum(stay => stay.awake_ms()) <= total_awake_ms(events)
   claim result.sum(stay => stay.awake_ms()) == total_looked_ms(events, strip_width)
-  claim every stay in result { was_on_screen(stay.view, events, strip_width) }
   claim every stay in result { was_held(stay.view, events, strip_width) }
 
   claim every i in 0..events.size {
@@ -248,7 +291,7 @@ fn stays(events: [Event], strip_width: Pixels) -> List<Stay> {
 
 pub spec fn was_on_screen(view: View, events: [Event], strip_width: Pixels) -> Bool {
   any event in events {
-    not event.is_hidden and event.screen.view(strip_width) == view
+    not event.is_hidden and event.screen is some(screen) and screen.view(strip_width) == view
   }
 }
 

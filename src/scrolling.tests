@@ -1,5 +1,7 @@
 import random
-import ./samples { Device, Move, Place, events_of, hidden, seen, seen_on, with_height }
+import ./samples {
+  Device, Move, Place, events_of, hidden, screen_of, seen, seen_on, sizeless, with_height,
+}
 
 // The top of each view that was looked at, with its time.
 fn looked_at(events: [Event]) -> List<(Int, Int)> {
@@ -29,7 +31,7 @@ test "a flick's speed is in screens of the device that it's on" {
   device = each(Device.all)
   for (scroll_y, is_look) in [(device.height / 2 - 2, true), (device.height / 2 + 2, false)] {
     start = seen_on(device, 0, 0)
-    moved = Event { at_ms: 250, screen: Screen { ..start.screen, top: scroll_y } }
+    moved = Event { at_ms: 250, screen: Screen { ..screen_of(start), top: scroll_y } }
     expect looked_at([start, moved]).size == if is_look { 1 } else { 0 }
   }
 }
@@ -71,7 +73,7 @@ test "a move is a tenth of the last move's screen, up or down, on any device" {
   start = seen_on(device, 0, 3000)
   tenth = device.height.ceil_div(10)
   for (rows, count) in [(tenth - 1, 1), (tenth, 2)] {
-    screen = Screen { ..start.screen, top: start.screen.top + direction * rows }
+    screen = Screen { ..screen_of(start), top: screen_of(start).top + direction * rows }
     expect looked_at([start, Event { at_ms: 40_000, screen }, hidden(45_000, 0)]).size == count
   }
 }
@@ -137,6 +139,10 @@ test "within a millisecond, a hidden event holds" {
   expect with_tie(hidden(0, 0), seen(0, 6000), [hidden(2000, 6000)]) == []
 }
 
+test "even one with no size, which is placed by an earlier millisecond, and not by what it beat" {
+  expect with_tie(sizeless(400), seen(400, 6000), [seen(0, 0), hidden(5000, 6000)]) == [(0, 400)]
+}
+
 test "or else the one furthest down the artwork, whatever its screen's scale" {
   (upper, lower) = (each(Device.all), each(Device.phone, Device.tablet))
   expect with_tie(seen_on(upper, 0, 2000), seen_on(lower, 0, 3000), [hidden(2000, 0)])
@@ -146,7 +152,7 @@ test "or else the one furthest down the artwork, whatever its screen's scale" {
 test "or else the one on the widest screen, even above the strip" {
   top = each(-800, 0, 800)
   (narrow, wide) = (seen_on(:turned_phone, 0, top), seen_on(:tablet, 0, top))
-  expect timeline(merge([wide], [narrow])) == [wide]
+  expect holders(merge([wide], [narrow])) == [wide]
 }
 
 test "an event that doesn't hold neither makes a flick nor wakes an idle screen" {

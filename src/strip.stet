@@ -2,9 +2,10 @@
 import json { Json }
 
 pub const max_panels = 500
+pub const max_pixels = 100_000
 
 // A width or a height, of a strip or of a screen.
-pub type Pixels = Int where 1 <= it <= 100_000
+pub type Pixels = Int where 1 <= it <= max_pixels
 
 // A distance from the top of the strip, in the artwork's own pixels.
 pub type Depth = Int where 0 <= it <= 100_000_000
