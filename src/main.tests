@@ -59,13 +59,18 @@ fn add_app(artist: TestClient, comic: Comic) -> (TestClient, Text) {
   (as_user(name).with_header("authorization", "Bearer {made.text_at("key")}"), made.text_at("id"))
 }
 
+// These tests count their events' times from the start of 2026, over a year before a scene's clock.
+const origin_ms = 1_767_225_600_000
+
+fn now_ms() -> Int { Clock.now().ms() - origin_ms }
+
 // An event as an app sends it, which may be one that the server refuses.
 data Sent { at_ms: Int, scroll_y: Int, screen_width: Int, screen_height: Int, hidden: Bool }
 data SentBatch is json.Json { reader: Text, events: List<Sent> }
 
 fn as_sent(posted: [Event]) -> List<Sent> {
   posted.map(event => Sent {
-    at_ms: event.at_ms,
+    at_ms: origin_ms + event.at_ms,
     scroll_y: event.screen?.top else 0,
     screen_width: event.screen?.width else 0,
     screen_height: event.screen?.height else 0,
@@ -220,14 +225,14 @@ test "a key only posts events, for its own series, until it's revoked" with scen
 
 test "an event more than five minutes in the future is refused" with scenarios {
   with_comic((_, comic, app) => {
-    expect post_events(app, comic, "r", [seen((Clock.now() + 5m).ms(), 0)]).status() == 204
-    expect post_events(app, comic, "r", [seen((Clock.now() + 6m).ms(), 0)]).status() == 400
+    expect post_events(app, comic, "r", [seen(now_ms() + 5 * 60_000, 0)]).status() == 204
+    expect post_events(app, comic, "r", [seen(now_ms() + 6 * 60_000, 0)]).status() == 400
   })
 }
 
 test "a batch with one bad event saves none of the others" with scenarios {
   with_comic((ann, comic, app) => {
-    sent = sitting(0, [0]) + [seen((Clock.now() + 6m).ms(), 0)]
+    sent = sitting(0, [0]) + [seen(now_ms() + 6 * 60_000, 0)]
     expect post_events(app, comic, "r", sent).status() == 400
     expect get_report(ann, comic).readers == 0
   })
@@ -330,7 +335,7 @@ test "an artist sees where readers lingered, looked back, skipped and left" with
 
 test "a reader leaves after 30 minutes, but not if they come back and finish" with scenarios {
   with_comic((ann, comic, app) => {
-    _ = post_events(app, comic, "r", sitting(Clock.now().ms() - 4000, [0, 1000]))
+    _ = post_events(app, comic, "r", sitting(now_ms() - 4000, [0, 1000]))
     wait(29m)
     expect get_report(ann, comic) is Report { readers: 1, still_reading: 1, left: 0, .. }
     wait(1m)
@@ -338,7 +343,7 @@ test "a reader leaves after 30 minutes, but not if they come back and finish" wi
 
     kill()
     start([])
-    _ = post_events(app, comic, "r", sitting(Clock.now().ms(), [1000, 2000, 3000, 6000]))
+    _ = post_events(app, comic, "r", sitting(now_ms(), [1000, 2000, 3000, 6000]))
     for pause in [0s, 1h] {
       wait(pause)
       report = get_report(ann, comic)
@@ -467,7 +472,7 @@ fn with_strip(strip: Strip, scene: fn(TestClient, Comic, TestClient)) {
 }
 
 fn closing(at_ms: Int, screen_width: Int = 0, screen_height: Int = 0) -> Sent {
-  Sent { at_ms, scroll_y: 0, screen_width, screen_height, hidden: true }
+  Sent { at_ms: origin_ms + at_ms, scroll_y: 0, screen_width, screen_height, hidden: true }
 }
 
 // This reader comes to the last of three touching panels at 4,000 ms.
@@ -529,7 +534,7 @@ test "whatever a close with no size reports, and whenever it arrives, it's a clo
   rng.shuffle(edit sent)
   with_comic((ann, comic, app) => {
     for batch in sent.chunks(3) { expect post_sent(app, comic, "r", batch).status() == 204 }
-    expect get_report(ann, comic) == model.report(five_panels(), [in_place], Clock.now().ms())
+    expect get_report(ann, comic) == model.report(five_panels(), [in_place], now_ms())
   })
 }
 
@@ -786,7 +791,7 @@ test "each edition counts its own readers" with scenarios {
     recut = Comic { ..comic, edition: "{comic.edition}-recut" }
     expect ann.put(recut.edition, json.encode(five_panels())).status() == 201
     _ = post_events(app, comic, "r", sitting(0, [0]))
-    _ = post_events(app, recut, "r", sitting(Clock.now().ms(), [1000]))
+    _ = post_events(app, recut, "r", sitting(now_ms(), [1000]))
     expect get_report(ann, comic) is Report { readers: 1, still_reading: 0, left: 1, .. }
     expect get_report(ann, recut) is Report { readers: 1, still_reading: 1, left: 0, .. }
   })
@@ -814,7 +819,7 @@ test "an artist compares episodes in the list, as readers come, resume and leave
       ("a", sitting(0, [0, 1000, 2000])),
       ("b", sitting(0, [0])),
       ("c", [seen(0, 0)]),
-      ("d", sitting((Clock.now() - 64s).ms(), [0, 1000])),
+      ("d", sitting(now_ms() - 64_000, [0, 1000])),
     ]
 
     for (reader, sent) in posts { expect post_events(app, first, reader, sent).status() == 204 }
@@ -847,7 +852,7 @@ test "an editor's list has no figures, though their own series' does, and others
   with_comic((ann, comic, app) => {
     ed = sign_up("eddie")
     own = publish(ed)
-    expect post_events(app, comic, "r", sitting(Clock.now().ms(), [0])).status() == 204
+    expect post_events(app, comic, "r", sitting(now_ms(), [0])).status() == 204
     for (caller, status) in [(ed, 404), (app, 401), (anonymous(), 401)] {
       expect caller.get("{comic.series}/editions").status() == status
     }
@@ -863,7 +868,7 @@ test "a list that's made while readers arrive never shows one as having left" wi
   with_comic((ann, comic, app) => {
     lists = tasks.map(List.filled_by(12, n => n), n => {
       _ = tasks.sleep(1ms * n)
-      _ = post_events(app, comic, "r{n}", sitting(Clock.now().ms(), [0]))
+      _ = post_events(app, comic, "r{n}", sitting(now_ms(), [0]))
       get_listed(ann, comic)
     })
 
@@ -880,7 +885,7 @@ test "a reader's posts that arrive together are all saved" with scenarios {
     sent = sitting(0, [0, 1000, 2000, 1000, 3000, 6000])
     statuses = tasks.map(sent, event => post_events(app, comic, "r", [event]).status())
     expect statuses.all(status => status == 204)
-    expect get_report(ann, comic) == model.report(five_panels(), [sent], Clock.now().ms())
+    expect get_report(ann, comic) == model.report(five_panels(), [sent], now_ms())
   })
 }
 
@@ -965,7 +970,7 @@ test "the server agrees with a plain model after each post, wait and crash" (ste
     for step in steps {
       match step {
         :post(Post { reader, is_recut, age, moves, is_keyed }) => {
-          start_ms = Clock.now().ms() - age.ms - moves.sum(move => move.pause.ms)
+          start_ms = now_ms() - age.ms - moves.sum(move => move.pause.ms)
           sent = events_of(moves).map(event => Event { ..event, at_ms: start_ms + event.at_ms })
           i = if is_recut { 1 } else { 0 }
           sender = if is_keyed { app.with_header("idempotency-key", "reused") } else { app }
@@ -980,8 +985,7 @@ test "the server agrees with a plain model after each post, wait and crash" (ste
       }
 
       for i in 0..2 {
-        expect get_report(ann, comics[i])
-          == model.report(strips[i], arrived[i].values(), Clock.now().ms())
+        expect get_report(ann, comics[i]) == model.report(strips[i], arrived[i].values(), now_ms())
       }
 
       expect get_listed(ann, comic) == comics.map(it => numbers_in(get_report(ann, it)))
@@ -1221,7 +1225,7 @@ test "whatever an older version made of its readers, each report comes to be the
       tasks.map(later, ((i, name, sent)) => post_events(app, comics[i], name, sent).status())
     expect statuses.all(status => status == 204)
     for i in 0..2 {
-      expected = model.report(strips[i], arrived[i], Clock.now().ms())
+      expected = model.report(strips[i], arrived[i], now_ms())
       expect becomes_true(10s, () => get_report(ann, comics[i]) == expected)
       expect get_listed(ann, comic)[i] == numbers_in(expected)
     }
@@ -1323,7 +1327,7 @@ test "nor can another artist, even while her reader is still reading" with scena
     (ann, bo) = (sign_up("ann"), sign_up("bo"))
     (comic, _) = (publish(ann), publish(bo))
     (app, _) = add_app(ann, comic)
-    sent = sitting(Clock.now().ms(), [0])
+    sent = sitting(now_ms(), [0])
     _ = worlds.secretly(owner: ann, outsiders: [bo], () => post_events(app, comic, "ann", sent))
   })
 }
