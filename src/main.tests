@@ -238,6 +238,22 @@ test "a batch with one bad event saves none of the others" with scenarios {
   })
 }
 
+test "a post with a time too small to be milliseconds since 1970 saves nothing" with scenarios {
+  with_comic((ann, comic, app) => {
+    good = as_sent([seen(0, 0)])[0]
+    for at_ms in [1_767_225_600, 999_999_999_999, 0, -1] {
+      reply = post_sent(app, comic, "r", [good, Sent { ..good, at_ms }])
+      expect reply.status() == 400 and reply.text_at("error") == "ancient_event"
+      expect reply.text_at("message").contains("milliseconds since 1970")
+    }
+
+    expect get_report(ann, comic).readers == 0
+    earliest = Sent { ..good, at_ms: 1_000_000_000_000 }
+    expect post_sent(app, comic, "r", [good, earliest]).status() == 204
+    expect get_report(ann, comic).readers == 1
+  })
+}
+
 test "a write past a quota gets 409, and saves nothing" with scenarios {
   with_server(() => {
     ann = sign_up("ann")
