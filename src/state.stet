@@ -230,6 +230,7 @@ pub State is saved_state.Stored {
     // These would double the work of each post, so they're proved and never run.
     if not tx.skips_proof {
       proved require every key: ReaderKey { after.keeps_events(before, key) }
+      proved require every key: ReaderKey { after.adds_no_ancient_event(before, key) }
       proved require every key: ReaderKey {
         identical(events.row(key), before.events.row(key))
           or scrolling.is_merged(after.saved_events(key))
@@ -254,6 +255,14 @@ pub spec fn State.saved_totals(self, edition: EditionKey) -> Totals? {
 
 pub spec fn State.keeps_events(self, before: State, key: ReaderKey) -> Bool {
   every event in before.saved_events(key) { @saved_events(key).has(event) }
+}
+
+// An event can't be removed, so one that's dated in seconds would spoil the figures for good.
+// Earlier versions may have saved some.
+spec fn State.adds_no_ancient_event(self, before: State, key: ReaderKey) -> Bool {
+  every event in @saved_events(key) {
+    event.at_ms >= 1_000_000_000_000 or before.saved_events(key).has(event)
+  }
 }
 
 // Whether a reader's saved reading is the one that all of their saved events give. The first
