@@ -40,6 +40,7 @@ The owner has decided these, and README.md gives the limits that follow from the
   read five.
 - Readers who were saved before there was lingering need no post. Until the recount ends,
   `lingerers` may be too low.
+- Events that an earlier version saved with an ancient `at_ms` stay, and still count.
 
 And these are the program's own:
 - A reader's events from several devices make one timeline, so no moment is counted twice.
@@ -62,6 +63,7 @@ And these are the program's own:
   a space.
 - An editor's list of editions leaves out the four numbers, by rule 6. They aren't zeros or nulls.
 - Registering the same boundaries again gets 200, and different ones get 409.
+- An ancient event gets 400 even if it's already saved, and a negative `at_ms` is ancient too.
 - A write that would pass a quota gets 409, and saves nothing.
 - A reader's posts are saved one at a time, and an artist's eight at a time. One that waits ten
   seconds for either turn gets 503, and saves nothing.

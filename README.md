@@ -98,8 +98,9 @@ a number and the edition is a name of your choosing. Someone else's series gets 
 - A hidden event may have a width or height of zero. Its position and size are then ignored, and it
   takes those of the event that holds before it in time, whenever that arrives. Zero on any other
   event gets 400, as does a negative size.
-- `at_ms` is milliseconds since 1970, at most five minutes ahead of the server's clock. Events may
-  be late, out of order or repeated.
+- `at_ms` is milliseconds since 1970, at most five minutes ahead of the server's clock. A post with
+  one under 1,000,000,000,000, such as a time in seconds, gets 400 `ancient_event` and saves nothing.
+  Events may be late, out of order or repeated.
 - A post that gets 503, or no answer, should be sent again. Repeated events count once, so this
   route ignores the `idempotency-key` header.
 
@@ -281,6 +282,7 @@ These hold for the recount and for every route, including any that's added.
 
 - No saved event is ever lost. Whenever a reading is saved, it's the one that all of its reader's
   events give, and the data is marked with today's `rulebook`.
+- No event is added whose `at_ms` is under 1,000,000,000,000.
 - An edition's totals start empty, and each figure in them moves just as its readings do.
 - Only its artist changes a series' title or editors. Only its artist and editors register editions,
   and registered boundaries never move. That only its artist makes or revokes its keys is only

@@ -10,8 +10,10 @@ import server/verbs { Verbs }
 import ./access { known_events, Viewer }
 import ./draft { Draft }
 import ./reading { Reading }
-import ./scrolling { Event, EventTime }
-import ./state { database, EditionKey, EditionName, Episode, ReaderId, ReaderKey, State }
+import ./scrolling { Event }
+import ./state {
+  database, edition_of, EditionKey, EditionName, Episode, ReaderId, ReaderKey, State,
+}
 import ./strip { max_pixels, Pixels, Screen, ScrollPosition }
 
 const max_readers_per_edition = 10_000_000
@@ -22,6 +24,9 @@ const max_events_per_reader = 100_000
 
 // How far a device's clock may run ahead. A reader with an event in the future would never leave.
 const max_clock_lead = 5m
+
+// This is in 2001, so an earlier time is a mistake, such as seconds in place of milliseconds.
+const earliest_ms = 1_000_000_000_000
 
 // How many of an artist's posts are worked on at once, and how long the others wait for a turn.
 const max_posts_per_artist = 8
@@ -38,8 +43,11 @@ pub fn add_routes(edit router: http.Router<Text>) {
 // An app may report that a view which it has closed has no width or no height.
 type SentPixels = Int where 0 <= it <= max_pixels
 
+// A negative time is let through, to be refused as ancient like any other that's too early.
+type SentTime = Int where it <= 1 << 48
+
 data SentEvent {
-  at_ms: EventTime,
+  at_ms: SentTime,
   scroll_y: ScrollPosition,
   screen_width: SentPixels,
   screen_height: SentPixels,
@@ -63,6 +71,24 @@ fn SentEvent.to_event(self) -> Event {
 type SentEvents = List<SentEvent> where 1 <= it.size <= 1_000
 data Batch is Json { reader: ReaderId, events: SentEvents }
 
+type TimelyEvents = List<Event> where every event in it { event.at_ms >= earliest_ms }
+
+fn check_times(sent: [SentEvent], now: Moment) -> TimelyEvents {
+  if sent.any(event => event.at_ms < earliest_ms) {
+    fail error.bad_request(
+      "An event is dated too long ago. Send at_ms as milliseconds since 1970.",
+      code: "ancient_event",
+    )
+  }
+
+  latest_ms = (now + max_clock_lead).ms()
+  if sent.any(event => event.at_ms > latest_ms) {
+    fail error.bad_request("An event is dated in the future.", code: "future_event")
+  }
+
+  sent.map(event => event.to_event())
+}
+
 fn post(
   caller: SignedIn<Text>,
   request: Request,
@@ -77,12 +103,7 @@ fn post(
   }
 
   viewer = access.admit_app(database.members(), caller, series)
-  posted = batch.events.map(sent => sent.to_event())
-  latest_ms = (Clock.now() + max_clock_lead).ms()
-  if posted.any(event => event.at_ms > latest_ms) {
-    fail error.bad_request("An event is dated in the future.", code: "future_event")
-  }
-
+  posted = check_times(batch.events, Clock.now())
   key: EditionKey = (series, episode, edition)
   in_turn(reader_key(key, batch.reader), () => {
     draft = database.read(request, state => {
@@ -176,6 +197,13 @@ fn record(
 
   state.events.put(key, Private(series, events))
   state.save_reading(key, draft.reading, totals)
+
+  // The totals only move along with the reading. Saying so saves `State.rules` a long search.
+  spec before = old state
+  prove edition_of(key) == edition and before.totals.row(edition) is not none
+  prove if identical(state.readings.row(key), before.readings.row(key)) {
+    identical(state.totals.row(edition), before.totals.row(edition))
+  }
 }
 
 fn reader_key(edition: EditionKey, reader: Str) -> ReaderKey {

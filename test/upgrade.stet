@@ -11,7 +11,8 @@
 //
 // before_positions/ is from the last version that judged each height of a flick by itself, and its
 // own recount is done. Its edition "flicked" has a reader whose screen changed height as they
-// flicked past five panels. It gave them 400 ms and a read on each.
+// flicked past five panels. It gave them 400 ms and a read on each. Its edition "seconds" has
+// reader "r", whose app sent seconds as `at_ms`, so they have just 3 ms, on its third panel.
 import error
 import exec
 import io
@@ -128,6 +129,27 @@ fn check_data_before_lingering() {
   _ = exec.stop(server, :kill, 0s)
 }
 
+data NewKey is Json { key: Text }
+
+// The reader comes back for half a second on the last panel, and closes with no size.
+fn check_saved_seconds_still_count(artist: web.Client) {
+  url = settings.url("URL") else panic("URL isn't set")
+  key = artist.post_json<NewKey>("{tower}/keys", `{"label":"mended app"}`).key
+  app = web.Client { site: web.site(url), auth: web.bearer_from_secret(copy key, url) }
+  edition: Url = "{tower}/episodes/1/editions/seconds"
+  batch: Text = `{"reader":"r","events":[`
+    + `{"at_ms":1767225700000,"scroll_y":2000,"screen_width":800,"screen_height":1000},`
+    + `{"at_ms":1767225700500,"scroll_y":0,"screen_width":0,"screen_height":0,"hidden":true}]}`
+  _ = app.request("{edition}/events", web.Request { method: "POST", body: :json(batch) })
+  await_report(artist, edition, Report {
+    readers: 1,
+    finished: 1,
+    left: 0,
+    active_ms: 503,
+    panels: panels([0, 0, 503]),
+  })
+}
+
 fn check_data_before_positions() {
   (server, artist) = start_on("before_positions", before_positions)
   await_report(artist, "{tower}/episodes/1/editions/flicked", Report {
@@ -138,6 +160,7 @@ fn check_data_before_positions() {
     panels: panels([0, 0, 0, 0, 0]),
   })
 
+  check_saved_seconds_still_count(artist)
   _ = exec.stop(server, :kill, 0s)
 }
 
