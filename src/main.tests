@@ -187,6 +187,57 @@ test "an editor registers editions of one series, until the artist removes them"
   })
 }
 
+// Joins or logs in, by `route`.
+fn enter(route: Str, name: Str) -> Reply {
+  anonymous()
+    .post(route, json.object().put("name", name).put("password", "a long password").finish())
+}
+
+fn by_id(id: Str) -> Text { json.object().put("id", id).finish() }
+
+test "a member who is named by an address is made an editor by id, and not by name" with scenarios {
+  with_server(() => {
+    joined = enter("/join", "ann")
+    ann = as_user("ann").with_login(joined)
+    comic = publish(ann)
+    editors = "{comic.series}/editors"
+    id = enter("/join", "bora@example.com").text_at("id")
+    session = enter("/login", "bora@example.com")
+    expect session.text_at("id") == id
+    expect ann.post(editors, `{"name":"bora@example.com"}`).status() == 404
+
+    entry = json.object().put("id", id).put("name", "bora@example.com").finish()
+    for _ in 0..2 {
+      reply = ann.post(editors, by_id(id))
+      expect reply.status() == 200 and reply.body == entry
+    }
+
+    expect ann.get(editors).json_at("editors") == "[{entry}]"
+    bora = as_user("bora").with_login(session)
+    expect bora.put("{comic.edition}-recut", json.encode(five_panels())).status() == 201
+    expect bora.get("{comic.edition}-recut/report").status() == 403
+
+    (_, key_id) = add_app(ann, comic)
+    strangers: List<Text> = ["", "ann", "bora@example.com", "{id}0", key_id, "key:{key_id}"]
+    for stranger in strangers { expect ann.post(editors, by_id(stranger)).status() == 404 }
+    own = ann.post(editors, by_id(joined.text_at("id")))
+    expect own.status() == 409 and own.text_at("error") == "is_artist"
+  })
+}
+
+test "an editor is given by id or by name, and not by both or neither" with scenarios {
+  with_comic((ann, comic, _) => {
+    id = enter("/join", "eddie").text_at("id")
+    both = json.object().put("id", id).put("name", "eddie").finish()
+    bodies: List<Text> = [`{}`, both, `{"id":null}`, `{"id":null,"name":"eddie"}`]
+    for body in bodies {
+      expect ann.post("{comic.series}/editors", body).status() == 400
+    }
+
+    expect ann.get("{comic.series}/editors").int_at("editors.size") == 0
+  })
+}
+
 test "an artist makes and revokes keys, and an old session needs the password" with scenarios {
   with_server(() => {
     ann = sign_up("ann")
