@@ -225,6 +225,34 @@ test "a member who is named by an address is made an editor by id, and not by na
   })
 }
 
+table NamePart | letters: Str {
+  latin        | "Bora"
+  hangul       | "보라"
+  wide         | "ｂｏ"
+  at_sign      | "@"
+  domain       | "example.com"
+  space        | " "
+  digits       | "066"
+}
+
+test "whoever can join can be made an editor, whatever their name" (
+  parts: [NamePart; 3],
+  ending: Text?,
+) with scenarios {
+  set_time_limit(5m)
+  with_comic((ann, comic, _) => {
+    joined = enter("/join", parts.map(piece => piece.letters).join("") + (ending else ""))
+    if joined.status() == 400 { return }  // Nobody can have that name.
+
+    (id, member) = (joined.text_at("id"), as_user("member").with_login(joined))
+    added = ann.post("{comic.series}/editors", by_id(id))
+    expect added.status() == 200 and added.text_at("name") == joined.text_at("name")
+    expect member.put("{comic.edition}-recut", json.encode(five_panels())).status() == 201
+    expect ann.delete("{comic.series}/editors/{id}").status() == 204
+    expect member.get(comic.edition).status() == 404
+  })
+}
+
 test "an editor is given by id or by name, and not by both or neither" with scenarios {
   with_comic((ann, comic, _) => {
     id = enter("/join", "eddie").text_at("id")
