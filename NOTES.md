@@ -22,6 +22,7 @@ None.
 11. The report, the picture and the list of editions don't slow down as editions gather past readers.
 12. The numbers that I see for an edition in the list are those that its report would give at that
     moment.
+13. I can make any other member an editor, whatever their name.
 
 ## Other rules
 The owner has decided these, and README.md gives the limits that follow from them:
@@ -67,6 +68,7 @@ And these are the program's own:
 - A write that would pass a quota gets 409, and saves nothing.
 - A reader's posts are saved one at a time, and an artist's eight at a time. One that waits ten
   seconds for either turn gets 503, and saves nothing.
+- A new editor's `id` or `name` that's null gets 400, even beside the other.
 - A removed editor's editions stay, and so do the events from a revoked key.
 - Editions' names are compared byte for byte, so two that look alike may be different editions.
 - The log has the ids of series, and of removed editors and keys, but no words that a caller chose.

@@ -72,16 +72,21 @@ a number and the edition is a name of your choosing. Someone else's series gets 
 
 | Route | Who | What for |
 |-|-|-|
-| `POST /join`, `POST /login` | anyone | `{name, password}` gives a bearer `token` |
+| `POST /join`, `POST /login` | anyone | `{name, password}` gives a bearer `token`, and the member's `id` |
 | `POST /logout` | a member | Ends that session |
 | `POST`, `GET /series` | a member | `{title}` starts a series. The list includes those that you edit |
-| `POST`, `GET /series/:series/editors`, `DELETE …/:id` | the artist | `{name}` makes a member an editor |
+| `POST`, `GET /series/:series/editors`, `DELETE …/:id` | the artist | `{name}` or `{id}`, and not both, makes a member an editor |
 | `POST`, `GET /series/:series/keys`, `DELETE …/:id` | the artist | `{label}` makes an app's `key`. Ten minutes after logging in, add `password` |
 | `PUT`, `GET EDITION` | the artist, editors | `{width, panels}`, in the artwork's pixels, from top to bottom without overlaps. They can't be changed, so register a recut as another edition |
 | `GET /series/:series/editions?from=&limit=` | the artist, editors | A page of editions, with four of each report's figures for the artist alone. Pass its `next` as `from` |
 | `POST EDITION/events` | an app's key | `{reader, events}` is saved whole or not at all |
 | `GET EDITION/report` | the artist | The depth map's figures |
 | `GET EDITION/map` | the artist | A picture of them, as an SVG file that explains itself |
+
+An editor whose name looks like an email address has to be added by `id`. That's any name with an @
+after its first character. Nobody checks who owns an address, so a stranger could have joined under
+your editor's, and naming one gets 404. Ask your editor for the `id` that joining or logging in gives
+them. An id works for any member.
 
 ## What a reader app sends
 

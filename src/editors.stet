@@ -2,6 +2,7 @@
 import error
 import json { Json }
 import server/http { Request, Response, SignedIn }
+import server/members { Member, Members }
 import server/verbs { Verbs }
 import ./access
 import ./state { database }
@@ -12,13 +13,22 @@ pub fn add_routes(edit router: http.Router<Text>) {
   router.write("DELETE /series/:series/editors/:editor", remove)
 }
 
-data NewEditor is Json { name: Text }
+data NewEditor { name: Text?, id: Text? }
+  where (name is none) != (id is none), "must have a name or an id, and not both"
+
+NewEditor is Json { null_is_none = false }
+
+// Anyone can join under any email address, so `by_name` doesn't find one. That member needs an id.
+fn NewEditor.find_in(self, members: Members) -> Member? {
+  if @id is some(id) { members.get(id) } else { members.by_name(try @name) }
+}
+
 data Editor is Json { id: Text, name: Text }
 
 fn add(caller: SignedIn<Text>, request: Request, series: Str, new: NewEditor) -> Response {
   database.write(request, caller, (state, tx) => {
     _ = access.admit_member(state, tx.user_id, series, :grant_access)
-    member = error.found(tx.members.by_name(new.name))
+    member = error.found(new.find_in(tx.members))
     if member.id == tx.user_id { fail error.conflict("You're its artist.", code: "is_artist") }
     state.add_editor(series, member.id)
     http.json_of(200, Editor { id: member.id, name: member.name })

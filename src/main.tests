@@ -1333,7 +1333,8 @@ fn set_up_customer(name: Str) -> Customer {
   (artist, spare) = (sign_up(name), log_in(name))
   (editor, dismissed) = (sign_up("{name}-editor"), sign_up("{name}-dismissed"))
   comic = publish(artist)
-  _ = add_editor(artist, comic, editor)
+  editor_id = add_editor(artist, comic, editor)
+  expect artist.post("{comic.series}/editors", by_id(editor_id)).status() == 200
   (app, _) = add_app(artist, comic)
   expect post_events(app, comic, "{name}-reader", sitting(0, [0, 1000])).status() == 204
   dismissal = "{comic.series}/editors/{add_editor(artist, comic, dismissed)}"
@@ -1359,6 +1360,7 @@ test "each route keeps customers apart" with scenarios {
   // An artist may name any member as an editor, including another artist.
   access_test.run(with_server, set_up_customer, [
     :shared_input("POST /series/:series/editors", "name"),
+    :shared_input("POST /series/:series/editors", "id"),
   ])
 }
 

@@ -13,6 +13,7 @@
 // own recount is done. Its edition "flicked" has a reader whose screen changed height as they
 // flicked past five panels. It gave them 400 ms and a read on each. Its edition "seconds" has
 // reader "r", whose app sent seconds as `at_ms`, so they have just 3 ms, on its third panel.
+// Another member had joined as bora@example.com.
 import error
 import exec
 import io
@@ -150,6 +151,13 @@ fn check_saved_seconds_still_count(artist: web.Client) {
   })
 }
 
+data Editor is Json { name: Text }
+
+fn check_earlier_member_can_edit(artist: web.Client) {
+  editor = artist.post_json<Editor>("{tower}/editors", `{"id":"m066488225649dfdb695dc58871d7cfb5"}`)
+  if editor.name != "bora@example.com" { panic("an id made the wrong member an editor") }
+}
+
 fn check_data_before_positions() {
   (server, artist) = start_on("before_positions", before_positions)
   await_report(artist, "{tower}/episodes/1/editions/flicked", Report {
@@ -161,6 +169,7 @@ fn check_data_before_positions() {
   })
 
   check_saved_seconds_still_count(artist)
+  check_earlier_member_can_edit(artist)
   _ = exec.stop(server, :kill, 0s)
 }
 
