@@ -177,6 +177,16 @@ one edition. A reader who hasn't finished by then counts as having left.
 - **An app that's killed in mid-flick** leaves a view that nobody looked at. If it's reopened within
   30 minutes, that view can get up to 30 seconds and a read, and if it shows the last panel, a
   finish. Otherwise it gets nothing.
+- **Closing the episode doesn't end a visit.** So short glimpses add up to a read, and reopening in
+  place is no reread.
+- **Finishing goes by the last panel alone.** Editors should leave closing logos unregistered, and
+  split a very tall last panel.
+- **An app should restore its reader's place before it reports,** or it makes rereads.
+- **A return in the same millisecond as a hidden event is lost.** The app counts as hidden until its
+  next event.
+- **A slow clock** makes its reader leave early, since their 30 minutes run from their last `at_ms`.
+- **A web page on another origin** has to post through its own server.
+- **A report slows with current readers.** It takes about a second for 50,000, on 500 panels.
 - **A hostile member** of a server that's open to the public can fill its disk, and then everyone's
   writes fail. Anyone may join, nothing is deleted, and the quotas are too generous to stop that.
   They can also slow everyone's writes and logins, since each post saves all of its reader's events
@@ -196,7 +206,8 @@ starts skip it. On a fast disk, 43,000 readings that nearly all changed took abo
 one at the limits takes about half a second.
 
 On data from the last version without lingering, `lingerers` may be too low until the recount ends,
-so `lingered_on` may lack panels. Every other figure is right from the start.
+so `lingered_on` may lack panels. And a saved flick whose screen changed height may keep its time,
+reads and finish until the recount reaches its reader.
 
 Take a backup first, since earlier versions may refuse the data that this one saves.
 
@@ -252,8 +263,8 @@ The numbers are those of the rules in NOTES.md. All of the proofs share these ga
      be a move, and so can a second device (see Limits).
    - A panel gets nothing if it only showed in flicks, or at a position that's still on screen and
      hasn't lasted a second. That's however often each was reported, and at whatever heights.
-   - The other positions lose none of their time until the screen is idle. That all of it is active
-     time whenever a panel shows is only tested.
+   - In all, a reader's other positions get exactly the time that they showed before the screen was
+     idle. That the active time is the part of that with a panel on screen is only tested.
    - A panel that shows in full, or fills the screen, is read if the screen rests there for a second
      between two events. The view has to begin within 29 seconds of the last move. A silence of 30
      minutes only counts if it ends with a hidden event near that move.
@@ -316,6 +327,9 @@ events are merged and saved.
   readings of the first and last panels, and on generated ones.
 - An editor, an app and another artist are each sent the same by every route, whether or not a comic
   was read. That leaves out how long a reply takes, and the refusals at the limits (above).
+- A post of events is taken alike with a new, a reused or a blank `idempotency-key`. 100,001 posts
+  with keys of their own were tried by hand.
+- Any member can be made an editor by id (rule 13). That's tried on generated names.
 - Valid requests are accepted, sign-in works, and an app's key is matched to its series.
 - After a recount, each report is the model's, whatever readings were saved before, and despite
   posts, crashes and disk faults. A later start doesn't do it over. One test starts on data that four
