@@ -86,4 +86,11 @@ fn mend(edit state: State, viewer: Viewer, key: ReaderKey, draft: Draft) {
   var totals = access.edition_totals(state, viewer, edition)
   totals.replace(access.known_reading(state, viewer, key), draft.reading)
   state.save_reading(key, draft.reading, totals)
+
+  // The totals only move along with the reading. Saying so saves `State.rules` a long search.
+  spec before = old state
+  prove before.totals.row(edition) is not none
+  prove if identical(state.readings.row(key), before.readings.row(key)) {
+    identical(state.totals.row(edition), before.totals.row(edition))
+  }
 }
