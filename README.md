@@ -256,8 +256,8 @@ The numbers are those of the rules in NOTES.md. All of the proofs share these ga
    they finish, they no longer count where they had stopped. Finished, still reading and left add up
    to the readers. `left_before_reading` and the panels' `left_after` add up to `left`. Telling who's
    still reading from who has left is only tested.
-4. **Flicks and idle screens don't pass for attention,** within these bounds. Each panel's exact time and
-   reads are only tested, as are rereads.
+4. **Flicks and idle screens don't pass for attention,** within these bounds. Each panel's exact
+   time and reads are only tested, as are rereads.
    - A reader gets at most the 30 seconds after each move, less hidden time and the silences that get
      none. So a screen that's opened and makes no other move gets 30 seconds at most. A new width can
      be a move, and so can a second device (see Limits).
