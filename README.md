@@ -272,16 +272,15 @@ The numbers are those of the rules in NOTES.md. All of the proofs share these ga
    event holds in each millisecond: a hidden one, then one with a size, then one that's furthest
    down. One with no size takes the screen of the one that holds before it. A post saves its events
    under its own reader and edition, and adds no others. It only gets 204 once the store has saved
-   them all.
+   them all. That a reading depends only on those events is in the next section.
 6. **A report is only made for the series' artist,** and so are the figures in an entry of the list.
    Anyone else's refusal of a report is the same whatever has been read. That no route gives the
    figures away by other means is only tested.
-7. **A reading depends only on its events.** See the next section.
-8. **Nobody makes a panel stand out alone.** A reader counts at most once among its lingerers, and
+7. **Nobody makes a panel stand out alone.** A reader counts at most once among its lingerers, and
    only if they read it. Nobody lingers on the last panel, or until they've read five. `lingered_on`
    has just the panels that stand out, in whole runs and in order. Who lingers is otherwise only
    tested, apart from taking the median of their paces.
-9. **Each reader has read a panel, skipped it or not got that far,** and just one of those. `skipped`
+8. **Each reader has read a panel, skipped it or not got that far,** and just one of those. `skipped`
    is the number who haven't read it and have read a later one.
 
 A report's readers, finished, reach, skipped, viewing time, lingerers and rereads come from its own
@@ -290,7 +289,7 @@ described above, ties included, and no two share a panel.
 
 In the artist's list, an edition's `readers` and `finished` are its report's, and finished, still
 reading and left add up to its readers. That `still_reading` and `left` are the report's too
-(rule 12) is only tested, as is paging.
+(rule 9) is only tested, as is paging.
 
 ### Proved of the saved data
 
@@ -318,9 +317,9 @@ events are merged and saved.
 
 - The whole report agrees with a plain model (src/model.tests), on five kinds of screen that change
   partway, and through the server with late events, waits and crashes.
-- The list's numbers are the reports' (rule 12) after posts, waits, crashes and recounts, and a
+- The list's numbers are the reports' (rule 9) after posts, waits, crashes and recounts, and a
   reader leaves in the same millisecond in both.
-- The picture's numbers, bars and marks are the report's (rule 10). Tests read them back from the
+- The picture's numbers, bars and marks are the report's (rule 9). Tests read them back from the
   SVG, and check that any title or name gives a valid one. They check for overlaps with estimated
   widths, and not with a real font.
 - Nothing that a reader does afterward takes back a read or a finish. That's tried on 4,096 short
@@ -329,7 +328,7 @@ events are merged and saved.
   was read. That leaves out how long a reply takes, and the refusals at the limits (above).
 - A post of events is taken alike with a new, a reused or a blank `idempotency-key`. 100,001 posts
   with keys of their own were tried by hand.
-- Any member can be made an editor by id (rule 13). That's tried on generated names.
+- Any member can be made an editor by id (rule 11). That's tried on generated names.
 - Valid requests are accepted, sign-in works, and an app's key is matched to its series.
 - After a recount, each report is the model's, whatever readings were saved before, and despite
   posts, crashes and disk faults. A later start doesn't do it over. One test starts on data that four
@@ -339,7 +338,7 @@ events are merged and saved.
 - An artist's posts get one share of the server, and the longest reading doesn't hold up another's.
 - The limit on an edition's readers is tested at 2, and not at 10 million.
 
-Rule 11 was only measured by hand. The report and the picture read just the totals and the last 30
+Rule 10 was only measured by hand. The report and the picture read just the totals and the last 30
 minutes' unfinished readers. With 71 panels, each took under a millisecond, for no past readers and
 for 40,000. With 500 panels, each took under 3 ms.
 
