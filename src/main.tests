@@ -12,7 +12,6 @@ import server/scenarios {
 }
 import server/store
 import server/two_worlds
-import ./drawn { Drawn }
 import ./model
 import ./reading { Reading }
 import ./report { DropOff, Headcount, Report }
@@ -20,105 +19,18 @@ import ./samples {
   Move, Pause, closing_late, events_of, five_panels, hidden, seen, sitting, spending, staying,
   touching_panels, twitching, uneven_panels, with_height, with_toolbar,
 }
+import ./scenes/helpers {
+  Comic, Sent, add_app, add_edition, add_editor, add_series, as_sent, by_id, get_listed, get_map,
+  get_report, lingerers_in, log_in, now_ms, numbers_in, origin_ms, post_events, post_sent, publish,
+  reach_in, sign_up, times_in, view_ms_in, with_comic,
+}
 import ./scrolling { Event }
 import ./slumps { Slump }
 import ./state { edition_of, Progress, Recount }
 import ./strip { Pixels, Screen, ScrollPosition, Strip }
 
-fn with_server(scenario: fn()) { scenarios.run(main, scenario) }
-
-fn sign_up(name: Str) -> TestClient {
-  as_user(name).with_login(anonymous().post("/join", "name={name}&password={name}+password", :form))
-}
-
-fn log_in(name: Str) -> TestClient {
-  as_user(name)
-    .with_login(anonymous().post("/login", "name={name}&password={name}+password", :form))
-}
-
-// The paths of a series, and of its one edition.
-data Comic { series: Text, edition: Text }
-
-fn publish(artist: TestClient) -> Comic {
-  id = artist.post("/series", json.object().put("title", "By {artist.name}").finish()).text_at("id")
-  edition = "/series/{id}/episodes/1/editions/ko"
-  expect artist.put(edition, json.encode(five_panels())).status() == 201
-  Comic { series: "/series/{id}", edition }
-}
-
-// Returns the editor's id.
-fn add_editor(artist: TestClient, comic: Comic, editor: TestClient) -> Text {
-  artist.post("{comic.series}/editors", json.object().put("name", editor.name).finish())
-    .text_at("id")
-}
-
-// Returns a reader app with a new key, and the key's id.
-fn add_app(artist: TestClient, comic: Comic) -> (TestClient, Text) {
-  name = "{artist.name}-app"
-  made = artist.post("{comic.series}/keys", json.object().put("label", name).finish())
-  (as_user(name).with_header("authorization", "Bearer {made.text_at("key")}"), made.text_at("id"))
-}
-
-// These tests count their events' times from the start of 2026, over a year before a scene's clock.
-const origin_ms = 1_767_225_600_000
-
-fn now_ms() -> Int { Clock.now().ms() - origin_ms }
-
-// An event as an app sends it, which may be one that the server refuses.
-data Sent { at_ms: Int, scroll_y: Int, screen_width: Int, screen_height: Int, hidden: Bool }
-data SentBatch is json.Json { reader: Text, events: List<Sent> }
-
-fn as_sent(posted: [Event]) -> List<Sent> {
-  posted.map(event => Sent {
-    at_ms: origin_ms + event.at_ms,
-    scroll_y: event.screen?.top else 0,
-    screen_width: event.screen?.width else 0,
-    screen_height: event.screen?.height else 0,
-    hidden: event.is_hidden,
-  })
-}
-
-fn post_sent(app: TestClient, comic: Comic, reader: Str, sent: [Sent]) -> Reply {
-  app.post("{comic.edition}/events", json.encode(SentBatch { reader, events: sent }))
-}
-
-fn post_events(app: TestClient, comic: Comic, reader: Str, posted: [Event]) -> Reply {
-  post_sent(app, comic, reader, as_sent(posted))
-}
-
-// Runs a scene with an artist, their comic and its reader app.
-fn with_comic(scene: fn(TestClient, Comic, TestClient)) {
-  with_server(() => {
-    artist = sign_up("ann")
-    comic = publish(artist)
-    scene(artist, comic, add_app(artist, comic).0)
-  })
-}
-
-fn get_report(artist: TestClient, comic: Comic) -> Report {
-  json.decode<Report>(artist.get("{comic.edition}/report").body) catch e { panic("no report: {e}") }
-}
-
-data Listed is json.Json { editions: List<Headcount> }
-
-// Readers, finished, still reading and left.
-type Numbers = (Int, Int, Int, Int)
-
-fn get_listed(artist: TestClient, comic: Comic, query: Str = "") -> List<Numbers> {
-  reply = artist.get("{comic.series}/editions{query}")
-  listed = json.decode<Listed>(reply.body) catch e { panic("no list: {e}") }
-  listed.editions.map(it => (it.readers, it.finished, it.still_reading, it.left))
-}
-
-fn numbers_in(report: Report) -> Numbers {
-  (report.readers, report.finished, report.still_reading, report.left)
-}
-
-fn get_map(artist: TestClient, comic: Comic) -> Drawn {
-  reply = artist.get("{comic.edition}/map")
-  expect reply.status() == 200 and reply.header("content-type") == "image/svg+xml; charset=utf-8"
-  drawn.read(reply.body)
-}
+// The scenes in src/scenes/ start here too, since only this file can name `main`.
+pub fn with_server(scenario: fn()) { scenarios.run(main, scenario) }
 
 test "a member starts a series, which needs a title" with scenarios {
   with_server(() => {
@@ -176,7 +88,7 @@ test "an editor registers editions of one series, until the artist removes them"
     id = ann.post("{comic.series}/editors", `{"name":"eddie"}`).text_at("id")
     expect ann.get("{comic.series}/editors").text_at("editors.0.name") == "eddie"
     expect ed.get("/series").int_at("series.size") == 1
-    expect ed.put("{comic.series}/episodes/2/editions/ko", strip).status() == 201
+    _ = add_edition(ed, comic.series, "ko", episode: 2)
     expect ed.get("{comic.edition}/report").status() == 403
     expect ed.get(other.edition).status() == 404
     expect ed.post("{comic.series}/editors", `{"name":"ann"}`).status() == 403
@@ -192,8 +104,6 @@ fn enter(route: Str, name: Str) -> Reply {
   anonymous()
     .post(route, json.object().put("name", name).put("password", "a long password").finish())
 }
-
-fn by_id(id: Str) -> Text { json.object().put("id", id).finish() }
 
 test "a member who is named by an address is made an editor by id, and not by name" with scenarios {
   with_server(() => {
@@ -214,8 +124,8 @@ test "a member who is named by an address is made an editor by id, and not by na
 
     expect ann.get(editors).json_at("editors") == "[{entry}]"
     bora = as_user("bora").with_login(session)
-    expect bora.put("{comic.edition}-recut", json.encode(five_panels())).status() == 201
-    expect bora.get("{comic.edition}-recut/report").status() == 403
+    recut = add_edition(bora, comic.series, "ko-recut")
+    expect bora.get("{recut.edition}/report").status() == 403
 
     (_, key_id) = add_app(ann, comic)
     strangers: List<Text> = ["", "ann", "bora@example.com", "{id}0", key_id, "key:{key_id}"]
@@ -247,7 +157,7 @@ test "whoever can join can be made an editor, whatever their name" (
     (id, member) = (joined.text_at("id"), as_user("member").with_login(joined))
     added = ann.post("{comic.series}/editors", by_id(id))
     expect added.status() == 200 and added.text_at("name") == joined.text_at("name")
-    expect member.put("{comic.edition}-recut", json.encode(five_panels())).status() == 201
+    _ = add_edition(member, comic.series, "ko-recut")
     expect ann.delete("{comic.series}/editors/{id}").status() == 204
     expect member.get(comic.edition).status() == 404
   })
@@ -350,8 +260,7 @@ test "a removed editor's editions stay, and so do the events from a revoked key"
     (ann, ed) = (sign_up("ann"), sign_up("eddie"))
     comic = publish(ann)
     (editor_id, (app, key_id)) = (add_editor(ann, comic, ed), add_app(ann, comic))
-    recut = Comic { ..comic, edition: "{comic.edition}-recut" }
-    expect ed.put(recut.edition, json.encode(five_panels())).status() == 201
+    recut = add_edition(ed, comic.series, "ko-recut")
     expect post_events(app, recut, "r", sitting(0, [6000])).status() == 204
 
     expect ann.delete("{comic.series}/editors/{editor_id}").status() == 204
@@ -367,8 +276,7 @@ test "the log says which editor or key was removed, and keeps an edition's name 
     comic = publish(ann)
     (editor_id, (_, key_id)) = (add_editor(ann, comic, ed), add_app(ann, comic))
     since = checkpoint()
-    secret = "{comic.series}/episodes/2/editions/min-ji-dies"
-    expect ann.put(secret, json.encode(five_panels())).status() == 201
+    _ = add_edition(ann, comic.series, "min-ji-dies", episode: 2)
     expect ann.delete("{comic.series}/editors/{editor_id}").status() == 204
     expect ann.delete("{comic.series}/keys/{key_id}").status() == 204
 
@@ -381,9 +289,7 @@ test "no words that a caller chose, and no secret, reach the log or the metrics"
   with_server(() => {
     since = checkpoint()
     ann = sign_up("ann-the-artist")
-    id = ann.post("/series", `{"title":"unannounced-sequel"}`).text_at("id")
-    comic = Comic { series: "/series/{id}", edition: "/series/{id}/episodes/1/editions/she-dies" }
-    expect ann.put(comic.edition, json.encode(five_panels())).status() == 201
+    comic = add_edition(ann, add_series(ann, "unannounced-sequel"), "she-dies")
     _ = add_editor(ann, comic, sign_up("eddie-the-editor"))
     key = ann.post("{comic.series}/keys", `{"label":"partner-portal"}`).text_at("key")
     app = as_user("app").with_header("authorization", "Bearer {key}")
@@ -420,8 +326,8 @@ test "an artist sees where readers lingered, looked back, skipped and left" with
     _ = post_events(app, comic, "quitter", sitting(0, [0, 1250]))
 
     report = get_report(ann, comic)
-    expect report.panels.map(panel => panel.reach) == [3, 2, 1, 1, 2]
-    expect report.panels.map(panel => panel.view_ms) == [6000, 5500, 2500, 2000, 4000]
+    expect reach_in(report) == [3, 2, 1, 1, 2]
+    expect view_ms_in(report) == [6000, 5500, 2500, 2000, 4000]
     expect report.panels.map(panel => panel.rereaders) == [0, 1, 0, 0, 0]
     expect (report.readers, report.finished, report.left, report.active_ms) == (3, 2, 1, 20_000)
     expect report.drop_offs == [DropOff { panel: 2, reach: 2, left_after: 1 }]
@@ -460,18 +366,12 @@ test "a reader who finishes, and closes the episode an hour later, hasn't left" 
 // Returns the report on a fresh edition, whose one reader sent these events.
 fn report_on(sent: [Event], strip: Strip = touching_panels()) -> Report {
   var reports = List<Report>()
-  with_comic((ann, comic, app) => {
-    touching = Comic { ..comic, edition: "{comic.edition}-touching" }
-    expect ann.put(touching.edition, json.encode(strip)).status() == 201
-    expect post_events(app, touching, "r", sent).status() == 204
-    reports.push(get_report(ann, touching))
+  with_comic(strip, (ann, comic, app) => {
+    expect post_events(app, comic, "r", sent).status() == 204
+    reports.push(get_report(ann, comic))
   })
 
   reports[0]
-}
-
-fn times_in(report: Report) -> (Int, List<Int>) {
-  (report.active_ms, report.panels.map(panel => panel.view_ms))
 }
 
 test "a page that twitches for an hour gets 30 seconds" with scenarios {
@@ -494,7 +394,7 @@ test "an idle screen wakes once it's a tenth of a screen from the last move" wit
 test "a slow reader's small steps add up to moves, so they keep all of their time" with scenarios {
   report = report_on(List.filled_by(301, i => seen(i * 2000, i * 10)))
   expect report.active_ms == 600_000
-  expect report.panels.map(panel => panel.reach) == [1, 1, 1, 1, 0]
+  expect reach_in(report) == [1, 1, 1, 1, 0]
 }
 
 test "coming back from hidden is a move, however little the screen has moved" with scenarios {
@@ -521,8 +421,6 @@ test "an app that repeats its position after a second keeps its last read, thoug
   expect times_in(report) == (3000, [2000, 0, 0, 0, 1000])
 }
 
-fn reach_in(report: Report) -> List<Int> { report.panels.map(panel => panel.reach) }
-
 test "a flick gets nothing, though its screen's height changes at each position" with scenarios {
   flick = List.filled_by(10, i => i).flat_map(i => {
     [seen(250 * i, 1000 * i)] + [with_height(seen(250 * i + 200, 1000 * i), 1001)]
@@ -545,7 +443,7 @@ test "a position is judged by its whole time and first height, and each height h
     hidden(2000, 3000),
   ]
   report = report_on(sent, touching_panels(3))
-  expect times_in(report).1 == times and reach_in(report) == reach
+  expect view_ms_in(report) == times and reach_in(report) == reach
 }
 
 test "a position that's still on screen counts once it has lasted a second, at any heights"
@@ -555,15 +453,6 @@ test "a position that's still on screen counts once it has lasted a second, at a
     each(([], 0, 0), ([with_height(seen(1000, 2000), 1001)], 1000, 1), ([seen(500, 0)], 0, 0))
   report = report_on(so_far + next, touching_panels(3))
   expect times_in(report) == (ms, [0, 0, ms]) and report.finished == finished
-}
-
-// Runs a scene with an artist, a fresh edition of this strip and its reader app.
-fn with_strip(strip: Strip, scene: fn(TestClient, Comic, TestClient)) {
-  with_comic((ann, comic, app) => {
-    fresh = Comic { ..comic, edition: "{comic.edition}-fresh" }
-    expect ann.put(fresh.edition, json.encode(strip)).status() == 201
-    scene(ann, fresh, app)
-  })
 }
 
 fn closing(at_ms: Int, screen_width: Int = 0, screen_height: Int = 0) -> Sent {
@@ -578,14 +467,14 @@ test "a reader who closes with no size closes where they were, in any order and 
   (width, height) = each((0, 0), (800, 0), (0, 1000))
   (at_ms, last_ms) = each((4600, 600), (3_604_000, 30_000))
   batch_size = each(4, 1)
-  with_strip(touching_panels(3), (ann, comic, app) => {
+  with_comic(touching_panels(3), (ann, comic, app) => {
     sent = (to_the_end() + [closing(at_ms, width, height)]).reversed()
     for batch in sent.chunks(batch_size) {
       expect post_sent(app, comic, "r", batch).status() == 204
     }
 
     report = get_report(ann, comic)
-    expect times_in(report).1 == [2000, 2000, last_ms] and report.finished == 1
+    expect view_ms_in(report) == [2000, 2000, last_ms] and report.finished == 1
 
     // Another event makes the server work the reading out again, from what it saved.
     kill()
@@ -636,11 +525,11 @@ test "whatever a close with no size reports, and whenever it arrives, it's a clo
 test "in one millisecond, a hidden event with a size holds over one with no size" with scenarios {
   (sized, sizeless) = (closing(4600, 800, 1000), closing(4600))
   (first, second) = each((sized, sizeless), (sizeless, sized))
-  with_strip(touching_panels(3), (ann, comic, app) => {
+  with_comic(touching_panels(3), (ann, comic, app) => {
     expect post_sent(app, comic, "r", to_the_end() + [first]).status() == 204
     expect post_sent(app, comic, "r", [second]).status() == 204
     report = get_report(ann, comic)
-    expect times_in(report).1 == [2000, 2000, 0] and report.finished == 0
+    expect view_ms_in(report) == [2000, 2000, 0] and report.finished == 0
   })
 }
 
@@ -667,7 +556,7 @@ test "a screen that shows with no size is refused, as is a negative size" with s
 }
 
 test "a panel is skipped by those who read a later one, until they go back to it" with scenarios {
-  with_strip(touching_panels(8), (ann, comic, app) => {
+  with_comic(touching_panels(8), (ann, comic, app) => {
     _ = post_events(app, comic, "first", sitting(0, [0, 7000]))
     _ = post_events(app, comic, "second", sitting(0, [0, 1000, 3000]))
     expect get_report(ann, comic).panels.map(panel => panel.skipped) == [0, 1, 2, 1, 1, 1, 1, 0]
@@ -688,7 +577,7 @@ fn post_leavers(app: TestClient, comic: Comic, counts: [Int]) {
 const dull_scene: List<Int> = [5, 0, 0, 0, 0, 0, 2, 2, 2, 2, 2, 0, 1, 0]
 
 test "a dull scene is one slump, though it takes two of the drop-offs" with scenarios {
-  with_strip(touching_panels(14), (ann, comic, app) => {
+  with_comic(touching_panels(14), (ann, comic, app) => {
     post_leavers(app, comic, dull_scene)
     expect ann.get("{comic.edition}/report").json_at("slumps")
       == `[{"from":7,"to":11,"left":10},{"from":1,"to":1,"left":5},{"from":13,"to":13,"left":1}]`
@@ -697,7 +586,7 @@ test "a dull scene is one slump, though it takes two of the drop-offs" with scen
 }
 
 test "a reader who comes back and finishes is no longer part of a slump" with scenarios {
-  with_strip(touching_panels(8), (ann, comic, app) => {
+  with_comic(touching_panels(8), (ann, comic, app) => {
     post_leavers(app, comic, [1, 1, 1, 1, 1, 1, 1])
     expect get_report(ann, comic).slumps
       == [Slump { from: 1, to: 5, left: 5 }, Slump { from: 6, to: 7, left: 2 }]
@@ -707,8 +596,6 @@ test "a reader who comes back and finishes is no longer part of a slump" with sc
       == [Slump { from: 2, to: 6, left: 5 }, Slump { from: 7, to: 7, left: 1 }]
   })
 }
-
-fn lingerers_in(report: Report) -> List<Int> { report.panels.map(panel => panel.lingerers) }
 
 // On eight touching panels, these readers linger on panel 3, on panels 3 and 4, and nowhere.
 fn quick_reader() -> List<Event> { spending([2, 2, 4, 2, 2, 2, 2, 9].map(s => s * 1000)) }
@@ -726,7 +613,7 @@ fn post_three_paces(app: TestClient, comic: Comic) {
 }
 
 test "quick and slow readers each linger by their own pace" with scenarios {
-  with_strip(touching_panels(8), (ann, comic, app) => {
+  with_comic(touching_panels(8), (ann, comic, app) => {
     post_three_paces(app, comic)
     report = get_report(ann, comic)
     expect lingerers_in(report) == [0, 0, 2, 1, 0, 0, 0, 0]
@@ -735,7 +622,7 @@ test "quick and slow readers each linger by their own pace" with scenarios {
 }
 
 test "panels stand out while a third of their readers linger on them" with scenarios {
-  with_strip(touching_panels(8), (ann, comic, app) => {
+  with_comic(touching_panels(8), (ann, comic, app) => {
     post_three_paces(app, comic)
     panel_3 = `[{"from":3,"to":3}]`
     expect ann.get("{comic.edition}/report").json_at("lingered_on") == panel_3
@@ -755,7 +642,7 @@ test "panels stand out while a third of their readers linger on them" with scena
 }
 
 test "reading on can make a reader a lingerer, and can take that back" with scenarios {
-  with_strip(touching_panels(8), (ann, comic, app) => {
+  with_comic(touching_panels(8), (ann, comic, app) => {
     for (sent, expected) in [
       (spending([2000, 6000, 2000, 2000]), [0, 0, 0, 0, 0, 0, 0, 0]),
       (staying(86_400_000, [(4000, 6000)]), [0, 1, 0, 0, 1, 0, 0, 0]),
@@ -769,7 +656,7 @@ test "reading on can make a reader a lingerer, and can take that back" with scen
 }
 
 test "a tall panel, or one with long gutters, takes more time to linger on" with scenarios {
-  with_strip(samples.spaced_panels(), (ann, comic, app) => {
+  with_comic(samples.spaced_panels(), (ann, comic, app) => {
     stays = [0, 1000, 2000, 3000, 4000].map(top => (top, 2000))
       + [(5000, 7200), (10_000, 7999), (11_401, 4800), (12_401, 2000)]
     expect post_events(app, comic, "r", staying(0, stays)).status() == 204
@@ -780,9 +667,7 @@ test "a tall panel, or one with long gutters, takes more time to linger on" with
 test "an artist's map shows the title as it's written, and the report's figures" with scenarios {
   with_server(() => {
     (ann, title) = (sign_up("ann"), `달의 탑 <b> & "Co"`)
-    id = ann.post("/series", json.object().put("title", title).finish()).text_at("id")
-    comic = Comic { series: "/series/{id}", edition: "/series/{id}/episodes/3/editions/ko" }
-    expect ann.put(comic.edition, json.encode(touching_panels(14))).status() == 201
+    comic = add_edition(ann, add_series(ann, title), "ko", touching_panels(14), episode: 3)
     expect get_map(ann, comic).says("No readers yet: 0 finished, 0 still reading, 0 left")
 
     post_leavers(add_app(ann, comic).0, comic, dull_scene)
@@ -843,8 +728,7 @@ test "a reader isn't counted as finished and then as having left, as their event
 
 test "events that come backward, one at a time and twice give the same report" with scenarios {
   with_comic((ann, comic, app) => {
-    twin = Comic { ..comic, edition: "{comic.edition}-twin" }
-    expect ann.put(twin.edition, json.encode(five_panels())).status() == 201
+    twin = add_edition(ann, comic.series, "ko-twin")
     sent = sitting(0, [0, 333, 2000, 700]) + [seen(9000, 3000), seen(9050, 6000), seen(9100, 0)]
     expect post_events(app, comic, "r", sent).status() == 204
     for event in reverse sent + sent { expect post_events(app, twin, "r", [event]).status() == 204 }
@@ -883,8 +767,7 @@ test "other writes are still done once for each idempotency key" with scenarios 
 
 test "each edition counts its own readers" with scenarios {
   with_comic((ann, comic, app) => {
-    recut = Comic { ..comic, edition: "{comic.edition}-recut" }
-    expect ann.put(recut.edition, json.encode(five_panels())).status() == 201
+    recut = add_edition(ann, comic.series, "ko-recut")
     _ = post_events(app, comic, "r", sitting(0, [0]))
     _ = post_events(app, recut, "r", sitting(now_ms(), [1000]))
     expect get_report(ann, comic) is Report { readers: 1, still_reading: 0, left: 1, .. }
@@ -892,19 +775,12 @@ test "each edition counts its own readers" with scenarios {
   })
 }
 
-// Registers an edition of three touching panels, in the series at this path.
-fn add_edition(artist: TestClient, series_path: Str, episode: Int, name: Str) -> Comic {
-  edition = "{series_path}/episodes/{episode}/editions/{name}"
-  expect artist.put(edition, json.encode(touching_panels(3))).status() == 201
-  Comic { series: series_path, edition }
-}
-
 test "an artist compares episodes in the list, as readers come, resume and leave" with scenarios {
   with_server(() => {
     ann = sign_up("ann")
-    tower = "/series/" + ann.post("/series", `{"title":"Tower"}`).text_at("id")
+    tower = add_series(ann, "Tower")
     expect ann.get("{tower}/editions").body == `{"editions":[],"next":null}`
-    first = add_edition(ann, tower, 1, "ko")
+    first = add_edition(ann, tower, "ko", touching_panels(3))
     expect ann.get("{tower}/editions").json_at("editions")
       == `[{"episode":1,"edition":"ko","panel_count":3,`
         + `"readers":0,"finished":0,"still_reading":0,"left":0}]`
@@ -924,8 +800,9 @@ test "an artist compares episodes in the list, as readers come, resume and leave
       expect get_listed(ann, first) == [(4, 2, 1, 1)]
     }
 
-    _ = add_edition(ann, tower, 1, "en")
-    expect post_events(app, add_edition(ann, tower, 2, "ko"), "a", sitting(0, [0])).status() == 204
+    _ = add_edition(ann, tower, "en", touching_panels(3))
+    second = add_edition(ann, tower, "ko", touching_panels(3), episode: 2)
+    expect post_events(app, second, "a", sitting(0, [0])).status() == 204
     expect get_listed(ann, first) == [(0, 0, 0, 0), (4, 2, 1, 1), (1, 0, 0, 1)]
     expect get_listed(ann, first, "?limit=2") == [(0, 0, 0, 0), (4, 2, 1, 1)]
     next = ann.get("{tower}/editions?limit=2").text_at("next")
@@ -1058,9 +935,8 @@ test "the server agrees with a plain model after each post, wait and crash" (ste
     with scenarios {
   set_time_limit(5m)
   with_comic((ann, comic, app) => {
-    comics = [comic, Comic { ..comic, edition: "{comic.edition}-recut" }]
     strips = [five_panels(), uneven_panels()]
-    expect ann.put(comics[1].edition, json.encode(strips[1])).status() == 201
+    comics = [comic, add_edition(ann, comic.series, "ko-recut", strips[1])]
     var arrived = List.filled(2, Map<ReaderName, List<Event>>())
     for step in steps {
       match step {
@@ -1110,7 +986,7 @@ test "whatever fails as batches race, what's acknowledged is kept, and retries c
     for (reader, sent) in batches { expect post_events(app, comic, reader, sent).status() == 204 }
     report = get_report(ann, comic)
     expect report is Report { readers: 2, finished: 1, left: 1, active_ms: 6000, .. }
-    expect report.panels.map(panel => panel.reach) == [1, 0, 1, 0, 1]
+    expect reach_in(report) == [1, 0, 1, 0, 1]
   })
 }
 
@@ -1163,11 +1039,9 @@ fn exaggerated(sent: List<Event>) -> List<Event> {
 
 test "an older version's figures are mended with no post, whatever fails partway" with scenarios {
   set_time_limit(5m)
-  with_comic((ann, comic, app) => {
-    touching = Comic { ..comic, edition: "{comic.edition}-touching" }
-    expect ann.put(touching.edition, json.encode(touching_panels())).status() == 201
-    expect post_events(app, touching, "twitcher", twitching()).status() == 204
-    expect post_events(app, touching, "finisher", closing_late(at: 4001)).status() == 204
+  with_comic(touching_panels(), (ann, comic, app) => {
+    expect post_events(app, comic, "twitcher", twitching()).status() == 204
+    expect post_events(app, comic, "finisher", closing_late(at: 4001)).status() == 204
     save_as_older_version(misjudge: exaggerated)
 
     simulate(() => {
@@ -1175,8 +1049,8 @@ test "an older version's figures are mended with no post, whatever fails partway
       wait(1s)
     })
 
-    expect becomes_true(2m, () => get_report(ann, touching).active_ms == 62_000)
-    report = get_report(ann, touching)
+    expect becomes_true(2m, () => get_report(ann, comic).active_ms == 62_000)
+    report = get_report(ann, comic)
     expect report is Report { readers: 2, finished: 1, left: 1, .. }
     expect times_in(report) == (62_000, [31_990, 10, 0, 0, 30_000])
   })
@@ -1244,7 +1118,7 @@ fn save_without_lingering() {
 
 test "saved readers come to linger with no post, whatever fails partway" with scenarios {
   set_time_limit(5m)
-  with_strip(touching_panels(8), (ann, comic, app) => {
+  with_comic(touching_panels(8), (ann, comic, app) => {
     post_three_paces(app, comic)
     expected = get_report(ann, comic)
     save_without_lingering()
@@ -1261,10 +1135,9 @@ test "saved readers come to linger with no post, whatever fails partway" with sc
 
 test "one who posts before the recount reaches them lingers once, though it's then killed"
     with scenarios {
-  with_strip(touching_panels(8), (ann, comic, app) => {
+  with_comic(touching_panels(8), (ann, comic, app) => {
     // The recount is kept busy by episode 0, which it does first.
-    prologue = Comic { ..comic, edition: "{comic.series}/episodes/0/editions/ko" }
-    expect ann.put(prologue.edition, json.encode(touching_panels(8))).status() == 201
+    prologue = add_edition(ann, comic.series, "ko", touching_panels(8), episode: 0)
     for n in 0..20 {
       expect post_events(app, prologue, "r{n}", quick_reader()).status() == 204
     }
@@ -1298,9 +1171,8 @@ test "whatever an older version made of its readers, each report comes to be the
 ) with scenarios {
   set_time_limit(5m)
   with_comic((ann, comic, app) => {
-    comics = [comic, Comic { ..comic, edition: "{comic.edition}-recut" }]
     strips = [five_panels(), uneven_panels()]
-    expect ann.put(comics[1].edition, json.encode(strips[1])).status() == 201
+    comics = [comic, add_edition(ann, comic.series, "ko-recut", strips[1])]
     var arrived = List.filled(2, List<List<Event>>()), later = List<(Int, Text, List<Event>)>()
     for n, reader in readers {
       i = if reader.is_recut { 1 } else { 0 }
