@@ -1,216 +1,33 @@
 // These tests run the real server on a simulated network, disk and clock.
 import error
-import json
 import random
 import tasks
 import server/access_test { Customer }
 import server/private_rows { Private }
 import server/request_search
 import server/rules
-import server/scenarios {
-  Reply, TestClient, anonymous, as_user, becomes_true, checkpoint, day, kill, start, wait,
-}
+import server/scenarios { TestClient, anonymous, becomes_true, checkpoint, kill, start, wait }
 import server/store
 import server/two_worlds
 import ./model
 import ./reading { Reading }
-import ./report { DropOff, Headcount, Report }
+import ./report { DropOff, Report }
 import ./samples {
   Move, Pause, closing_late, events_of, five_panels, hidden, seen, sitting, spending, staying,
   touching_panels, twitching, uneven_panels, with_height, with_toolbar,
-}
-import ./scenes/helpers {
-  Comic, Sent, add_app, add_edition, add_editor, add_series, as_sent, by_id, get_listed, get_map,
-  get_report, lingerers_in, log_in, now_ms, numbers_in, origin_ms, post_events, post_sent, publish,
-  reach_in, sign_up, times_in, view_ms_in, with_comic,
 }
 import ./scrolling { Event }
 import ./slumps { Slump }
 import ./state { edition_of, Progress, Recount }
 import ./strip { Pixels, Screen, ScrollPosition, Strip }
+import ./scenes/helpers {
+  Comic, Sent, add_app, add_edition, add_editor, add_series, as_sent, by_id, get_listed, get_map,
+  get_report, lingerers_in, log_in, now_ms, numbers_in, origin_ms, post_events, post_sent, publish,
+  reach_in, sign_up, times_in, view_ms_in, with_comic,
+}
 
 // The scenes in src/scenes/ start here too, since only this file can name `main`.
 pub fn with_server(scenario: fn()) { scenarios.run(main, scenario) }
-
-test "a member starts a series, which needs a title" with scenarios {
-  with_server(() => {
-    ann = sign_up("ann")
-    expect ann.post("/series", `{"title":"달의 탑"}`).text_at("title") == "달의 탑"
-    expect ann.post("/series", `{"title":""}`).status() == 400
-    expect ann.get("/series").int_at("series.size") == 1
-    expect anonymous().post("/series", `{"title":"Tower"}`).status() == 401
-  })
-}
-
-test "an edition keeps its boundaries, and another edition may have its own" with scenarios {
-  with_server(() => {
-    ann = sign_up("ann")
-    comic = publish(ann)
-    recut = `{"width":690,"panels":[{"top":0,"bottom":500}]}`
-    expect ann.put(comic.edition, json.encode(five_panels())).status() == 200
-    expect ann.put(comic.edition, recut).status() == 409
-    expect ann.get(comic.edition).body == json.encode(five_panels())
-    expect ann.put("{comic.series}/episodes/1/editions/en", recut).status() == 201
-
-    page = ann.get("{comic.series}/editions?limit=1")
-    unread = `"readers":0,"finished":0,"still_reading":0,"left":0}]`
-    expect page.json_at("editions") == `[{"episode":1,"edition":"en","panel_count":1,` + unread
-    rest = ann.get("{comic.series}/editions?from={page.text_at("next")}")
-    expect rest.json_at("editions") == `[{"episode":1,"edition":"ko","panel_count":5,` + unread
-  })
-}
-
-test "boundaries that are missing, empty, overlapping or unsorted are refused" with scenarios {
-  with_server(() => {
-    ann = sign_up("ann")
-    path = "{publish(ann).series}/episodes/2/editions/ko"
-    for panels in [
-      "",
-      `{"top":5,"bottom":5}`,
-      `{"top":-1,"bottom":5}`,
-      `{"top":0,"bottom":5},{"top":4,"bottom":9}`,
-      `{"top":5,"bottom":9},{"top":0,"bottom":5}`,
-    ] {
-      expect ann.put(path, `{"width":800,"panels":[` + panels + `]}`).status() == 400
-    }
-  })
-}
-
-test "an editor registers editions of one series, until the artist removes them" with scenarios {
-  with_server(() => {
-    (ann, ed) = (sign_up("ann"), sign_up("eddie"))
-    (comic, other) = (publish(ann), publish(ann))
-    strip = json.encode(five_panels())
-    expect ed.put("{comic.series}/episodes/2/editions/ko", strip).status() == 404
-    expect ann.post("{comic.series}/editors", `{"name":"nobody"}`).status() == 404
-    expect ann.post("{comic.series}/editors", `{"name":"ann"}`).status() == 409
-
-    id = ann.post("{comic.series}/editors", `{"name":"eddie"}`).text_at("id")
-    expect ann.get("{comic.series}/editors").text_at("editors.0.name") == "eddie"
-    expect ed.get("/series").int_at("series.size") == 1
-    _ = add_edition(ed, comic.series, "ko", episode: 2)
-    expect ed.get("{comic.edition}/report").status() == 403
-    expect ed.get(other.edition).status() == 404
-    expect ed.post("{comic.series}/editors", `{"name":"ann"}`).status() == 403
-
-    expect ann.delete("{comic.series}/editors/{id}").status() == 204
-    expect ed.put("{comic.series}/episodes/3/editions/ko", strip).status() == 404
-    expect ed.get("/series").int_at("series.size") == 0
-  })
-}
-
-// Joins or logs in, by `route`.
-fn enter(route: Str, name: Str) -> Reply {
-  anonymous()
-    .post(route, json.object().put("name", name).put("password", "a long password").finish())
-}
-
-test "a member who is named by an address is made an editor by id, and not by name" with scenarios {
-  with_server(() => {
-    joined = enter("/join", "ann")
-    ann = as_user("ann").with_login(joined)
-    comic = publish(ann)
-    editors = "{comic.series}/editors"
-    id = enter("/join", "bora@example.com").text_at("id")
-    session = enter("/login", "bora@example.com")
-    expect session.text_at("id") == id
-    expect ann.post(editors, `{"name":"bora@example.com"}`).status() == 404
-
-    entry = json.object().put("id", id).put("name", "bora@example.com").finish()
-    for _ in 0..2 {
-      reply = ann.post(editors, by_id(id))
-      expect reply.status() == 200 and reply.body == entry
-    }
-
-    expect ann.get(editors).json_at("editors") == "[{entry}]"
-    bora = as_user("bora").with_login(session)
-    recut = add_edition(bora, comic.series, "ko-recut")
-    expect bora.get("{recut.edition}/report").status() == 403
-
-    (_, key_id) = add_app(ann, comic)
-    strangers: List<Text> = ["", "ann", "bora@example.com", "{id}0", key_id, "key:{key_id}"]
-    for stranger in strangers { expect ann.post(editors, by_id(stranger)).status() == 404 }
-    own = ann.post(editors, by_id(joined.text_at("id")))
-    expect own.status() == 409 and own.text_at("error") == "is_artist"
-  })
-}
-
-table NamePart | letters: Str {
-  latin        | "Bora"
-  hangul       | "보라"
-  wide         | "ｂｏ"
-  at_sign      | "@"
-  domain       | "example.com"
-  space        | " "
-  digits       | "066"
-}
-
-test "whoever can join can be made an editor, whatever their name" (
-  parts: [NamePart; 3],
-  ending: Text?,
-) with scenarios {
-  set_time_limit(5m)
-  with_comic((ann, comic, _) => {
-    joined = enter("/join", parts.map(piece => piece.letters).join("") + (ending else ""))
-    if joined.status() == 400 { return }  // Nobody can have that name.
-
-    (id, member) = (joined.text_at("id"), as_user("member").with_login(joined))
-    added = ann.post("{comic.series}/editors", by_id(id))
-    expect added.status() == 200 and added.text_at("name") == joined.text_at("name")
-    _ = add_edition(member, comic.series, "ko-recut")
-    expect ann.delete("{comic.series}/editors/{id}").status() == 204
-    expect member.get(comic.edition).status() == 404
-  })
-}
-
-test "an editor is given by id or by name, and not by both or neither" with scenarios {
-  with_comic((ann, comic, _) => {
-    id = enter("/join", "eddie").text_at("id")
-    both = json.object().put("id", id).put("name", "eddie").finish()
-    bodies: List<Text> = [`{}`, both, `{"id":null}`, `{"id":null,"name":"eddie"}`]
-    for body in bodies {
-      expect ann.post("{comic.series}/editors", body).status() == 400
-    }
-
-    expect ann.get("{comic.series}/editors").int_at("editors.size") == 0
-  })
-}
-
-test "an artist makes and revokes keys, and an old session needs the password" with scenarios {
-  with_server(() => {
-    ann = sign_up("ann")
-    comic = publish(ann)
-    keys = "{comic.series}/keys"
-    (_, id) = add_app(ann, comic)
-    expect ann.get(keys).text_at("keys.0.id") == id
-    expect sign_up("bo").post(keys, `{"label":"mine"}`).status() == 404
-    expect ann.delete("{keys}/{id}").status() == 204
-    expect ann.get(keys).int_at("keys.size") == 0
-
-    wait(1h)
-    expect ann.post(keys, `{"label":"web"}`).status() == 403
-    expect ann.post(keys, `{"label":"web","password":"ann password"}`).status() == 201
-  })
-}
-
-test "a key only posts events, for its own series, until it's revoked" with scenarios {
-  with_server(() => {
-    ann = sign_up("ann")
-    (comic, other) = (publish(ann), publish(ann))
-    (app, key_id) = add_app(ann, comic)
-    expect post_events(app, comic, "r", [seen(0, 0)]).status() == 204
-    expect post_events(app, other, "r", [seen(0, 0)]).status() == 404
-    expect post_events(anonymous(), comic, "r", [seen(0, 0)]).status() == 401
-    expect post_events(ann, comic, "r", [seen(0, 0)]).status() == 401
-    expect app.get("{comic.edition}/report").status() == 401
-
-    unregistered = Comic { ..comic, edition: "{comic.series}/episodes/9/editions/ko" }
-    expect post_events(app, unregistered, "r", [seen(0, 0)]).status() == 404
-
-    expect ann.delete("{comic.series}/keys/{key_id}").status() == 204
-    expect post_events(app, comic, "r", [seen(1, 0)]).status() == 401
-  })
-}
 
 test "an event more than five minutes in the future is refused" with scenarios {
   with_comic((_, comic, app) => {
@@ -240,81 +57,6 @@ test "a post with a time too small to be milliseconds since 1970 saves nothing" 
     earliest = Sent { ..good, at_ms: 1_000_000_000_000 }
     expect post_sent(app, comic, "r", [good, earliest]).status() == 204
     expect get_report(ann, comic).readers == 1
-  })
-}
-
-test "a write past a quota gets 409, and saves nothing" with scenarios {
-  with_server(() => {
-    ann = sign_up("ann")
-    for _ in 0..100 {
-      expect ann.post("/series", `{"title":"Tower"}`).status() == 201
-    }
-
-    expect ann.post("/series", `{"title":"Tower"}`).status() == 409
-    expect ann.get("/series").int_at("series.size") == 100
-  })
-}
-
-test "a removed editor's editions stay, and so do the events from a revoked key" with scenarios {
-  with_server(() => {
-    (ann, ed) = (sign_up("ann"), sign_up("eddie"))
-    comic = publish(ann)
-    (editor_id, (app, key_id)) = (add_editor(ann, comic, ed), add_app(ann, comic))
-    recut = add_edition(ed, comic.series, "ko-recut")
-    expect post_events(app, recut, "r", sitting(0, [6000])).status() == 204
-
-    expect ann.delete("{comic.series}/editors/{editor_id}").status() == 204
-    expect ann.delete("{comic.series}/keys/{key_id}").status() == 204
-    expect get_report(ann, recut) is Report { readers: 1, finished: 1, active_ms: 2000, .. }
-  })
-}
-
-test "the log says which editor or key was removed, and keeps an edition's name to itself"
-    with scenarios {
-  with_server(() => {
-    (ann, ed) = (sign_up("ann"), sign_up("eddie"))
-    comic = publish(ann)
-    (editor_id, (_, key_id)) = (add_editor(ann, comic, ed), add_app(ann, comic))
-    since = checkpoint()
-    _ = add_edition(ann, comic.series, "min-ji-dies", episode: 2)
-    expect ann.delete("{comic.series}/editors/{editor_id}").status() == 204
-    expect ann.delete("{comic.series}/keys/{key_id}").status() == 204
-
-    logged = ["min-ji-dies", editor_id, key_id].map(text => since.was_logged(text))
-    expect logged == [false, true, true]
-  })
-}
-
-test "no words that a caller chose, and no secret, reach the log or the metrics" with scenarios {
-  with_server(() => {
-    since = checkpoint()
-    ann = sign_up("ann-the-artist")
-    comic = add_edition(ann, add_series(ann, "unannounced-sequel"), "she-dies")
-    _ = add_editor(ann, comic, sign_up("eddie-the-editor"))
-    key = ann.post("{comic.series}/keys", `{"label":"partner-portal"}`).text_at("key")
-    app = as_user("app").with_header("authorization", "Bearer {key}")
-    expect post_events(app, comic, "a-pseudonym", sitting(0, [0])).status() == 204
-    expect get_report(ann, comic).readers == 1
-    expect get_map(ann, comic).says("unannounced-sequel")
-
-    marked: List<(Str, Str)> = [
-      ("a member's name or password", "ann-the-artist"),
-      ("a member's name or password", "eddie-the-editor"),
-      ("a series' title", "unannounced-sequel"),
-      ("an edition's name", "she-dies"),
-      ("a key's label", "partner-portal"),
-      ("a key", key),
-      ("a reader", "a-pseudonym"),
-    ]
-
-    since.check_places_reached(marked, """
-      a member's name or password: nowhere
-      a series' title: nowhere
-      an edition's name: nowhere
-      a key's label: nowhere
-      a key: nowhere
-      a reader: nowhere
-      """)
   })
 }
 
@@ -682,25 +424,6 @@ test "an artist's map shows the title as it's written, and the report's figures"
   })
 }
 
-test "the map refuses others just as the report does" with scenarios {
-  with_comic((ann, comic, app) => {
-    (ed, bo) = (sign_up("eddie"), sign_up("bo"))
-    _ = (add_editor(ann, comic, ed), publish(bo))
-    for (caller, suffix, status) in [
-      (ed, "", 403),
-      (ed, "-unregistered", 403),
-      (bo, "", 404),
-      (app, "", 401),
-      (anonymous(), "", 401),
-      (ann, "-unregistered", 404),
-    ] {
-      refusal = caller.get("{comic.edition}{suffix}/map")
-      expect refusal.status() == status
-      expect refusal.body == caller.get("{comic.edition}{suffix}/report").body
-    }
-  })
-}
-
 test "a reader whose app reports each frame can still finish" with scenarios {
   set_time_limit(2m)
   with_comic((ann, comic, app) => {
@@ -752,103 +475,6 @@ test "nor does a blank idempotency key stop it" with scenarios {
   with_comic((_, comic, app) => {
     keyed = app.with_header("idempotency-key", " ")
     expect post_events(keyed, comic, "r", [seen(0, 0)]).status() == 204
-  })
-}
-
-test "other writes are still done once for each idempotency key" with scenarios {
-  with_server(() => {
-    ann = sign_up("ann").with_header("idempotency-key", "once")
-    first = ann.post("/series", `{"title":"Tower"}`)
-    expect ann.post("/series", `{"title":"Tower"}`).body == first.body
-    expect ann.post("/series", `{"title":"Moon"}`).status() == 409
-    expect ann.get("/series").int_at("series.size") == 1
-  })
-}
-
-test "each edition counts its own readers" with scenarios {
-  with_comic((ann, comic, app) => {
-    recut = add_edition(ann, comic.series, "ko-recut")
-    _ = post_events(app, comic, "r", sitting(0, [0]))
-    _ = post_events(app, recut, "r", sitting(now_ms(), [1000]))
-    expect get_report(ann, comic) is Report { readers: 1, still_reading: 0, left: 1, .. }
-    expect get_report(ann, recut) is Report { readers: 1, still_reading: 1, left: 0, .. }
-  })
-}
-
-test "an artist compares episodes in the list, as readers come, resume and leave" with scenarios {
-  with_server(() => {
-    ann = sign_up("ann")
-    tower = add_series(ann, "Tower")
-    expect ann.get("{tower}/editions").body == `{"editions":[],"next":null}`
-    first = add_edition(ann, tower, "ko", touching_panels(3))
-    expect ann.get("{tower}/editions").json_at("editions")
-      == `[{"episode":1,"edition":"ko","panel_count":3,`
-        + `"readers":0,"finished":0,"still_reading":0,"left":0}]`
-
-    (app, _) = add_app(ann, first)
-    posts: List<(Str, List<Event>)> = [
-      ("a", sitting(0, [0, 1000, 2000])),
-      ("b", sitting(0, [0])),
-      ("c", [seen(0, 0)]),
-      ("d", sitting(now_ms() - 64_000, [0, 1000])),
-    ]
-
-    for (reader, sent) in posts { expect post_events(app, first, reader, sent).status() == 204 }
-    expect get_listed(ann, first) == [(4, 1, 1, 2)]
-    for _ in 0..2 {
-      expect post_events(app, first, "b", sitting(86_400_000, [1000, 2000])).status() == 204
-      expect get_listed(ann, first) == [(4, 2, 1, 1)]
-    }
-
-    _ = add_edition(ann, tower, "en", touching_panels(3))
-    second = add_edition(ann, tower, "ko", touching_panels(3), episode: 2)
-    expect post_events(app, second, "a", sitting(0, [0])).status() == 204
-    expect get_listed(ann, first) == [(0, 0, 0, 0), (4, 2, 1, 1), (1, 0, 0, 1)]
-    expect get_listed(ann, first, "?limit=2") == [(0, 0, 0, 0), (4, 2, 1, 1)]
-    next = ann.get("{tower}/editions?limit=2").text_at("next")
-    expect get_listed(ann, first, "?limit=2&from={next}") == [(1, 0, 0, 1)]
-
-    wait(30m)
-    expect get_listed(ann, first) == [(0, 0, 0, 0), (4, 2, 0, 2), (1, 0, 0, 1)]
-    expect numbers_in(get_report(ann, first)) == (4, 2, 0, 2)
-
-    before = ann.get("{tower}/editions").body
-    kill()
-    start([])
-    expect ann.get("{tower}/editions").body == before
-  })
-}
-
-test "an editor's list has no figures, though their own series' does, and others get no list"
-    with scenarios {
-  with_comic((ann, comic, app) => {
-    ed = sign_up("eddie")
-    own = publish(ed)
-    expect post_events(app, comic, "r", sitting(now_ms(), [0])).status() == 204
-    for (caller, status) in [(ed, 404), (app, 401), (anonymous(), 401)] {
-      expect caller.get("{comic.series}/editions").status() == status
-    }
-
-    _ = add_editor(ann, comic, ed)
-    expect ed.get("{comic.series}/editions").body
-      == `{"editions":[{"episode":1,"edition":"ko","panel_count":5}],"next":null}`
-    expect get_listed(ed, own) == [(0, 0, 0, 0)]
-  })
-}
-
-test "a list that's made while readers arrive never shows one as having left" with scenarios {
-  with_comic((ann, comic, app) => {
-    lists = tasks.map(List.filled_by(12, n => n), n => {
-      _ = tasks.sleep(1ms * n)
-      _ = post_events(app, comic, "r{n}", sitting(now_ms(), [0]))
-      get_listed(ann, comic)
-    })
-
-    for listed in lists {
-      expect listed is [(readers, 0, recent, 0)] and readers == recent
-    }
-
-    expect get_listed(ann, comic) == [(12, 0, 12, 0)]
   })
 }
 
