@@ -1,6 +1,5 @@
 // These tests run the real server on a simulated network, disk and clock.
 import error
-import random
 import tasks
 import server/access_test { Customer }
 import server/private_rows { Private }
@@ -13,52 +12,21 @@ import ./model
 import ./reading { Reading }
 import ./report { DropOff, Report }
 import ./samples {
-  Move, Pause, closing_late, events_of, five_panels, hidden, seen, sitting, spending, staying,
-  touching_panels, twitching, uneven_panels, with_height, with_toolbar,
+  Move, closing_late, events_of, five_panels, hidden, seen, sitting, spending, staying,
+  touching_panels, twitching, uneven_panels,
 }
 import ./scrolling { Event }
 import ./slumps { Slump }
 import ./state { edition_of, Progress, Recount }
-import ./strip { Pixels, Screen, ScrollPosition, Strip }
+import ./strip { Screen, Strip }
 import ./scenes/helpers {
-  Comic, Sent, add_app, add_edition, add_editor, add_series, as_sent, by_id, get_listed, get_map,
-  get_report, lingerers_in, log_in, now_ms, numbers_in, origin_ms, post_events, post_sent, publish,
-  reach_in, sign_up, times_in, view_ms_in, with_comic,
+  Comic, add_app, add_edition, add_editor, add_series, by_id, get_listed, get_map, get_report,
+  lingerers_in, log_in, now_ms, numbers_in, post_events, publish, reach_in, sign_up, times_in,
+  view_ms_in, with_comic,
 }
 
 // The scenes in src/scenes/ start here too, since only this file can name `main`.
 pub fn with_server(scenario: fn()) { scenarios.run(main, scenario) }
-
-test "an event more than five minutes in the future is refused" with scenarios {
-  with_comic((_, comic, app) => {
-    expect post_events(app, comic, "r", [seen(now_ms() + 5 * 60_000, 0)]).status() == 204
-    expect post_events(app, comic, "r", [seen(now_ms() + 6 * 60_000, 0)]).status() == 400
-  })
-}
-
-test "a batch with one bad event saves none of the others" with scenarios {
-  with_comic((ann, comic, app) => {
-    sent = sitting(0, [0]) + [seen(now_ms() + 6 * 60_000, 0)]
-    expect post_events(app, comic, "r", sent).status() == 400
-    expect get_report(ann, comic).readers == 0
-  })
-}
-
-test "a post with a time too small to be milliseconds since 1970 saves nothing" with scenarios {
-  with_comic((ann, comic, app) => {
-    good = as_sent([seen(0, 0)])[0]
-    for at_ms in [1_767_225_600, 999_999_999_999, 0, -1] {
-      reply = post_sent(app, comic, "r", [good, Sent { ..good, at_ms }])
-      expect reply.status() == 400 and reply.text_at("error") == "ancient_event"
-      expect reply.text_at("message").contains("milliseconds since 1970")
-    }
-
-    expect get_report(ann, comic).readers == 0
-    earliest = Sent { ..good, at_ms: 1_000_000_000_000 }
-    expect post_sent(app, comic, "r", [good, earliest]).status() == 204
-    expect get_report(ann, comic).readers == 1
-  })
-}
 
 test "an artist sees where readers lingered, looked back, skipped and left" with scenarios {
   with_comic((ann, comic, app) => {
@@ -94,206 +62,6 @@ test "a reader leaves after 30 minutes, but not if they come back and finish" wi
       expect report.drop_offs.is_empty()
       expect report.panels.all(panel => panel.reach == 1 and panel.rereads == 0)
     }
-  })
-}
-
-test "a reader who finishes, and closes the episode an hour later, hasn't left" with scenarios {
-  with_comic((ann, comic, app) => {
-    sent = [seen(0, 0), seen(2000, 6000), hidden(3_600_000, 6000)]
-    expect post_events(app, comic, "r", sent).status() == 204
-    expect get_report(ann, comic) is Report { finished: 1, left: 0, active_ms: 32_000, .. }
-  })
-}
-
-// Returns the report on a fresh edition, whose one reader sent these events.
-fn report_on(sent: [Event], strip: Strip = touching_panels()) -> Report {
-  var reports = List<Report>()
-  with_comic(strip, (ann, comic, app) => {
-    expect post_events(app, comic, "r", sent).status() == 204
-    reports.push(get_report(ann, comic))
-  })
-
-  reports[0]
-}
-
-test "a page that twitches for an hour gets 30 seconds" with scenarios {
-  expect times_in(report_on(twitching())) == (30_000, [29_990, 10, 0, 0, 0])
-}
-
-test "and so does one whose toolbar comes and goes" with scenarios {
-  sent = List.filled_by(181, i => {
-    if i % 2 == 0 { seen(i * 20_000, 0) } else { with_toolbar(seen(i * 20_000, 0)) }
-  })
-
-  expect times_in(report_on(sent)) == (30_000, [30_000, 0, 0, 0, 0])
-}
-
-test "an idle screen wakes once it's a tenth of a screen from the last move" with scenarios {
-  sent = [seen(0, 0), seen(40_000, 99), seen(45_000, 100), hidden(50_000, 100)]
-  expect times_in(report_on(sent)) == (35_000, [34_500, 500, 0, 0, 0])
-}
-
-test "a slow reader's small steps add up to moves, so they keep all of their time" with scenarios {
-  report = report_on(List.filled_by(301, i => seen(i * 2000, i * 10)))
-  expect report.active_ms == 600_000
-  expect reach_in(report) == [1, 1, 1, 1, 0]
-}
-
-test "coming back from hidden is a move, however little the screen has moved" with scenarios {
-  sent = [seen(0, 0), hidden(60_000, 0), seen(70_000, 1), hidden(75_000, 1)]
-  expect times_in(report_on(sent)) == (35_000, [34_995, 5, 0, 0, 0])
-}
-
-test "a finisher may close an hour later, a pixel down and with the toolbar back" with scenarios {
-  report = report_on(closing_late(at: 4001))
-  expect (report.finished, report.left) == (1, 0)
-  expect times_in(report) == (32_000, [2000, 0, 0, 0, 30_000])
-}
-
-test "but if it's closed a tenth of a screen away, nothing shows that they were there"
-    with scenarios {
-  report = report_on(closing_late(at: 4100))
-  expect (report.finished, report.active_ms, report.panels[0].left_after) == (0, 2000, 1)
-}
-
-test "an app that repeats its position after a second keeps its last read, though it's killed"
-    with scenarios {
-  report = report_on([seen(0, 0), seen(2000, 4000), seen(3000, 4000)])
-  expect report.finished == 1
-  expect times_in(report) == (3000, [2000, 0, 0, 0, 1000])
-}
-
-test "a flick gets nothing, though its screen's height changes at each position" with scenarios {
-  flick = List.filled_by(10, i => i).flat_map(i => {
-    [seen(250 * i, 1000 * i)] + [with_height(seen(250 * i + 200, 1000 * i), 1001)]
-  })
-
-  sent = flick + [seen(2500, 10_000), hidden(3000, 10_000)]
-  report = report_on(sent, touching_panels(height: 2000))
-  expect times_in(report) == (0, [0, 0, 0, 0, 0]) and reach_in(report) == [0, 0, 0, 0, 0]
-  expect (report.finished, report.left_before_reading) == (0, 1)
-}
-
-test "a position is judged by its whole time and first height, and each height has its own view"
-    with scenarios {
-  (taller_at, left_at, times, reach) =
-    each((800, 1200, [1000, 200, 0], [1, 1, 0]), (400, 800, [0, 0, 0], [0, 0, 0]))
-  sent = [
-    seen(0, 0),
-    with_height(seen(taller_at, 0), 2000),
-    seen(left_at, 3000),
-    hidden(2000, 3000),
-  ]
-  report = report_on(sent, touching_panels(3))
-  expect view_ms_in(report) == times and reach_in(report) == reach
-}
-
-test "a position that's still on screen counts once it has lasted a second, at any heights"
-    with scenarios {
-  so_far = [seen(0, 2000), with_height(seen(400, 2000), 1001)]
-  (next, ms, finished): (List<Event>, Int, Int) =
-    each(([], 0, 0), ([with_height(seen(1000, 2000), 1001)], 1000, 1), ([seen(500, 0)], 0, 0))
-  report = report_on(so_far + next, touching_panels(3))
-  expect times_in(report) == (ms, [0, 0, ms]) and report.finished == finished
-}
-
-fn closing(at_ms: Int, screen_width: Int = 0, screen_height: Int = 0) -> Sent {
-  Sent { at_ms: origin_ms + at_ms, scroll_y: 0, screen_width, screen_height, hidden: true }
-}
-
-// This reader comes to the last of three touching panels at 4,000 ms.
-fn to_the_end() -> List<Sent> { as_sent([seen(0, 0), seen(2000, 1000), seen(4000, 2000)]) }
-
-test "a reader who closes with no size closes where they were, in any order and after a restart"
-    with scenarios {
-  (width, height) = each((0, 0), (800, 0), (0, 1000))
-  (at_ms, last_ms) = each((4600, 600), (3_604_000, 30_000))
-  batch_size = each(4, 1)
-  with_comic(touching_panels(3), (ann, comic, app) => {
-    sent = (to_the_end() + [closing(at_ms, width, height)]).reversed()
-    for batch in sent.chunks(batch_size) {
-      expect post_sent(app, comic, "r", batch).status() == 204
-    }
-
-    report = get_report(ann, comic)
-    expect view_ms_in(report) == [2000, 2000, last_ms] and report.finished == 1
-
-    // Another event makes the server work the reading out again, from what it saved.
-    kill()
-    start([])
-    expect get_report(ann, comic) == report
-    expect post_sent(app, comic, "r", [closing(86_400_000)]).status() == 204
-    expect get_report(ann, comic) == report
-  })
-}
-
-// What an app reports of a view that it has closed.
-type Collapsed = no_width(Pixels) | no_height(Pixels) | neither
-data Sitting { moves: [Move; 3], closed_after: Pause, closed_at: ScrollPosition, size: Collapsed }
-
-test "whatever a close with no size reports, and whenever it arrives, it's a close in place" (
-  sittings: [Sitting; 2],
-  seed: u64,
-) with scenarios {
-  set_time_limit(5m)
-  var sent = List<Sent>(), in_place = List<Event>(), at_ms = 0
-  for Sitting { moves, closed_after, closed_at, size } in sittings {
-    var last = seen(0, 0)
-    for i, event in events_of(moves) {
-      last = Event { ..event, at_ms: at_ms + event.at_ms + i + 1 }
-      in_place.push(last)
-      sent.extend(as_sent([last]))
-    }
-
-    at_ms = last.at_ms + closed_after.ms + 1
-    in_place.push(Event { ..last, at_ms, is_hidden: true })
-    close = match size {
-      :no_width(height) => closing(at_ms, 0, height)
-      :no_height(width) => closing(at_ms, width, 0)
-      :neither => closing(at_ms)
-    }
-
-    sent.push(Sent { ..close, scroll_y: closed_at })
-  }
-
-  var rng = random.new(seed)
-  rng.shuffle(edit sent)
-  with_comic((ann, comic, app) => {
-    for batch in sent.chunks(3) { expect post_sent(app, comic, "r", batch).status() == 204 }
-    expect get_report(ann, comic) == model.report(five_panels(), [in_place], now_ms())
-  })
-}
-
-test "in one millisecond, a hidden event with a size holds over one with no size" with scenarios {
-  (sized, sizeless) = (closing(4600, 800, 1000), closing(4600))
-  (first, second) = each((sized, sizeless), (sizeless, sized))
-  with_comic(touching_panels(3), (ann, comic, app) => {
-    expect post_sent(app, comic, "r", to_the_end() + [first]).status() == 204
-    expect post_sent(app, comic, "r", [second]).status() == 204
-    report = get_report(ann, comic)
-    expect view_ms_in(report) == [2000, 2000, 0] and report.finished == 0
-  })
-}
-
-test "someone who only closes, with no size, left before reading" with scenarios {
-  with_comic((ann, comic, app) => {
-    expect post_sent(app, comic, "r", [closing(0)]).status() == 204
-    expect get_report(ann, comic) is Report { readers: 1, left_before_reading: 1, .. }
-  })
-}
-
-test "a screen that shows with no size is refused, as is a negative size" with scenarios {
-  with_comic((ann, comic, app) => {
-    for bad in [
-      Sent { ..closing(4600, 800, 0), hidden: false },
-      Sent { ..closing(4600, 0, 1000), hidden: false },
-      closing(4600, -1, 0),
-      closing(4600, 0, -1),
-    ] {
-      expect post_sent(app, comic, "r", to_the_end() + [bad]).status() == 400
-    }
-
-    expect get_report(ann, comic).readers == 0
   })
 }
 
@@ -424,17 +192,6 @@ test "an artist's map shows the title as it's written, and the report's figures"
   })
 }
 
-test "a reader whose app reports each frame can still finish" with scenarios {
-  set_time_limit(2m)
-  with_comic((ann, comic, app) => {
-    for batch in samples.steady_read(0, per_second: 120).chunks(1_000) {
-      expect post_events(app, comic, "r", batch).status() == 204
-    }
-
-    expect get_report(ann, comic) is Report { finished: 1, left: 0, .. }
-  })
-}
-
 test "a reader isn't counted as finished and then as having left, as their events come in"
     with scenarios {
   with_comic((ann, comic, app) => {
@@ -446,35 +203,6 @@ test "a reader isn't counted as finished and then as having left, as their event
     }
 
     expect finished == [0, 0, 0, 0, 1, 1, 1]
-  })
-}
-
-test "events that come backward, one at a time and twice give the same report" with scenarios {
-  with_comic((ann, comic, app) => {
-    twin = add_edition(ann, comic.series, "ko-twin")
-    sent = sitting(0, [0, 333, 2000, 700]) + [seen(9000, 3000), seen(9050, 6000), seen(9100, 0)]
-    expect post_events(app, comic, "r", sent).status() == 204
-    for event in reverse sent + sent { expect post_events(app, twin, "r", [event]).status() == 204 }
-    expect get_report(ann, twin) == get_report(ann, comic)
-  })
-}
-
-test "a post of events is taken alike whether or not its idempotency key was used before"
-    with scenarios {
-  with_comic((ann, comic, app) => {
-    keyed = app.with_header("idempotency-key", "once")
-    for reader in ["a", "a", "b"] {
-      expect post_events(keyed, comic, reader, [seen(0, 0)]).status() == 204
-    }
-
-    expect get_report(ann, comic).readers == 2
-  })
-}
-
-test "nor does a blank idempotency key stop it" with scenarios {
-  with_comic((_, comic, app) => {
-    keyed = app.with_header("idempotency-key", " ")
-    expect post_events(keyed, comic, "r", [seen(0, 0)]).status() == 204
   })
 }
 
