@@ -10,339 +10,21 @@ import server/store
 import server/two_worlds
 import ./model
 import ./reading { Reading }
-import ./report { DropOff, Report }
+import ./report { Report }
 import ./samples {
-  Move, closing_late, events_of, five_panels, hidden, seen, sitting, spending, staying,
-  touching_panels, twitching, uneven_panels,
+  Move, closing_late, events_of, five_panels, hidden, quick_reader, seen, sitting, touching_panels,
+  twitching, uneven_panels,
 }
 import ./scrolling { Event }
-import ./slumps { Slump }
 import ./state { edition_of, Progress, Recount }
 import ./strip { Screen, Strip }
 import ./scenes/helpers {
-  Comic, add_app, add_edition, add_editor, add_series, by_id, get_listed, get_map, get_report,
-  lingerers_in, log_in, now_ms, numbers_in, post_events, publish, reach_in, sign_up, times_in,
-  view_ms_in, with_comic,
+  Comic, add_app, add_edition, add_editor, by_id, get_listed, get_report, lingerers_in, log_in,
+  now_ms, numbers_in, post_events, post_three_paces, publish, sign_up, times_in, with_comic,
 }
 
 // The scenes in src/scenes/ start here too, since only this file can name `main`.
 pub fn with_server(scenario: fn()) { scenarios.run(main, scenario) }
-
-test "an artist sees where readers lingered, looked back, skipped and left" with scenarios {
-  with_comic((ann, comic, app) => {
-    expect get_report(ann, comic).readers == 0
-    _ = post_events(app, comic, "rereader", sitting(0, [0, 1000, 2000, 1000, 3000, 6000]))
-    _ = post_events(app, comic, "jumper", sitting(0, [0, 6000]))
-    _ = post_events(app, comic, "quitter", sitting(0, [0, 1250]))
-
-    report = get_report(ann, comic)
-    expect reach_in(report) == [3, 2, 1, 1, 2]
-    expect view_ms_in(report) == [6000, 5500, 2500, 2000, 4000]
-    expect report.panels.map(panel => panel.rereaders) == [0, 1, 0, 0, 0]
-    expect (report.readers, report.finished, report.left, report.active_ms) == (3, 2, 1, 20_000)
-    expect report.drop_offs == [DropOff { panel: 2, reach: 2, left_after: 1 }]
-  })
-}
-
-test "a reader leaves after 30 minutes, but not if they come back and finish" with scenarios {
-  with_comic((ann, comic, app) => {
-    _ = post_events(app, comic, "r", sitting(now_ms() - 4000, [0, 1000]))
-    wait(29m)
-    expect get_report(ann, comic) is Report { readers: 1, still_reading: 1, left: 0, .. }
-    wait(1m)
-    expect get_report(ann, comic) is Report { readers: 1, still_reading: 0, left: 1, .. }
-
-    kill()
-    start([])
-    _ = post_events(app, comic, "r", sitting(now_ms(), [1000, 2000, 3000, 6000]))
-    for pause in [0s, 1h] {
-      wait(pause)
-      report = get_report(ann, comic)
-      expect report is Report { readers: 1, finished: 1, still_reading: 0, left: 0, .. }
-      expect report.drop_offs.is_empty()
-      expect report.panels.all(panel => panel.reach == 1 and panel.rereads == 0)
-    }
-  })
-}
-
-test "a panel is skipped by those who read a later one, until they go back to it" with scenarios {
-  with_comic(touching_panels(8), (ann, comic, app) => {
-    _ = post_events(app, comic, "first", sitting(0, [0, 7000]))
-    _ = post_events(app, comic, "second", sitting(0, [0, 1000, 3000]))
-    expect get_report(ann, comic).panels.map(panel => panel.skipped) == [0, 1, 2, 1, 1, 1, 1, 0]
-    _ = post_events(app, comic, "first", sitting(86_400_000, [2000]))
-    expect get_report(ann, comic).panels.map(panel => panel.skipped) == [0, 1, 1, 1, 1, 1, 1, 0]
-  })
-}
-
-// Has `counts[i]` readers leave after each touching panel. The first after panel 1 is "1-0".
-fn post_leavers(app: TestClient, comic: Comic, counts: [Int]) {
-  for i, count in counts {
-    for n in 0..count {
-      expect post_events(app, comic, "{i + 1}-{n}", sitting(0, [i * 1000])).status() == 204
-    }
-  }
-}
-
-const dull_scene: List<Int> = [5, 0, 0, 0, 0, 0, 2, 2, 2, 2, 2, 0, 1, 0]
-
-test "a dull scene is one slump, though it takes two of the drop-offs" with scenarios {
-  with_comic(touching_panels(14), (ann, comic, app) => {
-    post_leavers(app, comic, dull_scene)
-    expect ann.get("{comic.edition}/report").json_at("slumps")
-      == `[{"from":7,"to":11,"left":10},{"from":1,"to":1,"left":5},{"from":13,"to":13,"left":1}]`
-    expect get_report(ann, comic).drop_offs.map(drop => drop.panel) == [1, 7, 8]
-  })
-}
-
-test "a reader who comes back and finishes is no longer part of a slump" with scenarios {
-  with_comic(touching_panels(8), (ann, comic, app) => {
-    post_leavers(app, comic, [1, 1, 1, 1, 1, 1, 1])
-    expect get_report(ann, comic).slumps
-      == [Slump { from: 1, to: 5, left: 5 }, Slump { from: 6, to: 7, left: 2 }]
-
-    _ = post_events(app, comic, "1-0", sitting(86_400_000, [7000]))
-    expect get_report(ann, comic).slumps
-      == [Slump { from: 2, to: 6, left: 5 }, Slump { from: 7, to: 7, left: 1 }]
-  })
-}
-
-// On eight touching panels, these readers linger on panel 3, on panels 3 and 4, and nowhere.
-fn quick_reader() -> List<Event> { spending([2, 2, 4, 2, 2, 2, 2, 9].map(s => s * 1000)) }
-
-fn slow_reader() -> List<Event> {
-  spending([10, 10, 20, 20, 10, 10, 10, 10].map(s => s * 1000))
-}
-
-fn even_reader() -> List<Event> { spending([2000, 2000, 3999, 2000, 2000, 2000, 2000, 2000]) }
-
-fn post_three_paces(app: TestClient, comic: Comic) {
-  for (reader, sent) in [("a", quick_reader()), ("b", slow_reader()), ("c", even_reader())] {
-    expect post_events(app, comic, reader, sent).status() == 204
-  }
-}
-
-test "quick and slow readers each linger by their own pace" with scenarios {
-  with_comic(touching_panels(8), (ann, comic, app) => {
-    post_three_paces(app, comic)
-    report = get_report(ann, comic)
-    expect lingerers_in(report) == [0, 0, 2, 1, 0, 0, 0, 0]
-    expect report.slumps == []
-  })
-}
-
-test "panels stand out while a third of their readers linger on them" with scenarios {
-  with_comic(touching_panels(8), (ann, comic, app) => {
-    post_three_paces(app, comic)
-    panel_3 = `[{"from":3,"to":3}]`
-    expect ann.get("{comic.edition}/report").json_at("lingered_on") == panel_3
-    for n, (sent, expected) in [
-      (even_reader(), panel_3),
-      (even_reader(), panel_3),
-      (even_reader(), panel_3),
-      (even_reader(), "[]"),
-      (slow_reader(), panel_3),
-      (slow_reader(), `[{"from":3,"to":4}]`),
-    ] {
-      expect post_events(app, comic, "r{n}", sent).status() == 204
-      expect ann.get("{comic.edition}/report").json_at("lingered_on") == expected
-      get_map(ann, comic).expect_figures_of(get_report(ann, comic))
-    }
-  })
-}
-
-test "reading on can make a reader a lingerer, and can take that back" with scenarios {
-  with_comic(touching_panels(8), (ann, comic, app) => {
-    for (sent, expected) in [
-      (spending([2000, 6000, 2000, 2000]), [0, 0, 0, 0, 0, 0, 0, 0]),
-      (staying(86_400_000, [(4000, 6000)]), [0, 1, 0, 0, 1, 0, 0, 0]),
-      (staying(2 * 86_400_000, [(5000, 6000)]), [0, 0, 0, 0, 0, 0, 0, 0]),
-    ] {
-      expect post_events(app, comic, "r", sent).status() == 204
-      report = get_report(ann, comic)
-      expect lingerers_in(report) == expected and report.lingered_on == []
-    }
-  })
-}
-
-test "a tall panel, or one with long gutters, takes more time to linger on" with scenarios {
-  with_comic(samples.spaced_panels(), (ann, comic, app) => {
-    stays = [0, 1000, 2000, 3000, 4000].map(top => (top, 2000))
-      + [(5000, 7200), (10_000, 7999), (11_401, 4800), (12_401, 2000)]
-    expect post_events(app, comic, "r", staying(0, stays)).status() == 204
-    expect lingerers_in(get_report(ann, comic)) == [0, 0, 0, 0, 1, 0, 1, 0]
-  })
-}
-
-test "an artist's map shows the title as it's written, and the report's figures" with scenarios {
-  with_server(() => {
-    (ann, title) = (sign_up("ann"), `달의 탑 <b> & "Co"`)
-    comic = add_edition(ann, add_series(ann, title), "ko", touching_panels(14), episode: 3)
-    expect get_map(ann, comic).says("No readers yet: 0 finished, 0 still reading, 0 left")
-
-    post_leavers(add_app(ann, comic).0, comic, dull_scene)
-    map = get_map(ann, comic)
-    expect map.says(title) and map.says("Episode 3, edition ko")
-    expect map.says("16 readers: 0 finished, 0 still reading, 16 left")
-    expect map.under("Left after").map(line => line.words) == dull_scene.map(left => "{left}")
-    expect map.says("Slump 1: panels 7–11 lost 10 readers")
-    expect map.says("Slump 2: panel 1 lost 5 readers")
-    expect map.says("Slump 3: panel 13 lost 1 reader")
-    map.expect_figures_of(get_report(ann, comic))
-  })
-}
-
-test "a reader isn't counted as finished and then as having left, as their events come in"
-    with scenarios {
-  with_comic((ann, comic, app) => {
-    var finished = List<Int>()
-    flicked_back = [seen(0, 6000), seen(500, 6000), seen(600, 0)]
-    for event in flicked_back + sitting(5000, [6000]) + sitting(86_400_000, [0]) {
-      expect post_events(app, comic, "r", [event]).status() == 204
-      finished.push(get_report(ann, comic).finished)
-    }
-
-    expect finished == [0, 0, 0, 0, 1, 1, 1]
-  })
-}
-
-test "a reader's posts that arrive together are all saved" with scenarios {
-  with_comic((ann, comic, app) => {
-    sent = sitting(0, [0, 1000, 2000, 1000, 3000, 6000])
-    statuses = tasks.map(sent, event => post_events(app, comic, "r", [event]).status())
-    expect statuses.all(status => status == 204)
-    expect get_report(ann, comic) == model.report(five_panels(), [sent], now_ms())
-  })
-}
-
-// Returns when the post was answered.
-fn post_and_time(app: TestClient, comic: Comic) -> Moment {
-  expect post_events(app, comic, "r", sitting(0, [0])).status() == 204
-  Clock.now()
-}
-
-test "an artist's many series get one share of the server, and another artist goes ahead"
-    with scenarios {
-  with_comic((_, comic, app) => {
-    bo = sign_up("bo")
-    comics = List.filled_by(40, _ => publish(bo))
-    crowd = comics.map(it => (add_app(bo, it).0, it))
-    scenarios.set_disk_fault(:slow(1s))
-    (answered, crowd_answered) = tasks.all(
-      () => {
-        _ = tasks.sleep(100ms)
-        post_and_time(app, comic)
-      },
-      () => tasks.map(crowd, ((other_app, other)) => post_and_time(other_app, other)),
-    )
-
-    // Eight of Bo's were being saved when Ann's came, and eight more may be saved along with it.
-    expect crowd_answered.count(time => time <= answered) <= 16
-  })
-}
-
-test "a post that waits ten seconds for its turn gets 503, and counts once when it's sent again"
-    with scenarios {
-  // It's behind one post for the same reader, or eight for the same artist.
-  ahead: List<Text> = each(["r"], List.filled_by(8, n => "other-{n}"))
-  with_comic((ann, comic, app) => {
-    waiting = sitting(9000, [6000])
-    scenarios.set_disk_fault(:slow(12s))
-    (statuses, (status, waited)) = tasks.all(
-      () => tasks.map(ahead, reader => post_events(app, comic, reader, sitting(0, [0])).status()),
-      () => {
-        _ = tasks.sleep(100ms)
-        sent_at = Clock.now()
-        reply = post_events(app, comic, "r", waiting)
-        (reply.status(), Clock.now() - sent_at)
-      },
-    )
-
-    scenarios.set_disk_fault(:ok)
-    expect statuses.all(it => it == 204)
-    expect status == 503 and 10s <= waited < 11s
-    before = get_report(ann, comic)
-    expect (before.readers, before.finished) == (ahead.size, 0)
-    expect before.active_ms == 2000 * ahead.size
-
-    expect post_events(app, comic, "r", waiting).status() == 204
-    after = get_report(ann, comic)
-    expect (after.finished, after.panels[4].reach, after.panels[4].view_ms) == (1, 1, 2000)
-    expect after.active_ms == before.active_ms + 2000
-  })
-}
-
-// How long ago a batch ends. With waits of 20 minutes, no reader is ever just about to leave.
-table Age | ms: Int {
-  fresh   | 0
-  late    | 700
-  recent  | 17 * 60_000
-  old     | 3 * 3_600_000
-}
-
-type ReaderName = min_ji | seo_yun | ha_eun
-data Post { reader: ReaderName, is_recut: Bool, age: Age, moves: [Move; 4], is_keyed: Bool }
-type Step = post(Post) | wait | crash
-type Steps = List<Step> where it.size <= 12
-
-test "the server agrees with a plain model after each post, wait and crash" (steps: Steps)
-    with scenarios {
-  set_time_limit(5m)
-  with_comic((ann, comic, app) => {
-    strips = [five_panels(), uneven_panels()]
-    comics = [comic, add_edition(ann, comic.series, "ko-recut", strips[1])]
-    var arrived = List.filled(2, Map<ReaderName, List<Event>>())
-    for step in steps {
-      match step {
-        :post(Post { reader, is_recut, age, moves, is_keyed }) => {
-          start_ms = now_ms() - age.ms - moves.sum(move => move.pause.ms)
-          sent = events_of(moves).map(event => Event { ..event, at_ms: start_ms + event.at_ms })
-          i = if is_recut { 1 } else { 0 }
-          sender = if is_keyed { app.with_header("idempotency-key", "reused") } else { app }
-          expect post_events(sender, comics[i], reader.name, sent).status() == 204
-          arrived[i].get_or_insert(reader, []).extend(sent)
-        }
-        :wait => wait(20m)
-        :crash => {
-          kill()
-          start([])
-        }
-      }
-
-      for i in 0..2 {
-        expect get_report(ann, comics[i]) == model.report(strips[i], arrived[i].values(), now_ms())
-      }
-
-      expect get_listed(ann, comic) == comics.map(it => numbers_in(get_report(ann, it)))
-    }
-  })
-}
-
-// Each run has a different fault or order of tasks inside `simulate`.
-test "whatever fails as batches race, what's acknowledged is kept, and retries count once"
-    with scenarios {
-  set_time_limit(5m)
-  with_comic((ann, comic, app) => {
-    batches = [
-      ("resumer", sitting(0, [0])),
-      ("resumer", sitting(86_400_000, [6000])),
-      ("quitter", sitting(0, [2000])),
-    ]
-
-    replies =
-      simulate(() => tasks.map(batches, ((reader, sent)) => post_events(app, comic, reader, sent)))
-    saved = get_report(ann, comic)
-    expect get_listed(ann, comic) == [numbers_in(saved)]
-    for i, panel in [0, 4, 2] {
-      if replies[i].end is :status(204) { expect saved.panels[panel].reach == 1 }
-    }
-
-    for (reader, sent) in batches { expect post_events(app, comic, reader, sent).status() == 204 }
-    report = get_report(ann, comic)
-    expect report is Report { readers: 2, finished: 1, left: 1, active_ms: 6000, .. }
-    expect reach_in(report) == [1, 0, 1, 0, 1]
-  })
-}
 
 // Kills the server, and leaves its data as a version with other rules would have. That version gave
 // each reader the reading that today's rules give to `misjudge(events)`. Without a `left_as`, the

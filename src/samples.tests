@@ -77,6 +77,15 @@ pub fn spending(times: [Int]) -> List<Event> {
   staying(0, List.filled_by(times.size, i => (i * 1000, times[i])))
 }
 
+// On eight touching panels, these readers linger on panel 3, on panels 3 and 4, and nowhere.
+pub fn quick_reader() -> List<Event> { spending([2, 2, 4, 2, 2, 2, 2, 9].map(s => s * 1000)) }
+
+pub fn slow_reader() -> List<Event> {
+  spending([10, 10, 20, 20, 10, 10, 10, 10].map(s => s * 1000))
+}
+
+pub fn even_reader() -> List<Event> { spending([2000, 2000, 3999, 2000, 2000, 2000, 2000, 2000]) }
+
 // The events of a reader who takes four minutes to scroll through the five panels.
 pub fn steady_read(start_ms: Int, per_second: Int) -> List<Event> {
   count = 240 * per_second

@@ -4,7 +4,7 @@ import server/scenarios { Reply, TestClient, anonymous, as_user }
 import ../drawn { Drawn }
 import ../main { with_server }
 import ../report { Headcount, Report }
-import ../samples { five_panels }
+import ../samples { even_reader, five_panels, quick_reader, slow_reader }
 import ../scrolling { Event }
 import ../strip { Strip }
 
@@ -93,6 +93,12 @@ pub fn post_sent(app: TestClient, comic: Comic, reader: Str, sent: [Sent]) -> Re
 
 pub fn post_events(app: TestClient, comic: Comic, reader: Str, posted: [Event]) -> Reply {
   post_sent(app, comic, reader, as_sent(posted))
+}
+
+pub fn post_three_paces(app: TestClient, comic: Comic) {
+  for (reader, sent) in [("a", quick_reader()), ("b", slow_reader()), ("c", even_reader())] {
+    expect post_events(app, comic, reader, sent).status() == 204
+  }
 }
 
 pub fn get_report(artist: TestClient, comic: Comic) -> Report {
