@@ -86,7 +86,8 @@ test "Ann's editor can't tell whether her comic was read" with scenarios {
   })
 }
 
-test "nor can her app, even by posting the same events" with scenarios {
+test "Ann's app can't tell whether her comic was read, even by posting the same events"
+    with scenarios {
   set_time_limit(10m)
   two_worlds.run(with_server, worlds => {
     ann = sign_up("ann")
@@ -103,7 +104,7 @@ test "nor can her app, even by posting the same events" with scenarios {
   })
 }
 
-test "nor can another artist, even while her reader is still reading" with scenarios {
+test "another artist can't tell whether Ann's comic is being read" with scenarios {
   set_time_limit(10m)
   two_worlds.run(with_server, worlds => {
     (ann, bo) = (sign_up("ann"), sign_up("bo"))

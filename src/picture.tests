@@ -34,7 +34,7 @@ test "the picture's figures are the report's" (first: [Count; 5], rest: List<[Co
   picture.expect_legible()
 }
 
-test "it's legible with one panel or 500, and with no readers or millions" {
+test "the picture is legible with one panel or 500, and with no readers or millions" {
   (panel_count, n) = (each(1, 25, 26, 500), each(0, 1, 10_000_000))
   rows = report_of(List.filled(panel_count, [Count(n); 5]))
   shown = Report {

@@ -19,7 +19,7 @@ test "jumping to the end doesn't read the panels in between" {
   expect times_in(sitting(0, [0, 6000])) == [2000, 0, 0, 0, 2000]
 }
 
-test "nor does flicking to the end, though every panel crosses the screen" {
+test "flicking to the end doesn't read the panels in between, though each crosses the screen" {
   flick = List.filled_by(60, i => seen(2000 + i * 16, (i + 1) * 100))
   events = [seen(0, 0)] + flick + [hidden(5000, 6000)]
   expect reads_in(events) == [1, 0, 0, 0, 1]
@@ -127,7 +127,7 @@ test "nothing that a reader does later takes away a read or any time" (moves: Li
   expect_nothing_taken_back(events_of(moves))
 }
 
-test "nor does it in any short reading" {
+test "no later event of any short reading takes away a read or any time" {
   for events in samples.short_readings() { expect_nothing_taken_back(events) }
 }
 
@@ -200,7 +200,8 @@ fn fingerprint() -> u32 {
   sum
 }
 
-// Those seldom read enough to linger, so this is a checksum of 500 who stop at every panel.
+// A checksum of 500 readers who stop at every panel, since varied ones seldom read enough to
+// linger.
 fn lingering_fingerprint() -> u32 {
   var rng = random.new(1), sum = u32(0)
   strip = samples.spaced_panels()

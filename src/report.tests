@@ -58,11 +58,12 @@ test "the report agrees with a plain model" (readers: List<(Move, List<Move>)>) 
   for comic in [five_panels(), uneven_panels()] { expect_model_agrees(comic, events) }
 }
 
-test "it agrees on every short reading" {
+test "the report agrees with the model on every short reading" {
   for events in samples.short_readings() { expect_model_agrees(five_panels(), [events]) }
 }
 
-// Those readers seldom read five panels. These stop at each, for times that are often just double.
+// Readers who are made of generated moves seldom read five panels, and so can't linger. These are
+// times to stop at each panel, which are often just double one another.
 table Stay      | ms: Int {
   passing       | 0
   brief         | 1000
@@ -72,7 +73,9 @@ table Stay      | ms: Int {
   long          | 7200
 }
 
-test "it agrees on readers who take their time over each panel" (readers: List<[Stay; 8]>) {
+test "the report agrees with the model on readers who stop at each panel" (
+  readers: List<[Stay; 8]>,
+) {
   for comic in [samples.touching_panels(8), spaced_panels(), uneven_panels()] {
     events = readers.map(stays => {
       staying(0, List.filled_by(comic.panels.size, i => (Int(comic.panels[i].top), stays[i].ms)))

@@ -78,7 +78,7 @@ test "a move is a tenth of the last move's screen, up or down, on any device" {
   }
 }
 
-test "it's measured on the artwork, whatever size the screen has become" {
+test "a move is measured on the artwork, whatever size the screen has become" {
   (device, is_far) = (each(Device.phone, Device.tablet, Device.turned_phone), each(false, true))
   next = seen_on(device, 40_000, if is_far { 3104 } else { 3096 })
   expect looked_at([seen(0, 3000), next, hidden(45_000, 0)]).size == if is_far { 2 } else { 1 }
@@ -110,7 +110,7 @@ test "a silence of 30 minutes gets no time" {
   expect looked_at([seen(0, 0), seen(500, 0), seen(9_000_000, 9000)]) == [(0, 500)]
 }
 
-test "unless it ends with that same screen being closed" {
+test "a silence of 30 minutes gets time if it ends with that same screen being closed" {
   expect looked_at([seen(0, 0), hidden(1_800_000, 0)]) == [(0, 30_000)]
   expect looked_at([seen(0, 0), hidden(1_800_000, 6000)]) == []
   expect looked_at([hidden(0, 0), hidden(1_800_000, 0)]) == []
@@ -139,17 +139,17 @@ test "within a millisecond, a hidden event holds" {
   expect with_tie(hidden(0, 0), seen(0, 6000), [hidden(2000, 6000)]) == []
 }
 
-test "even one with no size, which is placed by an earlier millisecond, and not by what it beat" {
+test "a close with no size holds in its millisecond, and is placed by an earlier one" {
   expect with_tie(sizeless(400), seen(400, 6000), [seen(0, 0), hidden(5000, 6000)]) == [(0, 400)]
 }
 
-test "or else the one furthest down the artwork, whatever its screen's scale" {
+test "of a millisecond's visible events, the one furthest down the artwork holds, at any scale" {
   (upper, lower) = (each(Device.all), each(Device.phone, Device.tablet))
   expect with_tie(seen_on(upper, 0, 2000), seen_on(lower, 0, 3000), [hidden(2000, 0)])
     == [(3000, 2000)]
 }
 
-test "or else the one on the widest screen, even above the strip" {
+test "of a millisecond's events at one place, the widest screen's holds, even above the strip" {
   top = each(-800, 0, 800)
   (narrow, wide) = (seen_on(:turned_phone, 0, top), seen_on(:tablet, 0, top))
   expect holders(merge([wide], [narrow])) == [wide]

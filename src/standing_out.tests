@@ -9,7 +9,7 @@ fn runs_of(counts: [Int]) -> List<(Int, Int)> {
   runs(counts.map(lingerers => PanelTotals { lingerers, reach: 3 })).map(run => (run.from, run.to))
 }
 
-test "each run is whole, wherever it starts and ends" {
+test "each run of panels that stand out is whole, wherever it starts and ends" {
   expect runs_of([2, 2, 2, 1, 3, 0, 0, 2, 2]) == [(1, 3), (5, 5), (8, 9)]
   expect runs_of([0, 1, 0]) == []
 }

@@ -119,7 +119,7 @@ test "a reading is only saved along with today's rulebook" {
   })
 }
 
-test "saving one keeps today's recount where it is, and starts any other's again" {
+test "saving a reading keeps today's recount where it is, and starts any other's again" {
   is_todays = each(true, false)
   rulebook = if is_todays { reading.rulebook } else { reading.rulebook + [0] }
   var state = State { recount: Recount { rulebook, progress: :done } }

@@ -23,7 +23,7 @@ test "a page that twitches for an hour gets 30 seconds" with scenarios {
   expect times_in(report_on(twitching())) == (30_000, [29_990, 10, 0, 0, 0])
 }
 
-test "and so does one whose toolbar comes and goes" with scenarios {
+test "a page whose toolbar comes and goes for an hour gets 30 seconds" with scenarios {
   sent = List.filled_by(181, i => {
     if i % 2 == 0 { seen(i * 20_000, 0) } else { with_toolbar(seen(i * 20_000, 0)) }
   })
@@ -61,7 +61,7 @@ test "a finisher may close an hour later, a pixel down and with the toolbar back
   expect times_in(report) == (32_000, [2000, 0, 0, 0, 30_000])
 }
 
-test "but if it's closed a tenth of a screen away, nothing shows that they were there"
+test "a last panel isn't read if it's closed an hour later, a tenth of a screen away"
     with scenarios {
   report = report_on(closing_late(at: 4100))
   expect (report.finished, report.active_ms, report.panels[0].left_after) == (0, 2000, 1)

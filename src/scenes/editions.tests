@@ -33,7 +33,7 @@ test "a write past a quota gets 409, and saves nothing" with scenarios {
   })
 }
 
-test "other writes are still done once for each idempotency key" with scenarios {
+test "a series is started only once for each idempotency key" with scenarios {
   with_server(() => {
     ann = sign_up("ann").with_header("idempotency-key", "once")
     first = ann.post("/series", `{"title":"Tower"}`)

@@ -70,7 +70,7 @@ test "a post of events is taken alike whether or not its idempotency key was use
   })
 }
 
-test "nor does a blank idempotency key stop it" with scenarios {
+test "a post of events is taken though its idempotency key is blank" with scenarios {
   with_comic((_, comic, app) => {
     keyed = app.with_header("idempotency-key", " ")
     expect post_events(keyed, comic, "r", [seen(0, 0)]).status() == 204

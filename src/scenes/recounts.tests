@@ -169,7 +169,7 @@ test "saved readers come to linger with no post, whatever fails partway" with sc
   })
 }
 
-test "one who posts before the recount reaches them lingers once, though it's then killed"
+test "a reader who posts before the recount reaches them lingers once, even after a kill"
     with scenarios {
   with_comic(touching_panels(8), (ann, comic, app) => {
     // The recount is kept busy by episode 0, which it does first.
