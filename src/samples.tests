@@ -25,6 +25,10 @@ pub fn sizeless(at_ms: Int) -> Event { Event { at_ms, screen: none, is_hidden: t
 
 pub fn screen_of(event: Event) -> Screen { event.screen else panic("this event has no screen") }
 
+pub fn with_width(event: Event, width: Int) -> Event {
+  Event { ..event, screen: Screen { ..screen_of(event), width } }
+}
+
 pub fn with_height(event: Event, height: Int) -> Event {
   Event { ..event, screen: Screen { ..screen_of(event), height } }
 }

@@ -2,7 +2,8 @@
 import server/scenarios
 import ../report { Report }
 import ../samples {
-  closing_late, hidden, seen, touching_panels, twitching, with_height, with_toolbar,
+  closing_late, hidden, seen, sitting, staying, touching_panels, twitching, with_height,
+  with_toolbar, with_width,
 }
 import ../scrolling { Event }
 import ../strip { Strip }
@@ -106,4 +107,43 @@ test "a position that's still on screen counts once it has lasted a second, at a
     each(([], 0, 0), ([with_height(seen(1000, 2000), 1001)], 1000, 1), ([seen(500, 0)], 0, 0))
   report = report_on(so_far + next, touching_panels(3))
   expect times_in(report) == (ms, [0, 0, ms]) and report.finished == finished
+}
+
+test "glimpses a day apart add up to a read, unless another view came between them" with scenarios {
+  with_comic(touching_panels(3), (ann, comic, app) => {
+    glimpses = staying(0, [(2000, 150)]) + staying(86_400_000, [(2000, 150)])
+    expect post_events(app, comic, "r", glimpses).status() == 204
+    joined = get_report(ann, comic)
+    expect view_ms_in(joined) == [0, 0, 300] and joined.finished == 1
+
+    expect post_events(app, comic, "r", staying(10_000, [(0, 2000)])).status() == 204
+    parted = get_report(ann, comic)
+    expect view_ms_in(parted) == [2000, 0, 300] and reach_in(parted) == [1, 0, 0]
+    expect (parted.finished, parted.left, parted.panels[0].left_after) == (0, 1, 1)
+  })
+}
+
+test "an app that reopens at the top makes rereads, unless it flicks back to the reader's place"
+    with scenarios {
+  (back_at, times, rereads) =
+    each((86_401_000, [3000, 4000, 0], [1, 1, 0]), (86_400_400, [2000, 4600, 0], [0, 0, 0]))
+  first_day = sitting(0, [0, 1000])
+  next_day = [seen(86_400_000, 0), seen(back_at, 1000), hidden(86_403_000, 1000)]
+  report = report_on(first_day + next_day, touching_panels(3))
+  expect view_ms_in(report) == times and report.panels.map(panel => panel.rereads) == rereads
+}
+
+test "a new width is a move if it shifts the top by a tenth of a screen" with scenarios {
+  (width, ms) = each((762, 30_000), (761, 35_000))
+  resized = [seen(40_000, 2000), hidden(45_000, 2000)].map(event => with_width(event, width))
+  expect view_ms_in(report_on([seen(0, 2000)] + resized, touching_panels(3))) == [0, 0, ms]
+}
+
+test "an app that's killed in mid-flick gets its last view only if it reopens within 30 minutes"
+    with scenarios {
+  (reopened_at, ms, finished, left) = each((1_802_099, 30_000, 1, 0), (1_802_100, 0, 0, 1))
+  sent = [seen(0, 0), seen(2000, 1000), seen(2100, 2000), seen(reopened_at, 0)]
+  report = report_on(sent, touching_panels(3))
+  expect view_ms_in(report) == [2000, 0, ms]
+  expect (report.finished, report.left, report.panels[0].left_after) == (finished, left, left)
 }

@@ -77,6 +77,32 @@ test "boundaries that are missing, empty, overlapping or unsorted are refused" w
   })
 }
 
+test "an edition has up to 500 panels, a page has up to 200 editions, and KO isn't ko"
+    with scenarios {
+  with_server(() => {
+    ann = sign_up("ann")
+    tower = add_series(ann, "Tower")
+    panels = List.filled_by(501, i => {
+      json.object().put("top", i * 1000).put("bottom", (i + 1) * 1000).finish()
+    })
+
+    too_long = `{"width":800,"panels":[` + panels.join(",") + `]}`
+    expect ann.put("{tower}/episodes/1/editions/ko", too_long).status() == 400
+    _ = add_edition(ann, tower, "ko", touching_panels(500))
+    _ = add_edition(ann, tower, "KO", touching_panels(3))
+
+    for limit in [0, 201] {
+      expect ann.get("{tower}/editions?limit={limit}").status() == 400
+    }
+
+    page = ann.get("{tower}/editions?limit=200")
+    expect page.int_at("editions.size") == 2
+    expect page.text_at("editions.0.edition") == "KO" and page.int_at("editions.0.panel_count") == 3
+    expect page.text_at("editions.1.edition") == "ko"
+      and page.int_at("editions.1.panel_count") == 500
+  })
+}
+
 test "each edition counts its own readers" with scenarios {
   with_comic((ann, comic, app) => {
     recut = add_edition(ann, comic.series, "ko-recut")

@@ -6,6 +6,27 @@ import ./helpers {
   Sent, add_edition, as_sent, get_report, now_ms, post_events, post_sent, with_comic,
 }
 
+test "a post has 1 to 1,000 events, and a reader of 1 to 128 bytes" with scenarios {
+  with_comic(samples.touching_panels(3), (ann, comic, app) => {
+    sent = List.filled_by(1_001, i => seen(i, 0))
+    refused: List<(Text, Int)> = [
+      ("r", 0),
+      ("r", 1_001),
+      ("", 1),
+      ("r".repeat(129), 1),
+      ("달".repeat(43), 1),
+    ]
+    for (reader, count) in refused {
+      expect post_events(app, comic, reader, sent[..count]).status() == 400
+    }
+
+    expect get_report(ann, comic).readers == 0
+    expect post_events(app, comic, "r".repeat(128), sent[..1_000]).status() == 204
+    expect post_events(app, comic, "달".repeat(42), sent[..1]).status() == 204
+    expect get_report(ann, comic).readers == 2
+  })
+}
+
 test "an event more than five minutes in the future is refused" with scenarios {
   with_comic((_, comic, app) => {
     expect post_events(app, comic, "r", [seen(now_ms() + 5 * 60_000, 0)]).status() == 204

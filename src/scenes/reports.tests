@@ -145,6 +145,16 @@ test "reading on can make a reader a lingerer, and can take that back" with scen
   })
 }
 
+test "a phone that's put down makes a lingerer, but no panel stands out for that" with scenarios {
+  with_comic(touching_panels(), (ann, comic, app) => {
+    sent = spending([2000, 600_000, 2000, 2000, 2000])
+    expect post_events(app, comic, "r", sent).status() == 204
+    report = get_report(ann, comic)
+    expect view_ms_in(report) == [2000, 30_000, 2000, 2000, 2000]
+    expect lingerers_in(report) == [0, 1, 0, 0, 0] and report.lingered_on == []
+  })
+}
+
 test "a tall panel, or one with long gutters, takes more time to linger on" with scenarios {
   with_comic(samples.spaced_panels(), (ann, comic, app) => {
     stays = [0, 1000, 2000, 3000, 4000].map(top => (top, 2000))
