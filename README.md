@@ -216,13 +216,13 @@ The list's four numbers come from what was already saved, so they need no post o
 ### Changing the numbers
 
 1. Change the constant. `read_after_ms` is in src/reading.stet, lingering's two and five are in
-   src/lingering.stet, and the rest are at the top of src/scrolling.stet: the 30 seconds, the tenth,
+   src/lingering.stet, and the rest are at the top of src/attention.stet: the 30 seconds, the tenth,
    the 30 minutes and a flick's two. They're all part of the `rulebook` that's saved with the data,
    so that's enough to start a recount.
 2. For any other change to how events become figures, including a new constant, add 1 to `revision`
    in src/reading.stet. A test of 2,500 fixed readers fails if their readings change, as a reminder.
 3. Change the number in the checks, which spell it out so that one slip can't change both. Those are
-   src/attention_rules.stet, the claims and invariants in src/scrolling.stet and src/reading.stet,
+   src/attention_rules.stet, the claims and invariants in src/attention.stet and src/reading.stet,
    src/model.tests and the tests' expected figures. Their 29,000 is the 30 seconds less one. Change
    it here and in NOTES.md too.
 4. Run `stet prove --thorough` and `stet test --thorough --scripts`, and deploy. There's no
@@ -349,7 +349,8 @@ and 8 to 11 ms.
 
 ## The code
 
-In src/, the calculation runs from strip.stet (geometry) through scrolling.stet (events to looks),
+In src/, the calculation runs from strip.stet (geometry) through scrolling.stet (events in order),
+attention.stet (events to looks),
 reading.stet and lingering.stet (one reader) and totals.stet (all readers) to report.stet, which gets
 its runs from standing_out.stet and slumps.stet. picture.stet draws a report, with the shapes in
 svg.stet. state.stet has the stored data, draft.stet holds a reading until it's saved, recount.stet

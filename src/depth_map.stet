@@ -5,10 +5,10 @@ import server/private_rows { Private }
 import server/store
 import server/verbs { Verbs }
 import ./access
+import ./attention { gone_after_ms }
 import ./picture
 import ./reading { Reading }
 import ./report { Headcount, Report }
-import ./scrolling { gone_after_ms }
 import ./state { database, EditionKey, EditionName, Episode, ReaderKey, State }
 
 pub fn add_routes(edit router: http.Router<Text>) {

@@ -1,10 +1,11 @@
 // One reader's attention to each panel of an edition, over all of their sittings.
 import server/store
+import ./attention { Look, LookTime }
 import ./attention_rules {
   is_fleeting, is_rest, lay_on_a_table, moves, total_awake_ms, total_shown_ms,
 }
 import ./lingering
-import ./scrolling { Event, EventTime, Look, LookTime, PlacedEvent, timeline }
+import ./scrolling { Event, EventTime, PlacedEvent, timeline }
 import ./strip { Depth, Panel, Strip }
 
 // A panel has been read once enough of it has shown for this long in one visit.
@@ -15,7 +16,7 @@ const revision = 3
 
 // What tells today's rules from others. Data that was saved under others is recounted.
 pub const rulebook: List<Int> =
-  [revision, read_after_ms] + scrolling.thresholds + lingering.thresholds
+  [revision, read_after_ms] + attention.thresholds + lingering.thresholds
 
 // Each read after the first is a reread.
 pub data Attention { view_ms: Size, reads: Size, has_lingered: Bool = false }
@@ -82,7 +83,7 @@ pub fn Reading.new(events: [Event], strip: Strip) -> Reading {
 
   proof attention_rules.shown_within_span(events)
   proof attention_rules.awake_within_moves(timeline(events))
-  looks = scrolling.looks(events, strip.width)
+  looks = attention.looks(events, strip.width)
   prove every panel in strip.panels {
     every look in looks {
       if look.view.shows(panel) {
