@@ -1,7 +1,7 @@
 // Turns one reader's scrolling events into the views that they really looked at.
 import ./attention_rules {
   awake_ms, departure, is_fleeting, is_near, is_rest, is_still, keeps_position, looked_ms,
-  settled_after_ms, total_awake_ms, total_looked_ms, was_held,
+  looked_so_far_ms, total_awake_ms, total_looked_ms, was_held,
 }
 import ./scrolling { Event, PlacedEvent, is_merged, timeline }
 import ./strip { Pixels, Screen, View }
@@ -28,6 +28,70 @@ pub const thresholds: List<Int> = [
   rest_ms,
 ]
 
+pub type LookTime = Int where 0 < it <= idle_after_ms
+
+// A view that the reader paid attention to, and for how long.
+pub data Look { view: View, ms: LookTime }
+
+// The screen is taken to stay where an event put it until the next one. Nothing is assumed about
+// the positions in between, which is why a jump shows none of the panels that it passes. Flicks and
+// idle time are left out.
+pub fn looks(events: [Event], strip_width: Pixels) -> List<Look> {
+  proved require is_merged(events)
+  claim result.sum(look => look.ms) <= total_awake_ms(timeline(events))
+  claim result.sum(look => look.ms) == total_looked_ms(timeline(events), strip_width)
+  claim every look in result { was_on_screen(look.view, events, strip_width) }
+  claim every look in result { was_held(look.view, timeline(events), strip_width) }
+  claim every i, event in timeline(events) {
+    if is_rest(timeline(events), i) {
+      any look in result {
+        look.view == event.screen.view(strip_width) and look.ms >= 1_000
+      }
+    }
+  }
+
+  placed = timeline(events)
+  times = without_flicks(awake_times(placed), placed, strip_width)
+  proof attention_rules.looked_so_far_within_bounds(placed, strip_width)
+  join_repeats(times, placed, strip_width)
+}
+
+pub spec fn was_on_screen(view: View, events: [Event], strip_width: Pixels) -> Bool {
+  any event in events {
+    not event.is_hidden and event.screen is some(screen) and screen.view(strip_width) == view
+  }
+}
+
+// For each event, how long its view showed before the screen was idle.
+fn awake_times(events: [PlacedEvent]) -> List<Size> {
+  proved require events.strictly_sorted((a, b) => a.at_ms < b.at_ms)
+  claim result.size == events.size
+  claim every i, ms in result { ms == awake_ms(events, i) }
+
+  var last_move = events.first() else return []
+  var times = List.filled(events.size, Size(0))
+  for i in 1..events.size {
+    invariant last_move == attention_rules.last_move(events, i - 1)
+    invariant every j, ms in times {
+      ms == if j < i - 1 { awake_ms(events, j) } else { 0 }
+    }
+
+    (event, next) = (events[i - 1], events[i])
+    silence_ms = next.at_ms - event.at_ms
+    is_far = has_moved(next.screen, last_move.screen)
+
+    // A long silence may mean that the app was killed, but not if it's then closed without a move.
+    has_gone = silence_ms >= gone_after_ms and (is_far or not next.is_hidden)
+    if not event.is_hidden and not has_gone {
+      times[i - 1] = min(silence_ms, max(last_move.at_ms + idle_after_ms - event.at_ms, 0))
+    }
+
+    if is_far or event.is_hidden or silence_ms >= gone_after_ms { last_move = next }
+  }
+
+  times
+}
+
 // Whether a screen's top is far enough from `start`'s, on the artwork, to make a move. It doesn't
 // go by their views, whose rounding would make a twitch a move on very narrow artwork.
 fn has_moved(screen: Screen, start: Screen) -> Bool {
@@ -35,6 +99,44 @@ fn has_moved(screen: Screen, start: Screen) -> Bool {
 
   distance = (screen.top * start.width - start.top * screen.width).abs()
   distance * moves_per_screen >= start.height * screen.width
+}
+
+// Takes the time away from each event whose position was a flick, or may yet be one.
+fn without_flicks(
+  take times: List<Size>,
+  events: [PlacedEvent],
+  strip_width: Pixels,
+) -> List<Size> {
+  proved require events.strictly_sorted((a, b) => a.at_ms < b.at_ms)
+  proved require times.size == events.size and every i, ms in times { ms == awake_ms(events, i) }
+  claim result.size == events.size
+  claim every i, ms in result { ms == looked_ms(events, i, strip_width) }
+
+  var keeps_time = false
+  for i, event in events {
+    invariant if keeps_position(events, i) { keeps_time == not is_fleeting(events, i, strip_width) }
+    invariant every j, ms in times {
+      ms == if j < i { looked_ms(events, j, strip_width) } else { awake_ms(events, j) }
+    }
+
+    if event.is_hidden { continue }
+    if is_new_position(events, i) { keeps_time = is_no_flick(events, i, strip_width) }
+    if not keeps_time { times[i] = 0 }
+  }
+
+  times
+}
+
+// A position ends when the screen leaves it or is hidden, or when the reader has gone.
+fn is_new_position(events: [PlacedEvent], i: Size) -> Bool {
+  require i < events.size
+  proved require events.strictly_sorted((a, b) => a.at_ms < b.at_ms)
+  claim result == not keeps_position(events, i)
+
+  earlier = events.get(i - 1) else return true
+  earlier.is_hidden
+    or not events[i].is_at(earlier)
+    or events[i].at_ms - earlier.at_ms >= gone_after_ms
 }
 
 // Whether the position that begins at event `first` is known to be no flick. One that's still on
@@ -63,120 +165,66 @@ fn is_no_flick(events: [PlacedEvent], first: Size, strip_width: Pixels) -> Bool 
   false
 }
 
-// A time for which the screen kept its position and height, and how long after the last move it
-// began.
-data Stay { view: View, since_move_ms: Size, held_ms: Size }
-
-// The screen is taken to stay where an event put it until the next one. Nothing is assumed about
-// the positions in between, which is why a jump shows none of the panels that it passes. Flicks are
-// left out.
-fn stays(events: [PlacedEvent], strip_width: Pixels) -> List<Stay> {
+// Makes one look of the events that repeat a position and a height. A look's shares are rounded, so
+// otherwise they would depend on how often an app reports a still screen.
+fn join_repeats(times: [Size], events: [PlacedEvent], strip_width: Pixels) -> List<Look> {
   proved require events.strictly_sorted((a, b) => a.at_ms < b.at_ms)
-  claim result.sum(stay => stay.awake_ms()) <= total_awake_ms(events)
-  claim result.sum(stay => stay.awake_ms()) == total_looked_ms(events, strip_width)
-  claim every stay in result { was_held(stay.view, events, strip_width) }
+  proved require times.size == events.size
+  proved require every i, ms in times { ms == looked_ms(events, i, strip_width) }
+  claim result.sum(look => look.ms) == total_looked_ms(events, strip_width)
+  claim every look in result { was_held(look.view, events, strip_width) }
+  claim every i in 0..events.size { is_covered(result, events, i, strip_width) }
 
-  claim every i in 0..events.size {
-    if is_rest(events, i) {
-      any stay in result {
-        stay.view == events[i].screen.view(strip_width) and stay.awake_ms() >= 1_000
-      }
-    }
-  }
-
-  var last_move = events.first() else return []
-  var found = List<Stay>(), since_move_ms = 0, held_ms = 0
-  var is_new_position = true, counts = false
-  for i in 1..events.size {
-    invariant held_ms >= 0 and since_move_ms >= 0
-    invariant last_move == attention_rules.last_move(events, i - 1)
-    invariant last_move.at_ms <= events[i - 1].at_ms
-    invariant i == events.size or (held_ms > 0) == is_still(events, i - 1)
-    invariant i == events.size or is_new_position == not keeps_position(events, i - 1)
-    invariant is_new_position or counts == not is_fleeting(events, i - 1, strip_width)
-    invariant if held_ms > 0 {
-      since_move_ms == settled_after_ms(events, i - 1)
-        and since_move_ms + held_ms == events[i - 1].at_ms - last_move.at_ms
+  var found = List<Look>(), ms = 0
+  for i, event in events {
+    invariant ms == 0
+      or (ms > 0
+        and i < events.size
+        and was_held(events[i].screen.view(strip_width), events, strip_width))
+    invariant ms
+      == if is_still(events, i) { looked_so_far_ms(events, i - 1, strip_width) } else { 0 }
+    invariant found.sum(look => look.ms) + ms
+      == range_list(0, i).sum(j => looked_ms(events, j, strip_width))
+    invariant every j in 0..i {
+      is_covered(found, events, j, strip_width)
+        or (is_still(events, i)
+          and events[j].screen == events[i].screen
+          and looked_so_far_ms(events, j, strip_width) <= ms)
     }
 
-    invariant found.sum(stay => stay.awake_ms()) + min(held_ms, max(30_000 - since_move_ms, 0))
-      <= range_list(0, i - 1).sum(j => awake_ms(events, j))
-    invariant i < events.size or held_ms == 0
-    invariant range_list(0, i - 1).sum(j => looked_ms(events, j, strip_width))
-      == found.sum(stay => stay.awake_ms())
-        + if counts { min(held_ms, max(30_000 - since_move_ms, 0)) } else { 0 }
-    invariant every j in 0..i - 1 {
-      if is_rest(events, j) {
-        (i < events.size
-            and counts
-            and held_ms >= 1_000
-            and since_move_ms <= 29_000
-            and events[j].screen == events[i - 1].screen)
-          or any stay in found {
-            stay.view == events[j].screen.view(strip_width) and stay.awake_ms() >= 1_000
-          }
-      }
+    ms += times[i]
+    if is_repeated(events, i) { continue }
+
+    // A repeat is never a move, so the joined time always fits in a look.
+    prove ms <= idle_after_ms by {
+      attention_rules.looked_so_far_within_bounds(events, strip_width)
     }
 
-    (event, next) = (events[i - 1], events[i])
-    if event.is_hidden {
-      last_move = next
-      continue
+    if ms > 0 {
+      found.push(Look { view: event.screen.view(strip_width), ms })
     }
 
-    if is_new_position { counts = is_no_flick(events, i - 1, strip_width) }
-    if held_ms == 0 { since_move_ms = event.at_ms - last_move.at_ms }
-
-    // A long silence may mean that the app was killed, but not if it's then closed without a move.
-    silence_ms = next.at_ms - event.at_ms
-    is_far = has_moved(next.screen, last_move.screen)
-    has_gone = silence_ms >= gone_after_ms and (is_far or not next.is_hidden)
-    if not has_gone { held_ms += silence_ms }
-    if is_far or silence_ms >= gone_after_ms { last_move = next }
-
-    is_new_position = has_gone or not next.is_at(event)
-    if is_new_position or next.screen.height != event.screen.height or i == events.size - 1 {
-      if counts {
-        found.push(Stay { view: event.screen.view(strip_width), since_move_ms, held_ms })
-      }
-
-      held_ms = 0
-    }
+    ms = 0
   }
 
   found
 }
 
-pub spec fn was_on_screen(view: View, events: [Event], strip_width: Pixels) -> Bool {
-  any event in events {
-    not event.is_hidden and event.screen is some(screen) and screen.view(strip_width) == view
-  }
+// Whether the next event only says that the screen is still as event `i` has it.
+fn is_repeated(events: [PlacedEvent], i: Size) -> Bool {
+  proved require events.strictly_sorted((a, b) => a.at_ms < b.at_ms)
+  claim result == is_still(events, i + 1)
+
+  next = events.get(i + 1) else return false
+  next.screen.height == events[i].screen.height and not is_new_position(events, i + 1)
 }
 
-// The part of a stay that came before the screen was idle.
-fn Stay.awake_ms(self) -> Size { min(@held_ms, max(idle_after_ms - @since_move_ms, 0)) }
+// Whether one of these looks has all the time that event `i`'s view has got so far.
+spec fn is_covered(found: [Look], events: [PlacedEvent], i: Int, strip_width: Pixels) -> Bool {
+  require 0 <= i < events.size
 
-pub type LookTime = Int where 0 < it <= idle_after_ms
-
-// A view that the reader paid attention to, and for how long.
-pub data Look { view: View, ms: LookTime }
-
-// Leaves out flicks and idle time.
-pub fn looks(events: [Event], strip_width: Pixels) -> List<Look> {
-  proved require is_merged(events)
-  claim result.sum(look => look.ms) <= total_awake_ms(timeline(events))
-  claim result.sum(look => look.ms) == total_looked_ms(timeline(events), strip_width)
-  claim every look in result { was_on_screen(look.view, events, strip_width) }
-  claim every look in result { was_held(look.view, timeline(events), strip_width) }
-  claim every i, event in timeline(events) {
-    if is_rest(timeline(events), i) {
-      any look in result {
-        look.view == event.screen.view(strip_width) and look.ms >= 1_000
-      }
-    }
+  ms = looked_so_far_ms(events, i, strip_width)
+  ms <= 0 or any look in found {
+    look.view == events[i].screen.view(strip_width) and look.ms >= ms
   }
-
-  stays(timeline(events), strip_width)
-    .filter(stay => stay.awake_ms() > 0)
-    .map(stay => Look { view: stay.view, ms: stay.awake_ms() })
 }

@@ -73,7 +73,7 @@ pub spec fn is_still(events: [PlacedEvent], i: Int) -> Bool {
 }
 
 // How long after the last move the screen came to be as event `i` has it.
-pub spec fn settled_after_ms(events: [PlacedEvent], i: Int) -> Int {
+spec fn settled_after_ms(events: [PlacedEvent], i: Int) -> Int {
   require 0 <= i < events.size
 
   if is_still(events, i) { return settled_after_ms(events, i - 1) }
@@ -127,6 +127,12 @@ pub spec fn looked_ms(events: [PlacedEvent], i: Int, strip_width: Pixels) -> Int
   if is_fleeting(events, i, strip_width) { 0 } else { awake_ms(events, i) }
 }
 
+// That time, along with what the same view got from the events that event `i` repeats.
+pub spec fn looked_so_far_ms(events: [PlacedEvent], i: Int, strip_width: Pixels) -> Int {
+  earlier_ms = if is_still(events, i) { looked_so_far_ms(events, i - 1, strip_width) } else { 0 }
+  earlier_ms + looked_ms(events, i, strip_width)
+}
+
 pub spec fn total_looked_ms(events: [PlacedEvent], strip_width: Pixels) -> Int {
   range_list(0, events.size).sum(i => looked_ms(events, i, strip_width))
 }
@@ -171,6 +177,42 @@ pub proof fn shown_within_span(merged: [Event]) {
 
   prove every n in 0..events.size {
     range_list(0, n).sum(i => shown_ms(events, i)) <= events[n].at_ms - events[0].at_ms
+  }
+}
+
+// A screen that stays as it is gets 30 seconds at most, and at least one if it rests for that long.
+pub proof fn looked_so_far_within_bounds(events: [PlacedEvent], strip_width: Pixels) {
+  require events.strictly_sorted((a, b) => a.at_ms < b.at_ms)
+  claim every i in 0..events.size { looked_so_far_ms(events, i, strip_width) <= 30_000 }
+  claim every i in 0..events.size {
+    if is_rest(events, i) { looked_so_far_ms(events, i, strip_width) >= 1_000 }
+  }
+
+  prove every i in 0..events.size { arrival(events, i).at_ms <= events[i].at_ms }
+  prove every i in 0..events.size { last_move(events, i).at_ms <= events[i].at_ms }
+  prove every i in 0..events.size {
+    0 <= settled_after_ms(events, i) <= events[i].at_ms - last_move(events, i).at_ms
+  }
+
+  prove every i in 0..events.size {
+    if is_rest(events, i) { not is_fleeting(events, i, strip_width) }
+  }
+
+  prove every i in 0..events.size { is_near(events[i].screen, last_move(events, i).screen) }
+  prove every i in 0..events.size {
+    if is_still(events, i) {
+      last_move(events, i) == last_move(events, i - 1)
+        and is_fleeting(events, i, strip_width) == is_fleeting(events, i - 1, strip_width)
+    }
+  }
+
+  prove every i in 0..events.size {
+    if not events[i].is_hidden and not is_fleeting(events, i, strip_width) {
+      looked_so_far_ms(events, i, strip_width) + min(settled_after_ms(events, i), 30_000)
+        == min(events[i].at_ms + shown_ms(events, i) - last_move(events, i).at_ms, 30_000)
+    } else {
+      looked_so_far_ms(events, i, strip_width) == 0
+    }
   }
 }
 
