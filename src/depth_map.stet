@@ -9,7 +9,7 @@ import ./attention { gone_after_ms }
 import ./picture
 import ./reading { Reading }
 import ./report { Headcount, Report }
-import ./state { database, EditionKey, EditionName, Episode, ReaderKey, State }
+import ./state { database, EditionKey, EditionName, Episode, ReaderKey, series_of, State }
 
 pub fn add_routes(edit router: http.Router<Text>) {
   router.read("GET /series/:series/episodes/:episode/editions/:edition/report", show)
@@ -44,7 +44,7 @@ fn draw(
 }
 
 fn report_for(state: State, member: Str, edition: EditionKey, now: Moment) -> Report {
-  claim if succeeds { state.role(member, edition.0) == :artist }
+  claim if succeeds { state.role(member, series_of(edition)) == :artist }
   claim if succeeds {
     result.panels.sum(panel => panel.view_ms) == result.active_ms
   }
@@ -65,7 +65,7 @@ fn report_for(state: State, member: Str, edition: EditionKey, now: Moment) -> Re
       }
   }
 
-  viewer = access.admit_member(state, member, edition.0, :see_reports)
+  viewer = access.admit_member(state, member, series_of(edition), :see_reports)
   strip = access.edition(state, viewer, edition)
 
   var recent = List.filled(strip.panels.size, 0)
@@ -76,9 +76,9 @@ fn report_for(state: State, member: Str, edition: EditionKey, now: Moment) -> Re
 
 // A page of editions needs many of these, so recent readers are counted without being visited.
 pub fn headcount_for(state: State, member: Str, edition: EditionKey, now: Moment) -> Headcount {
-  claim if succeeds { state.role(member, edition.0) == :artist }
+  claim if succeeds { state.role(member, series_of(edition)) == :artist }
 
-  viewer = access.admit_member(state, member, edition.0, :see_reports)
+  viewer = access.admit_member(state, member, series_of(edition), :see_reports)
   totals = access.edition_totals(state, viewer, edition)
   Headcount(totals, still_reading(state, edition, now).count())
 }
@@ -110,7 +110,7 @@ pub fn figures_change_no_refusal(
 ) -> ProofOnly<Bool> fails nothing {
   claim result
 
-  if state.role(member, edition.0) == :artist { return proof_only(true) }
+  if state.role(member, series_of(edition)) == :artist { return proof_only(true) }
   before = outcome_of(state, member, edition, now)
   state.events = copy other.events
   state.readings = copy other.readings

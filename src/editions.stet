@@ -7,7 +7,7 @@ import server/verbs { Verbs }
 import ./access
 import ./depth_map
 import ./report { Headcount }
-import ./state { database, EditionKey, EditionName, Episode, State }
+import ./state { database, EditionKey, EditionName, Episode, series_of, State }
 import ./strip { Strip }
 import ./totals { Totals }
 
@@ -92,14 +92,14 @@ fn entry_for(
   now: Moment,
 ) -> ListedEdition {
   // Editors may list the editions too, but they see no figures.
-  claim if state.role(member, key.0) != :artist {
+  claim if state.role(member, series_of(key)) != :artist {
     succeeds
       and result
         is ListedEdition { readers: none, finished: none, still_reading: none, left: none, .. }
   }
 
   // The artist gets this edition's own figures, in which each reader is counted in one way.
-  claim if succeeds and state.role(member, key.0) == :artist {
+  claim if succeeds and state.role(member, series_of(key)) == :artist {
     state.saved_totals(key) is some(totals)
       and (result.readers, result.finished) is (some(readers), some(finished))
       and (result.still_reading, result.left) is (some(recent), some(left))

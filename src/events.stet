@@ -12,7 +12,7 @@ import ./draft { Draft }
 import ./reading { Reading }
 import ./scrolling { Event }
 import ./state {
-  database, edition_of, EditionKey, EditionName, Episode, ReaderId, ReaderKey, State,
+  database, edition_of, EditionName, Episode, reader_key, ReaderId, ReaderKey, series_of, State,
 }
 import ./strip { max_pixels, Pixels, Screen, ScrollPosition }
 
@@ -104,20 +104,18 @@ fn post(
 
   viewer = access.admit_app(database.members(), caller, series)
   posted = check_times(batch.events, Clock.now())
-  key: EditionKey = (series, episode, edition)
-  in_turn(reader_key(key, batch.reader), () => {
-    draft = database.read(request, state => {
-      Frozen.of(draft_for(state, viewer, key, batch.reader, posted))
-    })
+  key = reader_key((series, episode, edition), batch.reader)
+  in_turn(key, () => {
+    draft = database.read(request, state => { Frozen.of(draft_for(state, viewer, key, posted)) })
 
     // Repeated events count once anyway, and the store would only remember so many of an app's
     // keys.
     database.write(request, rules.caller(caller).ignore_idempotency_key(), (state, _) => {
       claim if succeeds {
-        every event in posted { state.saved_events(reader_key(key, batch.reader)).has(event) }
+        every event in posted { state.saved_events(key).has(event) }
       }
 
-      record(edit state, viewer, key, batch.reader, posted, draft)
+      record(edit state, viewer, key, posted, draft)
       http.empty(204)
     })
   })
@@ -126,7 +124,7 @@ fn post(
 // One reader's posts go one at a time, so that they don't spoil each other's drafts. And an artist
 // gets one share of the server, however many series and keys they make.
 fn in_turn(reader: ReaderKey, work: fn() -> Response fails error.Error) -> Response {
-  artist = database.state().artist_of(reader.0)
+  artist = database.state().artist_of(series_of(edition_of(reader)))
   in_slot("reader {reader}", 1, () => in_slot("artist {artist}", max_posts_per_artist, work))
 }
 
@@ -138,42 +136,34 @@ fn busy() -> error.Error { error.unavailable(code: "busy") }
 
 // A late event can change what its neighbors meant, so the reading is worked out afresh from all of
 // the reader's events.
-fn draft_for(
-  state: State,
-  viewer: Viewer,
-  edition: EditionKey,
-  reader: Str,
-  posted: [Event],
-) -> Draft {
-  strip = access.edition(state, viewer, edition)
-  Draft(scrolling.merge(known_events(state, viewer, reader_key(edition, reader)), posted), strip)
+fn draft_for(state: State, viewer: Viewer, key: ReaderKey, posted: [Event]) -> Draft {
+  strip = access.edition(state, viewer, edition_of(key))
+  Draft(scrolling.merge(known_events(state, viewer, key), posted), strip)
 }
 
 // Saves the posted events, and their draft's reading takes the place of the earlier one.
 fn record(
   edit state: State,
   viewer: Viewer,
-  edition: EditionKey,
-  reader: Str,
+  key: ReaderKey,
   posted: [Event],
   draft: Draft,
   max_readers: Int = max_readers_per_edition,
 ) {
   // What's posted is saved under its own reader and edition, and nothing else is added or lost.
-  spec own = reader_key(edition, reader)
   claim if succeeds {
-    every event in posted { state.saved_events(own).has(event) }
+    every event in posted { state.saved_events(key).has(event) }
   }
 
   claim every other: ReaderKey { state.keeps_events(old state, other) }
   claim every other: ReaderKey {
     every event in state.saved_events(other) {
-      (old state).saved_events(other).has(event) or (other == own and posted.has(event))
+      (old state).saved_events(other).has(event) or (other == key and posted.has(event))
     }
   }
 
+  edition = edition_of(key)
   strip = access.edition(state, viewer, edition)
-  (series, key) = (edition.0, reader_key(edition, reader))
 
   known = known_events(state, viewer, key)
   events = scrolling.merge(known, posted)
@@ -195,19 +185,13 @@ fn record(
     fail error.conflict("This edition has too many readers.", code: "too_many_readers")
   }
 
-  state.events.put(key, Private(series, events))
+  state.events.put(key, Private(series_of(edition), events))
   state.save_reading(key, draft.reading, totals)
 
   // The totals only move along with the reading. Saying so saves `State.rules` a long search.
   spec before = old state
-  prove edition_of(key) == edition and before.totals.row(edition) is not none
+  prove before.totals.row(edition) is not none
   prove if identical(state.readings.row(key), before.readings.row(key)) {
     identical(state.totals.row(edition), before.totals.row(edition))
   }
-}
-
-fn reader_key(edition: EditionKey, reader: Str) -> ReaderKey {
-  claim (result.0, result.1, result.2) == edition and result.3 == reader
-
-  (edition.0, edition.1, edition.2, reader)
 }

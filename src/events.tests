@@ -1,5 +1,5 @@
 import server/saved_state
-import ./state { empty_state }
+import ./state { EditionKey, empty_state }
 import ./samples { five_panels, sitting, steady_read }
 import ./totals { Totals }
 
@@ -16,8 +16,8 @@ fn with_edition(run: fn(edit State, Viewer, EditionKey) fails error.Error) {
 
 // Here an edition has room for two readers.
 fn save(edit state: State, viewer: Viewer, edition: EditionKey, reader: Str, posted: [Event]) {
-  draft = draft_for(state, viewer, edition, reader, posted)
-  record(edit state, viewer, edition, reader, posted, draft, max_readers: 2)
+  draft = draft_for(state, viewer, reader_key(edition, reader), posted)
+  record(edit state, viewer, reader_key(edition, reader), posted, draft, max_readers: 2)
 }
 
 test "a full edition refuses a new reader and saves nothing, but its readers may still resume" {
@@ -37,9 +37,9 @@ test "a full edition refuses a new reader and saves nothing, but its readers may
 test "a draft is refused if its reader's events have changed since it was made" {
   with_edition((state, viewer, edition) => {
     posted = sitting(9000, [6000])
-    stale = draft_for(state, viewer, edition, "r", posted)
+    stale = draft_for(state, viewer, reader_key(edition, "r"), posted)
     save(edit state, viewer, edition, "r", sitting(0, [0]))
-    expect record(edit state, viewer, edition, "r", posted, stale) fails error.Error {
+    expect record(edit state, viewer, reader_key(edition, "r"), posted, stale) fails error.Error {
       status: 503,
       ..,
     }

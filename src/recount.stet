@@ -8,7 +8,7 @@ import ./access { Viewer }
 import ./draft { Draft }
 import ./reading { Reading }
 import ./scrolling { Event }
-import ./state { database, edition_of, Progress, ReaderKey, State }
+import ./state { database, edition_of, Progress, ReaderKey, series_of, State }
 import ./strip { Strip }
 
 // Progress is saved after this many readers, so a crash only means looking at those again.
@@ -43,7 +43,7 @@ fn next_readers(state: State) -> List<ReaderKey> {
 
 // Most readings come out as they were. Saving nothing for those keeps this ahead of new readers.
 fn recount(key: ReaderKey) {
-  viewer = access.admit_recount(key.0)
+  viewer = access.admit_recount(series_of(edition_of(key)))
   (events, strip, saved) = store.read_state(database.state(), state => {
     (
       access.known_events(state, viewer, key),

@@ -22,6 +22,6 @@ fn create(caller: SignedIn<Text>, request: Request, new: NewSeries) -> Response 
 data SeriesList is Json { series: List<SeriesResponse> }
 
 fn list(caller: SignedIn<Text>, request: Request) -> SeriesList {
-  rows = database.read(request, state => state.series_of(caller.id))
+  rows = database.read(request, state => state.series_for(caller.id))
   SeriesList { series: rows.map(((id, series)) => SeriesResponse { id, title: series.title }) }
 }

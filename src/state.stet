@@ -34,6 +34,25 @@ pub type EditionKey = (Text, Int, Text)  // a series' id, an episode and an edit
 pub type ReaderId = Text where 1 <= it.size <= 128
 pub type ReaderKey = (Text, Int, Text, Text)  // an EditionKey's parts, and a reader's id
 
+pub fn series_of(edition: EditionKey) -> Str {
+  claim result == edition.0
+
+  (series, _, _) = edition
+  series
+}
+
+pub fn reader_key(edition: EditionKey, reader: Str) -> ReaderKey {
+  claim (result.0, result.1, result.2) == edition and result.3 == reader
+
+  (series, episode, name) = edition
+  (series, episode, name, reader)
+}
+
+pub fn edition_of(key: ReaderKey) -> EditionKey {
+  (series, episode, name, _) = key
+  (series, episode, name)
+}
+
 // Each edition's unfinished readings, by the time of their last event.
 pub data ReadingIndexes { unfinished: store.Index<(Text, Int, Text, Int)> }
 
@@ -82,7 +101,7 @@ pub fn State.role(self, member: Str, series: Str) -> Role? {
 }
 
 // The series that a member works on, each with its id.
-pub fn State.series_of(self, member: Str) -> List<(Text, Series)> {
+pub fn State.series_for(self, member: Str) -> List<(Text, Series)> {
   @series.all_with_key(it => it.artist, member).to_list()
     + @series.all_with_key(it => it.editor, member).to_list()
 }
@@ -118,8 +137,10 @@ pub fn State.set_recount_progress(edit self, take progress: Progress) {
 
 // Saves a reading that today's rules gave, with the totals that count it.
 pub fn State.save_reading(edit self, key: ReaderKey, take latest: Reading, take totals: Totals) {
-  @readings.put(key, Private(key.0, latest))
-  @totals.put(edition_of(key), Private(key.0, totals))
+  edition = edition_of(key)
+  series: Text = series_of(edition)
+  @readings.put(key, Private(series, latest))
+  @totals.put(edition, Private(series, totals))
   @set_recount_progress(@recount_progress())
 }
 
@@ -276,8 +297,6 @@ spec fn State.has_current_reading(self, key: ReaderKey) -> Bool {
     and scrolling.is_merged(events)
     and Reading(events, opened(strip)) == opened(reading)
 }
-
-pub fn edition_of(key: ReaderKey) -> EditionKey { (key.0, key.1, key.2) }
 
 // Only the rules may use this, as a claim in main.stet makes sure.
 fn opened<T: Copy + Owned>(row: Private<T>) -> T {
