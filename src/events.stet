@@ -9,7 +9,6 @@ import server/slots
 import server/verbs { Verbs }
 import ./access { known_events, Viewer }
 import ./draft { Draft }
-import ./reading { Reading }
 import ./scrolling { Event }
 import ./state {
   database, edition_of, EditionName, Episode, reader_key, ReaderId, ReaderKey, series_of, State,
@@ -141,7 +140,8 @@ fn draft_for(state: State, viewer: Viewer, key: ReaderKey, posted: [Event]) -> D
   Draft(scrolling.merge(known_events(state, viewer, key), posted), strip)
 }
 
-// Saves the posted events, and their draft's reading takes the place of the earlier one.
+// Saves the posted events, and their draft's reading takes the place of the earlier one. Only tests
+// pass `max_readers`, since they couldn't fill an edition to its real limit.
 fn record(
   edit state: State,
   viewer: Viewer,
@@ -162,9 +162,6 @@ fn record(
     }
   }
 
-  edition = edition_of(key)
-  strip = access.edition(state, viewer, edition)
-
   known = known_events(state, viewer, key)
   events = scrolling.merge(known, posted)
   if events == known { return }
@@ -172,26 +169,11 @@ fn record(
     fail error.conflict("This reader has too many events.", code: "too_many_events")
   }
 
-  // An earlier post may have been saved after its turn ended, if it gave up waiting for the disk.
-  if draft.events != events or draft.strip != strip { fail busy() }
-
-  // So the draft's reading is the one that the events give, as `State.rules` asks.
-  prove identical(draft.events, events) and identical(draft.strip, strip)
-  prove Reading(events, strip) returns _ and Reading(events, strip) == draft.reading
-
-  var totals = access.edition_totals(state, viewer, edition)
-  totals.replace(access.known_reading(state, viewer, key), draft.reading)
-  if totals.readers() > max_readers {
-    fail error.conflict("This edition has too many readers.", code: "too_many_readers")
-  }
-
-  state.events.put(key, Private(series_of(edition), events))
-  state.save_reading(key, draft.reading, totals)
-
-  // The totals only move along with the reading. Saying so saves `State.rules` a long search.
-  spec before = old state
-  prove before.totals.row(edition) is not none
-  prove if identical(state.readings.row(key), before.readings.row(key)) {
-    identical(state.totals.row(edition), before.totals.row(edition))
+  match draft.save(edit state, viewer, key, events, max_readers) {
+    :saved => state.events.put(key, Private(series_of(edition_of(key)), events))
+    // An earlier post may have been saved after its turn ended, if it gave up waiting for the disk.
+    :stale => fail busy()
+    :too_many_readers =>
+      fail error.conflict("This edition has too many readers.", code: "too_many_readers")
   }
 }

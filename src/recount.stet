@@ -6,7 +6,6 @@ import server/rules
 import server/store
 import ./access { Viewer }
 import ./draft { Draft }
-import ./reading { Reading }
 import ./scrolling { Event }
 import ./state { database, edition_of, Progress, ReaderKey, series_of, State }
 import ./strip { Strip }
@@ -64,33 +63,15 @@ fn draft_aside(saved: [Event], strip: Strip) -> Frozen<Draft> {
     else fail error.unavailable(code: "stopping")
 }
 
-// Puts a draft's reading in place of the saved one.
+// Puts a draft's reading in place of the saved one. That adds no reader, so it has no quota.
 fn mend(edit state: State, viewer: Viewer, key: ReaderKey, draft: Draft) {
-  edition = edition_of(key)
-  strip = access.edition(state, viewer, edition)
   known = access.known_events(state, viewer, key)
   events = scrolling.merge(known, [])
 
-  // A post that came after the draft has already saved a reading under today's rules.
-  if draft.events != events or draft.strip != strip { return }
-
-  // So the draft's reading is the one that the events give, as `State.rules` asks.
-  prove identical(draft.events, events) and identical(draft.strip, strip)
-  prove Reading(events, strip) returns _ and Reading(events, strip) == draft.reading
+  // `State.rules` goes by the saved events themselves, if they're in order.
   proof scrolling.merging_again_changes_nothing(known)
   prove if scrolling.is_merged(known) { identical(known, events) }
-  prove if scrolling.is_merged(known) {
-    Reading(known, strip) returns _ and Reading(known, strip) == draft.reading
-  }
 
-  var totals = access.edition_totals(state, viewer, edition)
-  totals.replace(access.known_reading(state, viewer, key), draft.reading)
-  state.save_reading(key, draft.reading, totals)
-
-  // The totals only move along with the reading. Saying so saves `State.rules` a long search.
-  spec before = old state
-  prove before.totals.row(edition) is not none
-  prove if identical(state.readings.row(key), before.readings.row(key)) {
-    identical(state.totals.row(edition), before.totals.row(edition))
-  }
+  // If the draft is stale, a later post has already saved a reading under today's rules.
+  _ = draft.save(edit state, viewer, key, events, max_readers: none)
 }

@@ -1,4 +1,5 @@
 import server/private_rows { Private }
+import ./reading { Reading }
 import ./samples { five_panels, sitting }
 import ./state { empty_state }
 import ./totals { Totals }
