@@ -68,26 +68,28 @@ fn report_for(state: State, member: Str, edition: EditionKey, now: Moment) -> Re
   viewer = access.admit_member(state, member, series_of(edition), :see_reports)
   strip = access.edition(state, viewer, edition)
 
-  var recent = List.filled(strip.panels.size, 0)
-  for row in still_reading(state, edition, now) { recent[viewer.open(row.value()).furthest()] += 1 }
+  var still_reading = List.filled(strip.panels.size, 0)
+  for row in those_still_reading(state, edition, now) {
+    still_reading[viewer.open(row.value()).furthest()] += 1
+  }
 
-  Report(strip.panels, access.edition_totals(state, viewer, edition), recent)
+  Report(strip.panels, access.edition_totals(state, viewer, edition), still_reading)
 }
 
-// A page of editions needs many of these, so recent readers are counted without being visited.
+// A page of editions needs many of these, so those still reading are counted, and not visited.
 pub fn headcount_for(state: State, member: Str, edition: EditionKey, now: Moment) -> Headcount {
   claim if succeeds { state.role(member, series_of(edition)) == :artist }
 
   viewer = access.admit_member(state, member, series_of(edition), :see_reports)
   totals = access.edition_totals(state, viewer, edition)
-  Headcount(totals, still_reading(state, edition, now).count())
+  Headcount(totals, those_still_reading(state, edition, now).count())
 }
 
 type Readings =
   store.Iter<ReaderKey, Private<Reading>, store.OnDisk, store.ByIndex<(Text, Int, Text, Int)>>
 
 // The unfinished readings whose last event is too recent to say that their readers have left.
-fn still_reading(state: State, edition: EditionKey, now: Moment) -> Readings {
+fn those_still_reading(state: State, edition: EditionKey, now: Moment) -> Readings {
   (series, episode, name) = edition
   unfinished = state.readings.all_by(it => it.unfinished).under(edition)
   unfinished.after((series, episode, name, now.ms() - gone_after_ms))

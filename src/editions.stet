@@ -102,10 +102,10 @@ fn entry_for(
   claim if succeeds and state.role(member, series_of(key)) == :artist {
     state.saved_totals(key) is some(totals)
       and (result.readers, result.finished) is (some(readers), some(finished))
-      and (result.still_reading, result.left) is (some(recent), some(left))
+      and (result.still_reading, result.left) is (some(still_reading), some(left))
       and readers == totals.by_furthest.sum()
       and finished == totals.by_furthest[totals.panels.size]
-      and finished + recent + left == readers
+      and finished + still_reading + left == readers
   }
 
   (series, episode, edition) = key

@@ -38,14 +38,15 @@ pub fn Reading.new(events: [Event], strip: Strip) -> Reading {
 
   // A panel that no event had on screen gets no time and isn't read, wherever the reader went next.
   claim every i in 0..strip.panels.size {
-    if was_skipped(strip.panels[i], events, strip) {
+    if was_never_on_screen(strip.panels[i], events, strip) {
       result.panels[i].reads == 0 and result.panels[i].view_ms == 0
     }
   }
 
-  // Nor does one that was only ever flicked past, whatever the screen's height did meanwhile.
+  // Nor does one that only showed in flicks, or at a position that's still showing and may yet be
+  // one, whatever the screen's height did meanwhile.
   claim every i in 0..strip.panels.size {
-    if was_only_flicked_past(strip.panels[i], timeline(events), strip) {
+    if was_only_fleeting(strip.panels[i], timeline(events), strip) {
       result.panels[i].reads == 0 and result.panels[i].view_ms == 0
     }
   }
@@ -87,8 +88,8 @@ pub fn Reading.new(events: [Event], strip: Strip) -> Reading {
   prove every panel in strip.panels {
     every look in looks {
       if look.view.shows(panel) {
-        not was_skipped(panel, events, strip)
-          and not was_only_flicked_past(panel, timeline(events), strip)
+        not was_never_on_screen(panel, events, strip)
+          and not was_only_fleeting(panel, timeline(events), strip)
       }
     }
   }
@@ -116,13 +117,13 @@ pub fn Reading.furthest(self) -> Size {
 
 pub fn Reading.is_finished(self) -> Bool { @panels.last() is some(panel) and panel.reads > 0 }
 
-spec fn was_skipped(panel: Panel, events: [Event], strip: Strip) -> Bool {
+spec fn was_never_on_screen(panel: Panel, events: [Event], strip: Strip) -> Bool {
   every event in events {
     event.is_hidden or (event.screen is some(screen) and not screen.overlaps(panel, strip.width))
   }
 }
 
-spec fn was_only_flicked_past(panel: Panel, events: [PlacedEvent], strip: Strip) -> Bool {
+spec fn was_only_fleeting(panel: Panel, events: [PlacedEvent], strip: Strip) -> Bool {
   every i, event in events {
     event.is_hidden
       or not event.screen.overlaps(panel, strip.width)

@@ -47,12 +47,19 @@ pub fn Headcount.new(totals: Totals, still_reading: Size) -> Headcount {
   Headcount { readers, finished, still_reading, left: readers - finished - still_reading }
 }
 
-// Given the same totals and recent readers, a headcount and a report agree.
-pub proof fn headcount_matches_report(bounds: [Panel], totals: Totals, recent: [Int], count: Size) {
-  require bounds.size > 0 and bounds.size == totals.panels.size and bounds.size == recent.size
-  require every n, here in recent { 0 <= here <= totals.by_furthest[n] }
-  require count == recent.sum()
-  claim Headcount(totals, count).matches(Report(bounds, totals, recent))
+// Given the same totals and readers still reading, a headcount and a report agree.
+pub proof fn headcount_matches_report(
+  bounds: [Panel],
+  totals: Totals,
+  still_reading: [Int],
+  count: Size,
+) {
+  require bounds.size > 0
+    and bounds.size == totals.panels.size
+    and bounds.size == still_reading.size
+  require every n, here in still_reading { 0 <= here <= totals.by_furthest[n] }
+  require count == still_reading.sum()
+  claim Headcount(totals, count).matches(Report(bounds, totals, still_reading))
 }
 
 spec fn Headcount.matches(self, report: Report) -> Bool {
@@ -60,24 +67,27 @@ spec fn Headcount.matches(self, report: Report) -> Bool {
     == (report.readers, report.finished, report.still_reading, report.left)
 }
 
-// `recent[n]` counts the readers whose furthest panel is number n, and who were seen too recently
-// to say that they've left. It has no entry for the last panel, since those readers have finished.
-pub fn Report.new(bounds: [Panel], totals: Totals, recent: [Int]) -> Report {
-  require bounds.size > 0 and bounds.size == totals.panels.size and bounds.size == recent.size
-  require every n, count in recent { 0 <= count <= totals.by_furthest[n] }
+// `still_reading[n]` counts the readers whose furthest panel is number n, and who are still
+// reading. It has no entry for the last panel, since those readers have finished.
+pub fn Report.new(bounds: [Panel], totals: Totals, still_reading: [Int]) -> Report {
+  require bounds.size > 0
+    and bounds.size == totals.panels.size
+    and bounds.size == still_reading.size
+  require every n, count in still_reading { 0 <= count <= totals.by_furthest[n] }
   claim result.panels.sum(panel => panel.view_ms) == result.active_ms
 
   // Each reader is counted in one way, so nobody has both finished and left.
   claim result.finished + result.still_reading + result.left == result.readers
   claim result.panels.last() is some(last) and last.left_after == 0
-  claim result.finished == totals.by_furthest[bounds.size] and result.still_reading == recent.sum()
+  claim result.finished == totals.by_furthest[bounds.size]
+    and result.still_reading == still_reading.sum()
 
   // Each of those who left is counted in one place, which is where they stopped.
   claim result.left_before_reading + result.panels.sum(panel => panel.left_after) == result.left
-  claim result.left_before_reading == totals.by_furthest[0] - recent[0]
+  claim result.left_before_reading == totals.by_furthest[0] - still_reading[0]
   claim result.panels.size == bounds.size
   claim every n in 1..bounds.size {
-    result.panels[n - 1].left_after == totals.by_furthest[n] - recent[n]
+    result.panels[n - 1].left_after == totals.by_furthest[n] - still_reading[n]
   }
 
   claim result.left >= 0 and result.left_before_reading >= 0 and result.still_reading >= 0
@@ -119,7 +129,7 @@ pub fn Report.new(bounds: [Panel], totals: Totals, recent: [Int]) -> Report {
   claim result.slumps == slumps.find(result.panels.map(panel => panel.left_after))
   claim result.lingered_on == standing_out.runs(totals.panels)
 
-  left = List.filled_by(bounds.size, n => totals.by_furthest[n] - recent[n])
+  left = List.filled_by(bounds.size, n => totals.by_furthest[n] - still_reading[n])
   panels = List.filled_by(bounds.size, i => PanelReport {
     panel: i + 1,
     top: bounds[i].top,
@@ -139,7 +149,7 @@ pub fn Report.new(bounds: [Panel], totals: Totals, recent: [Int]) -> Report {
   Report {
     readers: totals.readers(),
     finished: totals.finished(),
-    still_reading: recent.sum(),
+    still_reading: still_reading.sum(),
     left: left.sum(),
     left_before_reading: left[0],
     active_ms: totals.active_ms,

@@ -5,13 +5,13 @@ import ./scrolling { Event }
 import ./strip { Strip }
 
 // A report on readers who each looked at one position.
-fn report_on(tops: [Int], recent: [Int] = [0, 0, 0, 0, 0]) -> Report {
+fn report_on(tops: [Int], still_reading: [Int] = [0, 0, 0, 0, 0]) -> Report {
   var totals = Totals(5)
   for top in tops {
     totals.replace(none, Reading(sitting(0, [top]), five_panels()))
   }
 
-  Report(five_panels().panels, totals, recent)
+  Report(five_panels().panels, totals, still_reading)
 }
 
 fn Report.losses(self) -> List<(Int, Int)> { @drop_offs.map(it => (it.panel, it.left_after)) }
@@ -32,13 +32,13 @@ test "a reader who read nothing isn't blamed on a panel" {
   expect report.left == 1 and report.left_before_reading == 1 and report.losses() == []
 }
 
-test "a recent reader hasn't left yet" {
-  report = report_on([1000, 1000, 2000], recent: [0, 0, 1, 1, 0])
+test "a reader who is still reading hasn't left" {
+  report = report_on([1000, 1000, 2000], still_reading: [0, 0, 1, 1, 0])
   expect report.still_reading == 2 and report.left == 1 and report.losses() == [(2, 1)]
 }
 
 test "a reader who is still reading has skipped the panels above, but one who read nothing hasn't" {
-  report = report_on([2000, 4500], recent: [0, 0, 0, 1, 0])
+  report = report_on([2000, 4500], still_reading: [0, 0, 0, 1, 0])
   expect report.panels.map(panel => panel.skipped) == [1, 1, 0, 0, 0]
 }
 

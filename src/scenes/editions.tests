@@ -183,7 +183,7 @@ test "a list that's made while readers arrive never shows one as having left" wi
     })
 
     for listed in lists {
-      expect listed is [(readers, 0, recent, 0)] and readers == recent
+      expect listed is [(readers, 0, still_reading, 0)] and readers == still_reading
     }
 
     expect get_listed(ann, comic) == [(12, 0, 12, 0)]
