@@ -1,16 +1,14 @@
 import ./model
 import ./reading { Reading }
-import ./samples { Move, events_of, five_panels, sitting, spaced_panels, staying, uneven_panels }
+import ./samples {
+  Move, events_of, five_panels, reading_of, spaced_panels, staying, totals_of, uneven_panels,
+}
 import ./scrolling { Event }
 import ./strip { Strip }
 
 // A report on readers who each looked at one position.
 fn report_on(tops: [Int], still_reading: [Int] = [0, 0, 0, 0, 0]) -> Report {
-  var totals = Totals(5)
-  for top in tops {
-    totals.replace(none, Reading(sitting(0, [top]), five_panels()))
-  }
-
+  totals = totals_of(tops.map(top => reading_of([top])))
   Report(five_panels().panels, totals, still_reading)
 }
 
@@ -44,11 +42,8 @@ test "a reader who is still reading has skipped the panels above, but one who re
 
 // Compares the reports for a time when everyone has gone.
 fn expect_model_agrees(comic: Strip, readers: [List<Event>]) {
-  var totals = Totals(comic.panels.size)
-  for events in readers {
-    totals.replace(none, Reading(scrolling.merge([], events), comic))
-  }
-
+  readings = readers.map(events => Reading(scrolling.merge([], events), comic))
+  totals = totals_of(readings, comic.panels.size)
   expect Report(comic.panels, totals, List.filled(comic.panels.size, 0))
     == model.report(comic, readers, now_ms: 1 << 48)
 }

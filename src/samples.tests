@@ -1,6 +1,8 @@
-// The strip and the events that several modules' tests share.
+// The strips, events and readings that several modules' tests share.
+import ./reading { Reading }
 import ./scrolling { Event }
 import ./strip { Panel, Screen, Strip }
+import ./totals { Totals }
 
 // Five panels, each a screen tall, at 0, 1,000, 2,000, 3,000 and, after a long gutter, 6,000.
 pub fn five_panels() -> Strip {
@@ -58,14 +60,7 @@ pub fn seen_on(device: Device, at_ms: Int, top: Int) -> Event {
   Event { at_ms, screen }
 }
 
-// The events of a reader who spends two seconds at each position, and then closes the app.
-pub fn sitting(start_ms: Int, tops: [Int]) -> List<Event> {
-  var events = List.filled_by(tops.size, i => seen(start_ms + i * 2000, tops[i]))
-  events.push(hidden(start_ms + tops.size * 2000, tops[tops.size - 1]))
-  events
-}
-
-// The same, given each position and the milliseconds that they spend there.
+// The events of a reader who stays at each position for its milliseconds, and then closes the app.
 pub fn staying(start_ms: Int, stays: [(Int, Int)]) -> List<Event> {
   var events = List<Event>(), at_ms = start_ms
   for (top, ms) in stays {
@@ -74,6 +69,20 @@ pub fn staying(start_ms: Int, stays: [(Int, Int)]) -> List<Event> {
   }
 
   events + [hidden(at_ms, stays[stays.size - 1].0)]
+}
+
+// The events of a reader who stays for two seconds at each position, and then closes the app.
+pub fn sitting(start_ms: Int, tops: [Int]) -> List<Event> {
+  staying(start_ms, tops.map(top => (top, 2000)))
+}
+
+// The reading of the five panels that such a sitting gives.
+pub fn reading_of(tops: [Int]) -> Reading { Reading(sitting(0, tops), five_panels()) }
+
+pub fn totals_of(readings: [Reading], panel_count: Int = 5) -> Totals {
+  var totals = Totals(panel_count)
+  for reading in readings { totals.replace(none, reading) }
+  totals
 }
 
 // The events of a reader who spends these milliseconds on each of the touching panels in turn.

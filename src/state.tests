@@ -1,14 +1,10 @@
 // These tests break each rule in `State.rules` on purpose. The routes never do, so nothing else
 // would notice if a rule were weakened or removed.
-import ./samples { five_panels, sitting }
+import ./samples { five_panels, reading_of, sitting, totals_of }
 
-// Returns whether the rules let `user_id` make this edit, when Ann's series "tower" has episode 0,
-// which nobody has read.
+// Returns whether the rules let `user_id` make this edit to `state_with_prologue()`.
 fn is_allowed(user_id: Str, make_edit: fn(edit State)) -> Bool {
-  var before = State {}
-  put_series(edit before, "tower", "ann")
-  put_edition(edit before, 0)
-  put_totals(edit before, 0, [])
+  var before = state_with_prologue()
   before.set_recount_progress(:done)
   var after = copy before, tx = saved_state.fake_tx(user_id, Moment.epoch())
   make_edit(edit after)
@@ -25,19 +21,22 @@ fn put_edition(edit state: State, episode: Int, owner: Str = "tower") {
 }
 
 fn put_reading(edit state: State, reader: Str, reading: Reading) {
-  state.readings.put(("tower", 0, "ko", reader), Private("tower", reading))
+  state.readings.put(reader_key(prologue, reader), Private("tower", reading))
 }
 
 fn put_totals(edit state: State, episode: Int, readings: [Reading]) {
-  var totals = Totals(5)
-  for reading in readings { totals.replace(none, reading) }
-  state.totals.put(("tower", episode, "ko"), Private("tower", totals))
+  state.totals.put(("tower", episode, "ko"), Private("tower", totals_of(readings)))
 }
-
-fn reading_of(tops: [Int]) -> Reading { Reading(sitting(0, tops), five_panels()) }
 
 // It has no active time, so the rule about time can't be what refuses a change.
 fn empty_reading() -> Reading { reading_of([4500]) }
+
+fn can_save(reading: Reading, counted: [Reading]) -> Bool {
+  is_allowed("ann", state => {
+    put_reading(edit state, "r", reading)
+    put_totals(edit state, 0, counted)
+  })
+}
 
 test "only its artist changes a series" {
   expect is_allowed("bo", state => put_series(edit state, "moon", "bo"))
@@ -58,7 +57,7 @@ test "only those who work on a series register its editions" {
 
 test "an edition never changes" {
   wider = Private("tower", Strip { ..five_panels(), width: 900 })
-  expect not is_allowed("ann", state => state.editions.put(("tower", 0, "ko"), wider))
+  expect not is_allowed("ann", state => state.editions.put(prologue, wider))
 }
 
 test "a series has at most 10,000 editions" {
@@ -73,26 +72,14 @@ test "a series has at most 100 editors" {
 
 test "not even its artist adds to a series' events" {
   events = Private("tower", sitting(0, [0]))
-  expect not is_allowed("ann", state => state.events.put(("tower", 0, "ko", "r"), events))
+  expect not is_allowed("ann", state => state.events.put(reader_key(prologue, "r"), events))
 }
 
 test "a reading isn't saved without its totals" {
-  reading = Reading(sitting(0, [0]), five_panels())
-  var totals = Totals(5)
-  totals.replace(none, reading)
   with_totals = each(true, false)
   expect with_totals == is_allowed("ann", state => {
-    state.readings.put(("tower", 0, "ko", "r"), Private("tower", reading))
-    if with_totals {
-      state.totals.put(("tower", 0, "ko"), Private("tower", totals))
-    }
-  })
-}
-
-fn can_save(reading: Reading, counted: [Reading]) -> Bool {
-  is_allowed("ann", state => {
-    put_reading(edit state, "r", reading)
-    put_totals(edit state, 0, counted)
+    put_reading(edit state, "r", reading_of([0]))
+    if with_totals { put_totals(edit state, 0, [reading_of([0])]) }
   })
 }
 
@@ -123,7 +110,7 @@ test "saving a reading keeps today's recount where it is, and starts any other's
   is_todays = each(true, false)
   rulebook = if is_todays { reading.rulebook } else { reading.rulebook + [0] }
   var state = State { recount: Recount { rulebook, progress: :done } }
-  state.save_reading(("tower", 0, "ko", "r"), empty_reading(), Totals(5))
+  state.save_reading(reader_key(prologue, "r"), empty_reading(), Totals(5))
   expect state.recount
     == Recount { rulebook: reading.rulebook, progress: if is_todays { :done } else { :not_begun } }
 }
@@ -143,5 +130,5 @@ test "totals start empty, and move only with a reading" {
   })
 
   expect not is_allowed("ann", state => put_totals(edit state, 0, [empty_reading()]))
-  expect not is_allowed("ann", state => state.totals.remove(("tower", 0, "ko")))
+  expect not is_allowed("ann", state => state.totals.remove(prologue))
 }

@@ -1,7 +1,5 @@
-import ./samples { Move, events_of, five_panels, sitting }
+import ./samples { Move, events_of, five_panels, reading_of }
 import ./scrolling
-
-fn reading_of(tops: [Int]) -> Reading { Reading(sitting(0, tops), five_panels()) }
 
 test "readers add up, panel by panel" {
   var totals = Totals(5)
