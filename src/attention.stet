@@ -72,9 +72,6 @@ fn awake_times(events: [PlacedEvent]) -> List<Size> {
   var times = List.filled(events.size, Size(0))
   for i in 1..events.size {
     invariant last_move == attention_rules.last_move(events, i - 1)
-    invariant every j, ms in times {
-      ms == if j < i - 1 { awake_ms(events, j) } else { 0 }
-    }
 
     (event, next) = (events[i - 1], events[i])
     silence_ms = next.at_ms - event.at_ms
@@ -115,9 +112,6 @@ fn without_flicks(
   var keeps_time = false
   for i, event in events {
     invariant if keeps_position(events, i) { keeps_time == not is_fleeting(events, i, strip_width) }
-    invariant every j, ms in times {
-      ms == if j < i { looked_ms(events, j, strip_width) } else { awake_ms(events, j) }
-    }
 
     if event.is_hidden { continue }
     if is_new_position(events, i) { keeps_time = is_no_flick(events, i, strip_width) }

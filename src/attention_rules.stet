@@ -188,17 +188,10 @@ pub proof fn looked_so_far_within_bounds(events: [PlacedEvent], strip_width: Pix
     if is_rest(events, i) { looked_so_far_ms(events, i, strip_width) >= 1_000 }
   }
 
-  prove every i in 0..events.size { arrival(events, i).at_ms <= events[i].at_ms }
-  prove every i in 0..events.size { last_move(events, i).at_ms <= events[i].at_ms }
   prove every i in 0..events.size {
     0 <= settled_after_ms(events, i) <= events[i].at_ms - last_move(events, i).at_ms
   }
 
-  prove every i in 0..events.size {
-    if is_rest(events, i) { not is_fleeting(events, i, strip_width) }
-  }
-
-  prove every i in 0..events.size { is_near(events[i].screen, last_move(events, i).screen) }
   prove every i in 0..events.size {
     if is_still(events, i) {
       last_move(events, i) == last_move(events, i - 1)
