@@ -67,6 +67,7 @@ fn holders(events: [Event]) -> List<Event> {
   }
 
   var holding = List<Event>()
+  holding.reserve(events.size)
   for i, event in events {
     invariant every earlier in events[..i] {
       events.get(i)?.at_ms == earlier.at_ms or holding.any(holder => holder.at_ms == earlier.at_ms)
@@ -119,6 +120,7 @@ pub fn timeline(events: [Event]) -> List<PlacedEvent> {
   }
 
   var placed = List<PlacedEvent>()
+  placed.reserve(events.size)
   for event in holders(events) {
     screen = event.screen else placed.last()?.screen else continue
     placed.push(PlacedEvent { at_ms: event.at_ms, screen, is_hidden: event.is_hidden })
