@@ -1,16 +1,26 @@
 # Comic Scroll Depth Map
 
-An HTTP service that turns scrolling events into panel-by-panel attention for vertical comics.
-Editors register an edition's panel boundaries, reader apps post timed scroll positions, and the
-artist sees where readers linger, skip, look back or leave, as figures or as a picture.
+A vertical comic is read as one long strip, so page views tell its artist very little. This HTTP
+service shows them, panel by panel, where readers linger, skip, look back or leave. The artist or an
+editor registers the panels of each edition of an episode, and reader apps post timed scroll
+positions. The artist then gets a report, as figures or as a picture.
 
-## Run it
+Artists need [the report](#what-the-report-means), and an app's programmer needs [the
+events](#what-a-reader-app-sends). After those come [the routes](#routes), [the limits](#limits),
+[upgrading](#upgrading), [what's proved](#whats-proved-and-whats-only-tested) and [the
+code](#the-code).
+
+## Try it
+
+Build the server and start it:
 
     stet build
     tmp/main
 
 It listens on `HOST` (127.0.0.1) and `PORT` (8080), and keeps its data in the folder `DATA` (data).
-In another shell:
+
+Then run this in another shell, with curl and Python 3. Ann joins and registers an edition of three
+panels. One reader jumps from the first panel to the last, and another stops at the second.
 
 ```sh
 field() { python3 -c "import json, sys; print(json.load(sys.stdin)['$1'])"; }
@@ -21,7 +31,7 @@ series=/series/$(api $ann /series --json '{"title": "달의 탑"}' | field id)
 app=$(api $ann $series/keys --json '{"label": "web reader"}' | field key)
 
 edition=$series/episodes/1/editions/ko
-api $ann $edition -X PUT --json '{"width": 800, "panels": [
+api $ann $edition -X PUT -o /dev/null --json '{"width": 800, "panels": [
   {"top": 0, "bottom": 1200}, {"top": 1400, "bottom": 2600}, {"top": 2800, "bottom": 4000}]}'
 
 api $app $edition/events --json '{"reader": "r-17", "events": [
@@ -29,17 +39,74 @@ api $app $edition/events --json '{"reader": "r-17", "events": [
   {"at_ms": 1767225603000, "scroll_y": 1400, "screen_width": 400, "screen_height": 600},
   {"at_ms": 1767225605000, "scroll_y": 1400, "screen_width": 400, "screen_height": 600, "hidden": true}]}'
 
-api $ann $edition/report
+api $app $edition/events --json '{"reader": "r-18", "events": [
+  {"at_ms": 1767225600000, "scroll_y": 0, "screen_width": 400, "screen_height": 600},
+  {"at_ms": 1767225602000, "scroll_y": 700, "screen_width": 400, "screen_height": 600},
+  {"at_ms": 1767225606000, "scroll_y": 700, "screen_width": 400, "screen_height": 600, "hidden": true}]}'
+
 api $ann $edition/map > map.svg
+api $ann $edition/report
 ```
 
-That reader jumped to the end, so the three panels have a `reach` of 1, 0 and 1, and a `view_ms` of
-3000, 0 and 2000.
+That saves the picture as map.svg, and prints this report on one line:
 
-## Compare episodes
+```json
+{"readers": 2, "finished": 1, "still_reading": 0, "left": 1, "left_before_reading": 0,
+ "active_ms": 11000,
+ "drop_offs": [{"panel": 2, "reach": 1, "left_after": 1}],
+ "slumps": [{"from": 2, "to": 2, "left": 1}],
+ "lingered_on": [],
+ "panels": [
+  {"panel": 1, "top": 0, "bottom": 1200, "reach": 2, "skipped": 0, "view_ms": 5000,
+   "lingerers": 0, "rereaders": 0, "rereads": 0, "left_after": 0},
+  {"panel": 2, "top": 1400, "bottom": 2600, "reach": 1, "skipped": 1, "view_ms": 4000,
+   "lingerers": 0, "rereaders": 0, "rereads": 0, "left_after": 1},
+  {"panel": 3, "top": 2800, "bottom": 4000, "reach": 1, "skipped": 0, "view_ms": 2000,
+   "lingerers": 0, "rereaders": 0, "rereads": 0, "left_after": 0}]}
+```
 
-In the artist's list of editions, each entry has the `readers`, `finished`, `still_reading` and
-`left` that its report would give at that moment. Going on from above:
+Both readers read panel 1. One skipped panel 2 and finished, and the other left after it.
+
+## What the report means
+
+Someone has **read** a panel once half of it has shown, or it has filled half of the screen, for 300
+ms of one visit. A visit lasts until they look at a screen without that panel. Nothing that they do
+later takes back a read or a finish.
+
+- Of the **`readers`**, those who read the last panel have **`finished`**, even after a jump. The
+  others are **`still_reading`** until 30 minutes after their last event, and have then **`left`**.
+  They count in the **`left_after`** of the furthest panel that they read, or in
+  **`left_before_reading`**.
+- **`reach`** counts those who read a panel. **`skipped`** counts those who haven't, but have read a
+  later one, even if they're still reading.
+- **`active_ms`** is the time in which some panel was on screen, apart from flicks, idle screens and
+  hidden apps. It's shared out as each panel's **`view_ms`**, by visible height.
+- **`rereads`** counts the times that someone read a panel again on a later visit, and
+  **`rereaders`** counts those people.
+- **`lingerers`** counts those who read a panel, and whose pace there is at least twice their usual
+  one. Nobody lingers until they've read five panels, or on the last panel.
+  - A reader's pace on a panel is their own time there, over all sittings, divided by its length.
+    That's its height plus half of each gutter between it and a neighbor. Each half is rounded down,
+    and is at most the strip's width.
+  - Their usual pace is the median over the panels that they read, or the larger of the middle two.
+    Reading on changes it, and so can take their lingering back.
+- **`lingered_on`** lists each whole run of panels that stand out, with both ends included. A panel
+  stands out if it has at least two lingerers, who are at least a third of its reach.
+- **`drop_offs`** lists up to three panels after which the most readers left, worst first.
+- **`slumps`** lists up to three runs of one to five panels, worst first. The first is the run whose
+  `left_after` adds up to most. A tie goes to the shorter run, and then to the earlier. Each of the
+  others is the worst that shares no panel with those before it, if it lost anyone.
+
+### The picture
+
+The picture has a row for each panel, with bars and numbers for reach, skipped, lingerers, rereaders
+and left after. Its labels are repeated every 25 rows. Rows that were lingered on or are in a slump
+are marked, and the top names the slumps and the first ten runs that were lingered on. A long title
+or name is shortened. The file has no script and loads nothing, so it uses the viewer's own fonts.
+
+### Comparing episodes
+
+The artist's list of editions has the first four figures of each report. To go on from the example:
 
 ```sh
 api $ann "$series/editions?limit=200"
@@ -47,312 +114,220 @@ api $ann "$series/editions?limit=200"
 
 ```json
 {"editions": [{"episode": 1, "edition": "ko", "panel_count": 3,
-               "readers": 1, "finished": 1, "still_reading": 0, "left": 0}], "next": null}
+               "readers": 2, "finished": 1, "still_reading": 0, "left": 1}], "next": null}
 ```
 
-A page has 50 editions, or up to 200 with `limit`. If `next` isn't null, pass it as `from` for more.
-This prints how well each edition held its readers. It leaves out those who are still reading, who
-would make a new episode look worse:
+To see how well an edition held its readers, divide `finished` by `finished` plus `left`. That
+leaves out those who are still reading, who would make a new episode look worse. Each edition counts
+its own readers, and readings aren't joined across editions, so there's no total for the series.
 
-```sh
-api $ann "$series/editions?limit=200" | python3 -c '
-import json, sys
-for e in json.load(sys.stdin)["editions"]:
-    done = e["finished"] + e["left"]
-    if done: print(e["episode"], e["edition"], format(e["finished"] / done, ".0%"), "of", done, "finished")'
-```
+## What a reader app sends
 
-An edition that nobody has opened has four zeros. Someone who opened two editions counts in each, so
-there's no total for the series. Editors see no figures, so their list leaves out those four fields.
+An app posts `{reader, events}` with its key, as in the example. A post is saved whole or not at
+all.
+
+- `reader` is a pseudonym that stays the same between sittings, which is how they're joined.
+- Send an event when the episode opens or comes back into view, at least four times a second while
+  it scrolls, and when it stops. Ten a second are plenty.
+- Repeat the position once, a second after the screen stops. Then an app that's killed keeps its
+  last read.
+- Send an event with `"hidden": true` when the episode is closed or covered, since nothing counts
+  after a reader's last event.
+- `scroll_y` is how far the screen's top is below the strip's top, and `screen_width` is the width
+  at which the strip is drawn. They and `screen_height` are whole numbers of the device's pixels.
+- A hidden event may have a width or height of zero. It then takes its position and size from the
+  event before it in time, whenever that arrives. Zero on any other event gets 400, as does a
+  negative size.
+- `at_ms` is milliseconds since 1970. A post gets 400 `future_event` if one is over five minutes
+  ahead of the server's clock, and 400 `ancient_event` if one is under 1,000,000,000,000, as a
+  negative time or a time in seconds is.
+- Events may be late, out of order or repeated, so send a post again if it gets 503 or no answer.
+  This route ignores the `idempotency-key` header.
+
+### Which time counts
+
+- A **position** is one `scroll_y` and `screen_width`, through any changes of height. Each height's
+  view of it gets its own time and reads. One that's still on screen counts only once it has lasted
+  a second.
+- A **flick** gets no time. It's a position that's held for under a second in all, and left at over
+  two screens a second, measured by its first height.
+- Only the 30 seconds after the last **move** count, and then the screen is idle. A move takes the
+  screen's top a tenth of a screen or more from where the last move left it. That's measured on the
+  artwork, with the screen's height at that last move. Opening the episode is a move too, as is
+  coming back from hidden or from a silence of 30 minutes. A change of height alone isn't.
+- A **hidden** app gets no time. Nor does a silence of 30 minutes or more, unless it ends with a
+  hidden event that's less than that tenth from the last move.
 
 ## Routes
 
 `EDITION` stands for `/series/:series/episodes/:episode/editions/:edition`, in which the episode is
 a number and the edition is a name of your choosing. Someone else's series gets 404.
 
-| Route | Who | What for |
+| Route | Who | What it does |
 |-|-|-|
-| `POST /join`, `POST /login` | anyone | `{name, password}` gives a bearer `token`, and the member's `id` |
-| `POST /logout` | a member | Ends that session |
-| `POST`, `GET /series` | a member | `{title}` starts a series. The list includes those that you edit |
-| `POST`, `GET /series/:series/editors`, `DELETE …/:id` | the artist | `{name}` or `{id}`, and not both, makes a member an editor |
-| `POST`, `GET /series/:series/keys`, `DELETE …/:id` | the artist | `{label}` makes an app's `key`. Ten minutes after logging in, add `password` |
-| `PUT`, `GET EDITION` | the artist, editors | `{width, panels}`, in the artwork's pixels, from top to bottom without overlaps. They can't be changed, so register a recut as another edition |
-| `GET /series/:series/editions?from=&limit=` | the artist, editors | A page of editions, with four of each report's figures for the artist alone. Pass its `next` as `from` |
-| `POST EDITION/events` | an app's key | `{reader, events}` is saved whole or not at all |
-| `GET EDITION/report` | the artist | The depth map's figures |
-| `GET EDITION/map` | the artist | A picture of them, as an SVG file that explains itself |
+| `POST /join`, `POST /login` | anyone | `{name, password}` gives a bearer `token`, and the member's `id`. |
+| `POST /logout` | a member | It ends that session. |
+| `POST`, `GET /series` | a member | `{title}` starts a series. The list includes those that you edit. |
+| `POST`, `GET /series/:series/editors`, `DELETE …/:id` | the artist | `{name}` or `{id}`, and not both, makes a member an editor. |
+| `POST`, `GET /series/:series/keys`, `DELETE …/:id` | the artist | `{label}` makes an app's `key`. Ten minutes after logging in, add `password`. |
+| `PUT`, `GET EDITION` | the artist, editors | `{width, panels}` registers panels, in the artwork's pixels, from top to bottom without overlaps. They can't be changed, so register a recut as another edition. |
+| `GET /series/:series/editions` | the artist, editors | It lists 50 editions, or 1 to 200 with `?limit=`. If `next` isn't null, pass it as `?from=` for more. An editor's list leaves out the four figures. |
+| `POST EDITION/events` | an app's key | `{reader, events}` adds to a reader's events. |
+| `GET EDITION/report`, `GET EDITION/map` | the artist | They give the report as JSON, and its picture as SVG. |
+| `GET /healthz` | anyone | It says whether the server is ready. |
 
-An editor whose name looks like an email address has to be added by `id`. That's any name with an @
-after its first character. Nobody checks who owns an address, so a stranger could have joined under
-your editor's, and naming one gets 404. Ask your editor for the `id` that joining or logging in gives
-them. An id works for any member.
-
-## What a reader app sends
-
-- `reader` is a pseudonym that stays the same between sittings, which is how they're joined.
-- Send an event when the episode opens or comes back into view, at least four times a second while
-  it scrolls, and when it stops. Send one with `"hidden": true` when it's closed or covered, or the
-  last view gets no time.
-- Repeat the position once, a second after the screen stops. Then an app that's killed keeps its
-  last read.
-- Ten events a second are plenty. At that rate a reader's limit (below) lasts for over two hours of
-  scrolling, and at 120 a second for under 14 minutes. Past it, their reading goes no further.
-- `scroll_y` is how far the screen's top is below the strip's top, and `screen_width` is the width
-  at which the strip is drawn. They and `screen_height` are whole numbers of the device's pixels.
-- A hidden event may have a width or height of zero. Its position and size are then ignored, and it
-  takes those of the event that holds before it in time, whenever that arrives. Zero on any other
-  event gets 400, as does a negative size.
-- `at_ms` is milliseconds since 1970, at most five minutes ahead of the server's clock. A post with
-  one under 1,000,000,000,000, such as a time in seconds, gets 400 `ancient_event` and saves nothing.
-  Events may be late, out of order or repeated.
-- A post that gets 503, or no answer, should be sent again. Repeated events count once, so this
-  route ignores the `idempotency-key` header.
-
-## What the report means
-
-- **A position** is one `scroll_y` and `screen_width`, through any changes of height. One that's
-  still on screen counts only once it has lasted a second.
-- **A flick** gets no time. It's a position that's held for under a second in all, and left at over
-  two screens a second, measured by its first height.
-- **A move** is an event whose screen's top is a tenth of a screen or more, up or down, from the top
-  at the last move. Both are measured on the artwork, with the screen's height at that last move.
-  Opening the episode is a move too, as is coming back from hidden, or from a silence of 30 minutes.
-  A change of height alone isn't.
-- **An idle screen** gets nothing: only the 30 seconds after the last move count. Within them, each
-  height's view of a position that's no flick gets its own time and reads.
-- **A hidden app** gets no time, and nor does a silence of 30 minutes or more, unless it ends with
-  a hidden event that's less than that tenth from the last move.
-- **`active_ms`** is the rest of the time in which some panel was on screen. It's shared out as each
-  panel's **`view_ms`**, by visible height.
-- **`reach`** counts those who read a panel: half of it showed, or it filled half of the screen, for
-  300 ms of one visit.
-- **`skipped`** counts those who haven't read it, but have read a later one, even if they're still
-  reading.
-- A panel's **length** is its height, plus half of each gutter between it and a neighbor. Each half
-  is rounded down, and is at most the strip's width. A reader's **pace** on it is their own `view_ms`
-  over all sittings, divided by that length. Their **usual pace** is the median over the panels that
-  they read, or the larger of the middle two.
-- **`lingerers`** counts those who read it, and whose pace there is at least twice their usual one.
-  Nobody lingers until they've read five panels, or on the last panel. Reading on changes someone's
-  usual pace, so it can take their lingering back.
-- A panel **stands out** if it has at least two lingerers, who are at least a third of its reach.
-  **`lingered_on`** lists each whole run of such panels as `{from, to}`, from top to bottom. Both
-  ends are included.
-- **`rereads`** counts the times that someone read it again after looking at a screen without it,
-  and **`rereaders`** counts those people.
-- Of the **`readers`**, those who read the last panel have **`finished`**. The others are
-  **`still_reading`** until 30 minutes after their last event, and have then **`left`**. They count
-  in the **`left_after`** of the furthest panel that they read, or in **`left_before_reading`**.
-- **`drop_offs`** lists up to three panels after which the most readers left, worst first.
-- **`slumps`** lists up to three of `{from, to, left}`, worst first. The first is the run of one to
-  five panels whose `left_after` adds up to most. A tie goes to the shorter run, and then to the
-  earlier. Each of the others is the worst that shares no panel with those before it, if it lost
-  anyone.
-
-## The picture
-
-It has a row for each panel, with bars and numbers for reach, skipped, lingerers, rereaders and left
-after. The labels are repeated every 25 rows. Each row in `lingered_on` or a slump is marked in words
-and color, and the top names the slumps and the first ten runs that were lingered on. A long title
-or name is shortened. It has no script and loads nothing, so it uses the viewer's own fonts.
+An editor whose name has an @ after its first character has to be added by the `id` that joining or
+logging in gives them, and naming them gets 404. Nobody checks who owns an email address, so a
+stranger could have joined under your editor's.
 
 ## Limits
 
-The limits are 100 series for an artist; 100 editors, 100 keys and 10,000 editions for a series; 500
-panels and 10 million readers for an edition; 1,000 events in a post; and 100,000 for one reader of
-one edition. A reader who hasn't finished by then counts as having left.
+### For artists and editors
 
-- **Two devices that report at once** look like one reader going back and forth, since events don't
-  name their device. If they're a tenth of a screen apart and both keep reporting, each event is a
-  move, so two idle devices pass for attention. Closing one ends the view on the other, which can
-  lose a finish.
-- **A new width with the same `scroll_y`** is measured on the artwork, which is then drawn at another
-  scale. Far enough down the strip, that shifts the top by a tenth of a screen, and is a move. So a
-  page whose width keeps changing can pass for attention, unless its app keeps the reader's place.
-- **A phone that's put down** still gets its 30 seconds, which can make its reader a lingerer there.
-- **A comic that's mostly panels a few pixels tall** can give a reader a usual pace of zero, if over
-  half of the panels that they read got under a millisecond. Any pace is at least twice that, so once
-  they've read five, they linger on each panel that they read but the last.
-- **An app that's killed in mid-flick** leaves a view that nobody looked at. If it's reopened within
-  30 minutes, that view can get up to 30 seconds and a read, and if it shows the last panel, a
-  finish. Otherwise it gets nothing.
+- An artist may have 100 series. A series may have 100 editors, 100 keys and 10,000 editions, and an
+  edition may have 500 panels and 10 million readers.
+- **Finishing goes by the last panel alone.** Leave a closing logo unregistered, and split a very
+  tall last panel.
 - **Closing the episode doesn't end a visit.** So short glimpses add up to a read, and reopening in
   place is no reread.
-- **Finishing goes by the last panel alone.** Editors should leave closing logos unregistered, and
-  split a very tall last panel.
-- **An app should restore its reader's place before it reports,** or it makes rereads.
-- **A return in the same millisecond as a hidden event is lost.** The app counts as hidden until its
-  next event.
-- **A slow clock** makes its reader leave early, since their 30 minutes run from their last `at_ms`.
-- **A web page on another origin** has to post through its own server.
-- **A report slows with current readers.** It takes about a second for 50,000, on 500 panels.
-- **A hostile member** of a server that's open to the public can fill its disk, and then everyone's
-  writes fail. Anyone may join, nothing is deleted, and the quotas are too generous to stop that.
-  They can also slow everyone's writes and logins, since each post saves all of its reader's events
-  again, which is over 2 MB at the limit, and they can draw out a recount. They can name any member
-  as their editor. They can't see another artist's figures, or add to them.
-- **Whoever holds an app's key** can make up readers for that series. They can't read its figures.
+- **A phone that's put down still gets its 30 seconds,** which can make its reader a lingerer there.
+- **Panels a few pixels tall can give a usual pace of zero,** if over half of those that someone
+  read got under a millisecond. Once they've read five, they linger on each that they read but the
+  last.
+- **Whoever holds an app's key can make up readers** for that series. They can't read its figures.
   But by posting until they're refused, they could count a reader's events or an edition's readers,
   and a repeated event is answered sooner than a new one.
 
+### For an app's programmer
+
+- A post has 1 to 1,000 events, and a `reader` of 1 to 128 bytes.
+- **A reader may have 100,000 events in an edition.** That's over two hours of scrolling at ten a
+  second, and under 14 minutes at 120. Further events get 409, so a reader who hasn't finished by
+  then counts as having left.
+- **Rounding adds up at high rates.** Each view's time is shared in whole milliseconds, and the
+  error favors the lower panel. At 120 events a second, a steady reader's first and last panels were
+  each off by about 12%. At ten a second they were off by 10 ms. The total is exact either way.
+- **Restore the reader's place before you report,** or you'll make rereads.
+- **Events don't name their device,** so a reader's devices make one timeline, and no moment counts
+  twice. Two that report at once look like one reader going back and forth. If they're a tenth of a
+  screen apart, two idle devices pass for attention. Closing one ends the view on the other, which
+  can lose a finish.
+- **A new width with the same `scroll_y` can be a move,** since it shifts the top on the artwork. So
+  a page whose width keeps changing can pass for attention, unless you keep the reader's place.
+- **An app that's killed in mid-flick leaves a view that nobody looked at.** If it's reopened within
+  30 minutes, that view can get up to 30 seconds, a read and a finish.
+- **A return in the same millisecond as a hidden event is lost.** The app counts as hidden until its
+  next event.
+- **A slow clock makes its reader leave early,** since their 30 minutes run from their last `at_ms`.
+- **A web page on another origin has to post through its own server.**
+
+### For whoever runs the server
+
+- **A report slows with those who are still reading.** It takes about a second for 50,000 of them,
+  on 500 panels.
+- **A hostile member can fill the disk,** and then everyone's writes fail. Anyone may join, no
+  account, series, edition or event is ever deleted, and the quotas are too generous to stop that.
+  They can draw out a recount, and name any member as their editor. They can also slow everyone's
+  writes and logins, since each post saves all of its reader's events again, which is over 2 MB at
+  the limit. They can't see another artist's figures, or add to them.
+
 ## Upgrading
 
-When the server starts on data that was saved under other rules, it works out each reader's figures
-again from their saved events. This *recount* runs in the background. Posts and reports work
-meanwhile, and a report mixes old figures with new until the log says `recount: every reading
-follows today's rules`. After a crash it goes on from near where it was, and once it's done, later
-starts skip it. On a fast disk, 43,000 readings that nearly all changed took about 23 seconds, and
-one at the limits takes about half a second.
+Stop the server and copy its data folder, since an earlier version may refuse what a later one
+saves. Then start the new version on the same folder. There's no migration to run.
 
-On data from the last version without lingering, `lingerers` may be too low until the recount ends,
-so `lingered_on` may lack panels. And a saved flick whose screen changed height may keep its time,
-reads and finish until the recount reaches its reader.
+If the rules for the figures have changed, the server works out each reader's figures again from
+their saved events. This *recount* runs in the background, and posts and reports work meanwhile. A
+report mixes old figures with new until the log says `recount: every reading follows today's rules`.
+After a crash it goes on from near where it was, and once it's done, later starts skip it. On a fast
+disk, 43,000 short readings that all changed took about 11 seconds.
 
-Take a backup first, since earlier versions may refuse the data that this one saves.
+## What's proved, and what's only tested
 
-The list's four numbers come from what was already saved, so they need no post or recount.
+`stet prove --thorough` checks the proofs, and `stet test --thorough --scripts` runs the tests. The
+rules' numbers are those in NOTES.md. The proofs trust the store and sign-in to work as documented,
+and cover readers who were saved under earlier rules once the recount has reached them.
 
-### Changing the numbers
+### Proved
 
-1. Change the constant. `read_after_ms` is in src/reading.stet, lingering's two and five are in
-   src/lingering.stet, and the rest are at the top of src/attention.stet: the 30 seconds, the tenth,
-   the 30 minutes and a flick's two. They're all part of the `rulebook` that's saved with the data,
-   so that's enough to start a recount.
-2. For any other change to how events become figures, including a new constant, add 1 to `revision`
-   in src/reading.stet. A test of 2,500 fixed readers fails if their readings change, as a reminder.
-3. Change the number in the checks, which spell it out so that one slip can't change both. Those are
-   src/attention_rules.stet, the claims and invariants in src/attention.stet and src/reading.stet,
-   src/model.tests and the tests' expected figures. Their 29,000 is the 30 seconds less one. Change
-   it here and in NOTES.md too.
-4. Run `stet prove --thorough` and `stet test --thorough --scripts`, and deploy. There's no
-   migration to write. Going back to the earlier numbers starts a recount too.
+- A panel that was never on a reader's screen gets no time from them. It isn't read unless half of
+  it showed, or it filled half of the screen (rule 1).
+- The panels' times add up exactly to the active time, for each reader and in the report (rule 2).
+- A reader who resumes is still one reader, and once they finish, they no longer count where they
+  had stopped. Finished, still reading and left add up to the readers (rule 3).
+- A reader gets at most the 30 seconds after each move, though a new width or a second device can
+  make a move. A panel that only showed in flicks gets nothing (rule 4).
+- A panel that shows in full is read if the screen rests there, between two events, for a second of
+  the time that counts.
+- A post only gets 204 once its events are saved, and no saved event is ever lost. Order, batches
+  and repeats make no difference to a reader's saved events, and whenever their reading is saved,
+  it's the one that all of those give (rule 5). No ancient event is added.
+- A report, and the figures in the list, are only made for the series' artist. Only the artist
+  changes a series' editors, and only they and those editors register its editions (rule 6).
+  Registered panels never move.
+- A reader counts at most once among a panel's lingerers, and only if they read it, so nobody makes
+  a panel stand out alone (rule 7).
+- Each reader has read a panel, skipped it or not got that far, and just one of those (rule 8).
+- An edition's totals move just as its readings do. Its `readers` and `finished`, and each panel's
+  reach, skipped, time, lingerers and rereads, come from those totals.
+- `lingered_on` and the slumps are chosen as described above, and the drop-offs are the three worst,
+  in order.
 
-The numbers in src/standing_out.stet and src/slumps.stet are applied as each report is made, so they
-need no recount. Those files and src/lingering.stet repeat their numbers in their claims, and the
-words in src/picture.stet give some of them too.
+### Checked on every call
 
-## What's proved, and what's tested
-
-The numbers are those of the rules in NOTES.md. All of the proofs share these gaps:
-
-- They trust the store to work as documented, and sign-in to say who's asking.
-- They don't say that a valid request is accepted. That's only tested.
-- So is the work at each end of a route: reading the request, passing on who asked and for which
-  edition, and putting the figures in the reply or the picture.
-- Readers who were saved under earlier rules are covered once the recount has reached them. That it
-  starts when the rules change, and reaches everyone, is only tested.
-
-### Proved of the figures
-
-1. **Skipped panels stay unread.** A panel that was never on a reader's screen gets no time from them
-   and isn't read, at any screen size. Nor is it read if it never showed half of itself or filled
-   half of the screen. A reader counts once in the reach of each panel that they read, and in no
-   other.
-2. **The panels' times add up exactly to the active time,** for each reader and in the report. That
-   each panel gets its share by visible height is only tested. The rounding of a share is proved to
-   be under a millisecond for each view, but it can add up over many views.
-3. **A reader who resumes is still one reader.** They count only at their furthest panel, so once
-   they finish, they no longer count where they had stopped. Finished, still reading and left add up
-   to the readers. `left_before_reading` and the panels' `left_after` add up to `left`. Telling who's
-   still reading from who has left is only tested.
-4. **Flicks and idle screens don't pass for attention,** within these bounds. Each panel's exact
-   time and reads are only tested, as are rereads.
-   - A reader gets at most the 30 seconds after each move, less hidden time and the silences that get
-     none. So a screen that's opened and makes no other move gets 30 seconds at most. A new width can
-     be a move, and so can a second device (see Limits).
-   - A panel gets nothing if it only showed in flicks, or at a position that's still on screen and
-     hasn't lasted a second. That's however often each was reported, and at whatever heights.
-   - In all, a reader's other positions get exactly the time that they showed before the screen was
-     idle. That the active time is the part of that with a panel on screen is only tested.
-   - A panel that shows in full, or fills the screen, is read if the screen rests there for a second
-     between two events. The view has to begin within 29 seconds of the last move. A silence of 30
-     minutes only counts if it ends with a hidden event near that move.
-5. **Order, batches and repeats make no difference** to the events that are saved for a reader. One
-   event holds in each millisecond: a hidden one, then one with a size, then one that's furthest
-   down. One with no size takes the screen of the one that holds before it. A post saves its events
-   under its own reader and edition, and adds no others. It only gets 204 once the store has saved
-   them all. That a reading depends only on those events is in the next section.
-6. **A report is only made for the series' artist,** and so are the figures in an entry of the list.
-   Anyone else's refusal of a report is the same whatever has been read. That no route gives the
-   figures away by other means is only tested.
-7. **Nobody makes a panel stand out alone.** A reader counts at most once among its lingerers, and
-   only if they read it. Nobody lingers on the last panel, or until they've read five. `lingered_on`
-   has just the panels that stand out, in whole runs and in order. Who lingers is otherwise only
-   tested, apart from taking the median of their paces.
-8. **Each reader has read a panel, skipped it or not got that far,** and just one of those. `skipped`
-   is the number who haven't read it and have read a later one.
-
-A report's readers, finished, reach, skipped, viewing time, lingerers and rereads come from its own
-edition's totals. Its drop-offs are the three worst, in order. Its slumps are chosen just as
-described above, ties included, and no two share a panel.
-
-In the artist's list, an edition's `readers` and `finished` are its report's, and finished, still
-reading and left add up to its readers. That `still_reading` and `left` are the report's too
-(rule 9) is only tested, as is paging.
-
-### Proved of the saved data
-
-These hold for the recount and for every route, including any that's added.
-
-- No saved event is ever lost. Whenever a reading is saved, it's the one that all of its reader's
-  events give, and the data is marked with today's `rulebook`.
-- No event is added whose `at_ms` is under 1,000,000,000,000.
-- An edition's totals start empty, and each figure in them moves just as its readings do.
-- Only its artist changes a series' title or editors. Only its artist and editors register editions,
-  and registered boundaries never move. That only its artist makes or revokes its keys is only
-  tested.
-
-It's also proved that no reading is worked out while other writers wait. They do wait while its
-events are merged and saved.
-
-### Checked as it runs
-
-- Only a series' own apps add to its events, and its quotas hold.
-- No report is sent that has more recent readers at a panel than the totals have there. Given that
-  check, it's proved that `left`, `left_before_reading` and `left_after` are never negative.
-- No list is sent in which an edition has more readers still reading than haven't finished.
+The server checks that only a series' own apps add to its events (rule 6), that the quotas hold, and
+that no report or list has more readers still reading than haven't finished.
 
 ### Only tested
 
-- The whole report agrees with a plain model (src/model.tests), on five kinds of screen that change
-  partway, and through the server with late events, waits and crashes.
-- The list's numbers are the reports' (rule 9) after posts, waits, crashes and recounts, and a
-  reader leaves in the same millisecond in both.
-- The picture's numbers, bars and marks are the report's (rule 9). Tests read them back from the
-  SVG, and check that any title or name gives a valid one. They check for overlaps with estimated
-  widths, and not with a real font.
-- Nothing that a reader does afterward takes back a read or a finish. That's tried on 4,096 short
-  readings of the first and last panels, and on generated ones.
-- An editor, an app and another artist are each sent the same by every route, whether or not a comic
-  was read. That leaves out how long a reply takes, and the refusals at the limits (above).
-- A post of events is taken alike with a new, a reused or a blank `idempotency-key`. 100,001 posts
-  with keys of their own were tried by hand.
-- Any member can be made an editor by id (rule 11). That's tried on generated names.
-- Valid requests are accepted, sign-in works, and an app's key is matched to its series.
-- After a recount, each report is the model's, whatever readings were saved before, and despite
-  posts, crashes and disk faults. A later start doesn't do it over. One test starts on data that four
-  earlier versions really wrote.
-- Acknowledged events survive races, crashes and disk faults.
-- A post that waits ten seconds for its turn gets 503, and counts once when it's sent again.
-- An artist's posts get one share of the server, and the longest reading doesn't hold up another's.
-- The limit on an edition's readers is tested at 2, and not at 10 million.
+- Each panel's exact time, reads, rereads and lingerers are right, as is who's still reading and who
+  has left. Tests compare the whole report with a plain model, in src/model.tests.
+- Valid requests are accepted. Each route reads its request, passes on who asked and for which
+  edition, and puts the right figures in its reply.
+- Acknowledged events survive races, crashes and disk faults, and a post's `idempotency-key` makes
+  no difference (rule 5).
+- No other route gives figures away, only the artist makes or revokes keys, and a key is matched to
+  its own series (rule 6).
+- The picture's figures, and `still_reading` and `left` in the list, are the report's (rule 9). The
+  picture's words are checked for overlaps with estimated widths, and not with a real font.
+- Any other member can be made an editor by id (rule 11).
+- Nothing that a reader does later takes back a read or a finish. That's tried on 13,824 short
+  readings, and on generated ones.
+- A recount starts when the rules change, and reaches everyone despite posts and crashes. One test
+  starts on data that four earlier versions really wrote.
+- One artist's posts don't hold up another's for long.
+- An edition refuses readers past its limit, which is tested at 2 and not at 10 million.
 
-Rule 10 was only measured by hand. The report and the picture read just the totals and the last 30
-minutes' unfinished readers. With 71 panels, each took under a millisecond, for no past readers and
-for 40,000. With 500 panels, each took under 3 ms.
-
-The list reads each edition's totals, and counts its recent readers without visiting them. A page of
-200 editions of 71 panels took about 1 ms with no readers, and 2 to 3 ms with anything from 40,000
-to 160,000 past readers, or with 40,000 current ones as well. With 500 panels, those took about 4 ms
-and 8 to 11 ms.
+Rule 10 was only measured by hand, on editions of 500 panels. The report and the picture each took
+under 3 ms, with no past readers and with 40,000. A page of 200 editions took about 6 ms with no
+readers, 10 ms with 40,000 in one edition, and 13 ms with 160,000 among them all.
 
 ## The code
 
-In src/, the calculation runs from strip.stet (geometry) through scrolling.stet (events in order),
-attention.stet (events to looks),
-reading.stet and lingering.stet (one reader) and totals.stet (all readers) to report.stet, which gets
-its runs from standing_out.stet and slumps.stet. picture.stet draws a report, with the shapes in
-svg.stet. state.stet has the stored data, draft.stet holds a reading until it's saved, recount.stet
-brings old readings up to date, access.stet says who may do what, and attention_rules.stet has the
-terms for the claims about flicks, moves and idle time. The rest are routes.
+| Files in src/ | What they do |
+|-|-|
+| strip.stet, scrolling.stet | They hold the geometry, and put a reader's events in order. |
+| attention.stet, attention_rules.stet | The first turns events into looks, and the second has the terms for its claims. |
+| reading.stet, lingering.stet, totals.stet | They work out one reader's figures, and add up all readers'. |
+| report.stet, standing_out.stet, slumps.stet | They make the report, which picture.stet and svg.stet draw. |
+| state.stet, access.stet | They define the stored data and its rules, and say who may do what. |
+| draft.stet, recount.stet | They save a reading, and bring old ones up to date. |
+| main.stet and the rest | They start the server, and answer its routes. |
+
+A module's tests are beside it. src/scenes/ tests the whole server in a simulation, with a file for
+each subject, and the scripts in test/ run the built program.
+
+### Changing the rules
+
+1. To change a threshold, edit its constant at the top of src/attention.stet, src/reading.stet or
+   src/lingering.stet. Those are part of the `rulebook` that's saved with the data, so that's enough
+   to start a recount, and so is changing it back.
+2. For any other change to how events become figures, add 1 to `revision` in src/reading.stet. A
+   test of 2,500 fixed readers fails if their readings change, as a reminder.
+3. Change the number in the checks, which spell it out so that one slip can't change both. They are
+   the claims in those three files, src/attention_rules.stet, src/model.tests and the tests'
+   expected figures. Their 29,000 is the 30 seconds less one second. Change it here and in NOTES.md
+   too.
+
+The numbers in src/standing_out.stet and src/slumps.stet are applied as each report is made, so they
+need no recount. Their claims repeat them, and the words in src/picture.stet give some numbers too.
