@@ -250,8 +250,8 @@ and cover readers who were saved under earlier rules once the recount has reache
 
 ### Proved
 
-- A panel that was never on a reader's screen gets no time from them. It isn't read unless half of
-  it showed, or it filled half of the screen (rule 1).
+- A panel that was never on a reader's screen gets no time from them. No panel is read unless half
+  of it showed, or it filled half of the screen (rule 1).
 - The panels' times add up exactly to the active time, for each reader and in the report (rule 2).
 - A reader who resumes is still one reader, and once they finish, they no longer count where they
   had stopped. Finished, still reading and left add up to the readers (rule 3).
